@@ -1,0 +1,123 @@
+// The train of llamas on its trail. It does whatever the manifest says.
+import ./contacts { Rail }
+import ./llama { Llama }
+import ./manifest { Manifest }
+import ./march { March, Snag, hairs_per_unit }
+import ./terrain { Terrain }
+import ./trail { Trail }
+import ./tumble { step_seconds }
+import ./vector { ease }
+
+pub const spacing = 224
+
+// How far a llama's forehead is in front of its feet.
+const forehead = 100
+
+const level_pace = 105.0
+const acceleration = 350.0
+
+// On a climb that's steeper than this, the herd is down to a crawl.
+const steep_climb = 0.38
+
+pub data Herd { llamas: List<Llama>, march: March, terrain: Terrain, pace: F64 = 0.0 }
+
+pub fn Herd.new(trail: Trail) -> Herd {
+  llamas = trail.bearers.map(bearer => Llama(bearer.character, bearer.limit))
+  var herd = Herd {
+    llamas,
+    march: March(trail.length * hairs_per_unit, snags_on(trail)),
+    terrain: trail.terrain,
+  }
+
+  herd.line_up()
+  herd
+}
+
+fn snags_on(trail: Trail) -> List<Snag> {
+  var snags = List<Snag>()
+  for branch, x in trail.branches {
+    for llama, bearer in trail.bearers {
+      if not bearer.character.is_tall { continue }
+      snags.push(Snag { llama, branch, at: (x + llama * spacing - forehead) * hairs_per_unit })
+    }
+  }
+
+  snags
+}
+
+pub fn Herd.leader_x(self) -> F64 { F64(@march.distance) / F64(hairs_per_unit) }
+
+fn Herd.line_up(edit self) {
+  leader_x = @leader_x()
+  for number, edit llama in @llamas { llama.stand_at(leader_x - F64(number * spacing), @terrain) }
+}
+
+// Returns true if a llama has just hit the ground.
+pub fn Herd.step(edit self, manifest: Manifest) -> Bool {
+  spec is_way_clear = not old @march.has_arrived() and old @march.holdup() is none
+  claim @march.distance >= old @march.distance
+  claim (@march.distance > old @march.distance) == (manifest.may_walk() and is_way_clear)
+
+  if manifest.may_walk() and not @march.has_arrived() and @march.holdup() is none {
+    @walk()
+  } else {
+    @change_pace(0.0)
+  }
+
+  var has_bumped = false
+  for number, edit llama in @llamas {
+    if llama.step(manifest.is_seated(number)) { has_bumped = true }
+    if llama.crouch > 0.9 {
+      @march.duck(number)
+      @terrain.weigh_down(llama.feet.origin.x, step_seconds)
+    }
+  }
+
+  @line_up()
+  has_bumped
+}
+
+fn Herd.walk(edit self) {
+  most_change = acceleration * step_seconds
+  @change_pace(@pace + (@wanted_pace() - @pace).clamp(-most_change, most_change))
+  hairs = (@pace * step_seconds * F64(hairs_per_unit)).round()
+  @march.stride(hairs.to_int_clamped(1, 2 * hairs_per_unit))
+}
+
+fn Herd.change_pace(edit self, pace: F64) {
+  for edit llama in @llamas { llama.lurch.speed += @pace - pace }
+
+  @pace = pace
+}
+
+// The train goes as fast as whoever has the steepest climb, or is last to get up.
+fn Herd.wanted_pace(self) -> F64 {
+  lowest = @llamas.map(llama => llama.crouch).max() else 0.0
+  steepest = @llamas.map(llama => @terrain.climb(llama.feet.origin.x)).max() else 0.0
+  level_pace * (1.0 - ease(lowest)) * (1.0 - 0.8 * ease((steepest - 0.16) / (steep_climb - 0.12)))
+}
+
+pub fn Herd.is_toiling_up_a_bridge(self) -> Bool {
+  @llamas.any(
+    llama => @terrain.is_bridge(llama.feet.origin.x)
+      and @terrain.climb(llama.feet.origin.x) > steep_climb
+  )
+}
+
+pub fn Herd.rails(self) -> List<Rail> {
+  var rails = List<Rail>()
+  for number, llama in @llamas { rails.append(llama.rails(number)) }
+
+  rails
+}
+
+// The rails, moving as they must have to get here from where they were a step ago.
+pub fn Herd.rails_since(self, earlier: [Rail]) -> List<Rail> {
+  var rails = @rails()
+  for i, edit rail in rails {
+    rail.from_velocity = (rail.from - earlier[i].from) / step_seconds
+    rail.to_velocity = (rail.to - earlier[i].to) / step_seconds
+  }
+
+  rails
+}

@@ -1,0 +1,70 @@
+import ./manifest { Manifest }
+import ./samples { level_trail }
+import ./terrain { Bridge }
+import ./trail { Trail }
+
+// Everyone has a full load, and the extra potato is on `seated`, or else in the air.
+fn loaded(seated: Int?) -> Manifest {
+  var manifest = Manifest([10, 10, 10, 10])
+  for potato in 0..40 { manifest.record(potato, :landed_on(potato / 10)) }
+
+  manifest.record(40, :landed_on(seated else 0))
+  if seated is none { manifest.record(40, :flicked) }
+  manifest
+}
+
+// Returns the number of bumps.
+fn run(edit herd: Herd, seated: Int?, seconds: Int) -> Int {
+  manifest = loaded(seated)
+  var bumps = 0
+  for _ in 0..seconds * 120 {
+    if herd.step(manifest) { bumps += 1 }
+  }
+
+  bumps
+}
+
+test "the llama that's over its limit sits with one bump, which sets its basket swaying" {
+  var herd = Herd(level_trail())
+  expect run(edit herd, 2, 1) == 1
+  expect herd.llamas.map(llama => llama.crouch) == [0.0, 0.0, 1.0, 0.0]
+  expect herd.llamas.map(llama => llama.sway.offset.abs() > 0.01) == [false, false, true, false]
+  expect herd.leader_x() == 0.0
+}
+
+test "the herd rises and strolls on in line, and stops dead at a landing" {
+  var herd = Herd(level_trail())
+  _ = run(edit herd, 2, 1)
+  _ = run(edit herd, none, 2)
+  walked = herd.leader_x()
+  expect 160.0 < walked < 200.0 and herd.llamas[2].crouch < 0.001
+  _ = run(edit herd, 0, 1)
+  expect herd.llamas.map(llama => llama.feet.origin.x)
+    == [walked, walked - 224.0, walked - 448.0, walked - 672.0]
+}
+
+test "a branch stops each tall llama in turn, and lets the short ones by" {
+  var herd = Herd(Trail { ..level_trail(), branches: [200] })
+  _ = run(edit herd, none, 4)
+  _ = run(edit herd, 1, 1)
+  _ = run(edit herd, none, 1)
+  expect herd.leader_x() == 210.0
+  _ = run(edit herd, 0, 1)
+  _ = run(edit herd, none, 9)
+  expect herd.leader_x() == 658.0
+  _ = run(edit herd, 2, 1)
+  _ = run(edit herd, none, 9)
+  expect herd.leader_x() > 1500.0
+}
+
+test "seating the last llama on a bridge gets the herd off it sooner than seating the leader" {
+  var trail = level_trail()
+  trail.terrain.bridges = [Bridge { from: -700.0, to: 160.0 }]
+  var leader_sat = Herd(trail), last_sat = Herd(trail)
+  _ = run(edit leader_sat, 0, 3)
+  _ = run(edit last_sat, 3, 3)
+  _ = run(edit leader_sat, none, 3)
+  _ = run(edit last_sat, none, 3)
+  expect leader_sat.is_toiling_up_a_bridge() and not last_sat.is_toiling_up_a_bridge()
+  expect last_sat.leader_x() > 2.5 * leader_sat.leader_x()
+}

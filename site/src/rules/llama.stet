@@ -1,0 +1,125 @@
+// One llama's body: how it sits, rises and lurches, and where that puts its basket and its head.
+import ./contacts { Rail }
+import ./terrain { Terrain }
+import ./tumble { gravity, step_seconds }
+import ./vector { Vector, xy }
+
+pub table Character | title: Str | is_tall: Bool {
+  agnes             | "Agnes"    | true
+  basil             | "Basil"    | false
+  consuelo          | "Consuelo" | true
+  derek             | "Derek"    | false
+  eulalia           | "Eulalia"  | false
+  fausto            | "Fausto"   | true
+}
+
+const standing_height = 88.0
+const sitting_drop = 54.0
+pub const half_stance = 44.0
+
+// The basket is a floor and two stakes, which lean outward.
+pub const floor_half_width = 48.0
+pub const rim_half_width = 58.0
+
+// A damped spring, which rests at zero.
+pub data Spring { offset: F64 = 0.0, speed: F64 = 0.0 }
+
+fn Spring.step(edit self, frequency: F64, damping: F64) {
+  @speed -= frequency * (frequency * @offset + 2.0 * damping * @speed) * step_seconds
+  @offset += @speed * step_seconds
+}
+
+pub data Pose { origin: Vector, angle: F64 = 0.0 }
+
+pub fn Pose.point(self, x: F64, y: F64) -> Vector { @origin + xy(x, y).rotated(@angle) }
+
+pub data Llama {
+  character: Character,
+  stake_height: F64,
+  feet: Pose = Pose { origin: Vector {} },
+
+  // This runs from 0, standing, to 1, on the ground.
+  crouch: F64 = 0.0,
+  crouch_speed: F64 = 0.0,
+
+  // The feet stop dead when the rules say so, and the body lurches on a little over them.
+  lurch: Spring = Spring {},
+  sway: Spring = Spring {},
+}
+
+// The stakes are cut so that the top of a full load stands just clear of them.
+pub fn Llama.new(character: Character, limit: Int) -> Llama {
+  Llama { character, stake_height: F64(limit) * 10.0 - 4.0 }
+}
+
+pub fn Llama.stand_at(edit self, x: F64, terrain: Terrain) {
+  (hind, fore) = (terrain.ground_y(x - half_stance), terrain.ground_y(x + half_stance))
+  @feet = Pose { origin: xy(x, (hind + fore) / 2.0), angle: (fore - hind).atan2(2.0 * half_stance) }
+}
+
+// Returns true at the moment that it hits the ground.
+pub fn Llama.step(edit self, is_seated: Bool) -> Bool {
+  @lurch.step(4.5, 0.65)
+  @sway.step(6.0, 0.16)
+  if is_seated { return @sink() }
+  var rising = Spring { offset: @crouch, speed: @crouch_speed }
+  rising.step(7.0, 1.0)
+  @crouch = rising.offset.clamp(0.0, 1.0)
+  @crouch_speed = rising.speed
+  false
+}
+
+// It sinks more slowly than a potato falls, so its load stays with it until the bump.
+fn Llama.sink(edit self) -> Bool {
+  if @crouch == 1.0 { return false }
+  @crouch_speed += 0.6 * gravity / sitting_drop * step_seconds
+  @crouch = (@crouch + @crouch_speed * step_seconds).clamp(0.0, 1.0)
+  if @crouch < 1.0 { return false }
+  @sway.speed -= 0.14 * @crouch_speed
+  @crouch_speed = 0.0
+  true
+}
+
+pub fn Llama.body(self) -> Pose {
+  origin = @feet.origin + xy(@lurch.offset, sitting_drop * @crouch - standing_height)
+  Pose { origin, angle: @feet.angle * 0.6 }
+}
+
+// The middle of the basket's floor.
+pub fn Llama.basket(self) -> Pose {
+  Pose { origin: @body().point(0.0, -37.0), angle: @feet.angle * 0.3 + @sway.offset }
+}
+
+pub fn Llama.rim(self) -> Vector { @basket().point(0.0, -@stake_height) }
+
+pub fn Llama.shoulder(self) -> Vector { @body().point(66.0, -4.0) }
+
+pub fn Character.neck(self) -> Vector {
+  xy(22.0, if @is_tall { -166.0 } else { -108.0 })
+}
+
+pub fn Llama.head(self) -> Vector { @shoulder() + @character.neck() }
+
+// The parts that a potato can land on, for the llama that's `number` in the train.
+pub fn Llama.rails(self, number: Int) -> List<Rail> {
+  basket = @basket()
+  head = @head()
+  (back, front) = (basket.point(-floor_half_width, 0.0), basket.point(floor_half_width, 0.0))
+  [
+    Rail { llama: number, from: back, to: front, radius: 4.0 },
+    Rail {
+      llama: number,
+      from: back,
+      to: basket.point(-rim_half_width, -@stake_height),
+      radius: 3.0,
+    },
+    Rail {
+      llama: number,
+      from: front,
+      to: basket.point(rim_half_width, -@stake_height),
+      radius: 3.0,
+    },
+    Rail { llama: number, from: @shoulder(), to: head, radius: 13.0 },
+    Rail { llama: number, from: head, to: head + xy(18.0, 6.0), radius: 16.0 },
+  ]
+}

@@ -1,0 +1,23 @@
+// What makes one trail different from another.
+import ./llama { Character }
+import ./terrain { Terrain }
+
+pub data Bearer { character: Character, limit: Int }
+
+// The wind is an acceleration to the right, which only a potato in midair feels.
+pub data Wind { steady: F64 = 0.0, gusts: F64 = 0.0 }
+
+pub fn Wind.at(self, seconds: F64) -> F64 {
+  @steady + @gusts * (0.75 * (seconds * 0.7).sin() + 0.25 * (seconds * 1.7).sin())
+}
+
+// The leader starts at x = 0, and has arrived at x = `length`.
+pub data Trail {
+  length: Size,
+  bearers: List<Bearer>,
+  terrain: Terrain,
+
+  // Where the tip of each low branch hangs.
+  branches: List<Size> = [],
+  wind: Wind = Wind {},
+}
