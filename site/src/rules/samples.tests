@@ -1,4 +1,5 @@
 // Things that the tests of several modules start from.
+import ./crossing { Crossing }
 import ./terrain { Terrain }
 import ./trail { Bearer, Trail }
 import ./vector { xy }
@@ -15,4 +16,13 @@ pub fn level_trail() -> Trail {
     ],
     terrain: Terrain { waypoints: [xy(0.0, 0.0)] },
   }
+}
+
+pub fn wait_seconds(edit crossing: Crossing, seconds: F64) {
+  until = crossing.seconds() + seconds
+  while crossing.seconds() < until { _ = crossing.step() }
+}
+
+pub fn loads(crossing: Crossing) -> List<Int> {
+  List.filled_by(crossing.herd.llamas.size, llama => crossing.cargo.manifest.load(llama))
 }

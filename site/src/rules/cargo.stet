@@ -1,0 +1,126 @@
+// The potatoes themselves, together with a manifest that follows where they really are.
+import ./contacts { Rail }
+import ./llama { Llama }
+import ./manifest { Limits, Manifest, PotatoId, potato_count }
+import ./potato { Potato }
+import ./support { Support }
+import ./terrain { Terrain }
+import ./tumble { Solver, step_seconds }
+import ./vector { Vector, xy }
+
+// A potato that's jolted off its pile for less than a fifth of a second is still part of the load.
+const longest_jolt = 24
+
+// The cloth has a hem at each end, which no potato gets past.
+pub data Hems { left: F64, right: F64 }
+
+pub data Surroundings { rails: [Rail], terrain: read Terrain, wind: F64, hems: Hems }
+
+pub type Cargo {
+  pub readonly manifest: Manifest,
+  pub readonly potatoes: List<Potato>,
+  solver: Solver,
+
+  // For how many steps nothing has held each potato up.
+  steps_adrift: List<Int>,
+}
+  claim @potatoes.size == potato_count
+
+// The potatoes start out of everything's way, until each is put somewhere.
+pub fn Cargo.new(take limits: Limits) -> Cargo {
+  Cargo {
+    manifest: Manifest(limits),
+    potatoes: List.filled_by(potato_count, number => Potato {
+      ..Potato(number),
+      layer: :in_fingers,
+    }),
+    solver: Solver(),
+    steps_adrift: List.filled(potato_count, 0),
+  }
+}
+
+pub fn Cargo.put(edit self, id: PotatoId, position: Vector) {
+  edit potato = @potatoes[id]
+  potato.move_to(position, potato.angle)
+  potato.layer = :among_llamas
+}
+
+// Returns true if a potato has just landed.
+pub fn Cargo.step(edit self, around: Surroundings) -> Bool {
+  for id, place in @manifest.places {
+    edit potato = @potatoes[id]
+    if place == :midair { potato.velocity.x += around.wind * step_seconds }
+    if potato.position.x < around.hems.left { potato.velocity.x = max(potato.velocity.x, 20.0) }
+    if potato.position.x > around.hems.right { potato.velocity.x = min(potato.velocity.x, -20.0) }
+  }
+
+  touching = @solver.step(edit @potatoes, around.rails, around.terrain)
+  var has_landed = false
+  for id, found in support.find(touching) {
+    if found is some(holder) {
+      if @manifest.places[id] is :midair | :handled { has_landed = true }
+      @rest_on(id, holder)
+    } else {
+      @steps_adrift[id] += 1
+      if @steps_adrift[id] > longest_jolt { @manifest.record(id, :fell) }
+    }
+  }
+
+  has_landed
+}
+
+fn Cargo.rest_on(edit self, id: PotatoId, holder: Support) {
+  @steps_adrift[id] = 0
+  match holder {
+    :ground => {
+      @manifest.record(id, :hit_ground)
+      @potatoes[id].layer = :beside_path
+    }
+    :llama(number) => if @potatoes[id].layer == :among_llamas {
+      @manifest.record(id, :landed_on(number))
+    }
+  }
+}
+
+pub fn Cargo.pile(self, llama: Int) -> List<PotatoId> {
+  var pile = List<PotatoId>()
+  for id, place in @manifest.places {
+    if place == :on(llama) { pile.push(id) }
+  }
+
+  pile
+}
+
+pub fn Cargo.top_of_pile(self, llama: Int) -> PotatoId? {
+  @pile(llama).min_by(id => @potatoes[id].position.y.ordered_bits())
+}
+
+// Where a potato that's being held ends up if it's lowered from the sky to `wanted`. It stops short
+// if anything is in the way, so that it's never let go inside something else.
+pub fn Cargo.lower(self, id: PotatoId, wanted: Vector, around: Surroundings) -> Vector {
+  var probe = copy @potatoes[id]
+  x = wanted.x.clamp(around.hems.left, around.hems.right)
+  ground_y = around.terrain.ground_y(x)
+  lowest = min(wanted.y, ground_y - probe.reach - 4.0)
+  var y = ground_y - 600.0
+  while y < lowest {
+    probe.move_to(xy(x, y), probe.angle)
+    room = contacts.clearance(probe, @potatoes, around.rails)
+    if room < 1.0 { break }
+    y += room
+  }
+
+  xy(x, min(y, lowest))
+}
+
+// The deepest place in a llama's basket into which a potato that's being held can be lowered.
+pub fn Cargo.hollow(self, id: PotatoId, llama: Llama, around: Surroundings) -> Vector {
+  floor = llama.basket().origin
+  var deepest = @lower(id, floor, around)
+  for offset in [-28.0, 28.0, -19.0, 19.0, -10.0, 10.0] {
+    spot = @lower(id, floor + xy(offset, 0.0), around)
+    if spot.y > deepest.y - 0.5 { deepest = spot }
+  }
+
+  deepest
+}

@@ -1,0 +1,41 @@
+// Works out what is holding each potato up.
+import ./contacts { Contact }
+import ./manifest { potato_count }
+
+pub type Support = llama(Int) | ground
+
+// A potato is held up by the llama or the ground that it touches, or else by whatever holds up the
+// potatoes that it touches. The ground wins a tie.
+pub fn find(touching: [Contact]) -> List<Support?> {
+  var supports: List<Support?> = List.filled(potato_count, none)
+  for contact in touching {
+    match contact.obstacle {
+      :ground => supports[contact.potato] = :ground
+      :llama(number) if supports[contact.potato] is none =>
+        supports[contact.potato] = :llama(number)
+      else => continue
+    }
+  }
+
+  loop {
+    if not spread(edit supports, touching) { return supports }
+  }
+}
+
+// Passes support on between potatoes that touch, and returns false if there was none to pass on.
+fn spread(edit supports: [Support?], touching: [Contact]) -> Bool {
+  var has_spread = false
+  for contact in touching {
+    :potato(other) = contact.obstacle else continue
+    if (supports[contact.potato] is none) == (supports[other] is none) { continue }
+    if supports[other] is none {
+      supports[other] = supports[contact.potato]
+    } else {
+      supports[contact.potato] = supports[other]
+    }
+
+    has_spread = true
+  }
+
+  has_spread
+}
