@@ -45,6 +45,32 @@ pub fn Cargo.put(edit self, id: PotatoId, position: Vector) {
   potato.layer = :among_llamas
 }
 
+pub fn Cargo.pick_up(edit self, id: PotatoId) {
+  @manifest.record(id, :picked_up)
+  @potatoes[id].layer = :in_fingers
+}
+
+// Moves a potato that's being held one step toward `target`, and returns true if it has got there.
+pub fn Cargo.carry(edit self, id: PotatoId, target: Vector, speed: F64) -> Bool {
+  edit potato = @potatoes[id]
+  remaining = potato.position.distance_to(target)
+  reach = speed * step_seconds
+  potato.move_to(potato.position.toward(target, reach / max(remaining, reach)), potato.angle)
+  remaining <= reach
+}
+
+pub fn Cargo.turn(edit self, id: PotatoId, angle: F64) {
+  edit potato = @potatoes[id]
+  potato.move_to(potato.position, potato.angle + angle)
+}
+
+pub fn Cargo.release(edit self, id: PotatoId, velocity: Vector, spin: F64) {
+  edit potato = @potatoes[id]
+  potato.velocity = velocity
+  potato.spin = spin
+  potato.layer = :among_llamas
+}
+
 // Returns true if a potato has just landed.
 pub fn Cargo.step(edit self, around: Surroundings) -> Bool {
   for id, place in @manifest.places {

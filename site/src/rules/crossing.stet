@@ -1,8 +1,9 @@
 // One attempt at one trail.
 import ./cargo { Cargo, Hems, Surroundings }
 import ./contacts { Rail }
+import ./hand { Errand, Hand }
 import ./herd { Herd }
-import ./manifest { herd_limit }
+import ./manifest { PotatoId, herd_limit }
 import ./trail { Trail }
 import ./tumble { step_seconds }
 import ./vector { xy }
@@ -13,6 +14,7 @@ pub type Crossing {
   pub readonly trail: Trail,
   pub readonly herd: Herd,
   pub readonly cargo: Cargo,
+  pub readonly hand: Hand? = none,
   rails: List<Rail>,
   steps: Int = 0,
 }
@@ -50,6 +52,8 @@ pub fn hems_of(trail: Trail) -> Hems {
 
 pub fn Crossing.seconds(self) -> F64 { F64(@steps) * step_seconds }
 
+pub fn Crossing.wind(self) -> F64 { @trail.wind.at(@seconds()) }
+
 pub fn Crossing.step(edit self) -> List<Noise> {
   var noises = List<Noise>()
   @steps += 1
@@ -58,10 +62,40 @@ pub fn Crossing.step(edit self) -> List<Noise> {
   around = Surroundings {
     rails: @rails,
     terrain: @herd.terrain,
-    wind: @trail.wind.at(@seconds()),
+    wind: @wind(),
     hems: hems_of(@trail),
   }
 
+  if @hand is some(hand) and hand.step(edit @cargo, @herd.llamas, around) { @hand = none }
   if @cargo.step(around) { noises.push(:landing) }
   noises
+}
+
+// Does nothing if the hand is full.
+pub fn Crossing.pick_up(edit self, potato: PotatoId, errand: Errand) {
+  if @hand is not none { return }
+  @cargo.pick_up(potato)
+  @hand = Hand { potato, errand }
+}
+
+// Gives a hand that's following the pointer something else to do.
+pub fn Crossing.guide_hand(edit self, errand: Errand) {
+  if edit @hand is some(hand) and hand.errand is :hold_at(_) { hand.errand = errand }
+}
+
+pub fn Crossing.turn_hand(edit self, angle: F64) {
+  if @hand is some(hand) { @cargo.turn(hand.potato, angle) }
+}
+
+// Sends a potato to the llama that has the most room, or the nearest of those.
+pub fn Crossing.reload(edit self, potato: PotatoId) {
+  x = @cargo.potatoes[potato].position.x
+  numbers = List.filled_by(@herd.llamas.size, number => number)
+  roomiest = numbers.min_by(
+    number => (
+      -@cargo.manifest.room(number),
+      (@herd.llamas[number].feet.origin.x - x).abs().ordered_bits(),
+    )
+  )
+  if roomiest is some(number) { @pick_up(potato, :pack_on(number)) }
 }

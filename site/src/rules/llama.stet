@@ -18,8 +18,8 @@ const sitting_drop = 54.0
 pub const half_stance = 44.0
 
 // The basket is a floor and two stakes, which lean outward.
-pub const floor_half_width = 48.0
-pub const rim_half_width = 58.0
+pub const floor_half_width = 51.0
+pub const rim_half_width = 63.0
 
 // A damped spring, which rests at zero.
 pub data Spring { offset: F64 = 0.0, speed: F64 = 0.0 }
@@ -49,7 +49,7 @@ pub data Llama {
 
 // The stakes are cut so that the top of a full load stands just clear of them.
 pub fn Llama.new(character: Character, limit: Int) -> Llama {
-  Llama { character, stake_height: F64(limit) * 10.0 - 4.0 }
+  Llama { character, stake_height: F64(limit) * 10.0 + 14.0 }
 }
 
 pub fn Llama.stand_at(edit self, x: F64, terrain: Terrain) {
@@ -92,7 +92,7 @@ pub fn Llama.basket(self) -> Pose {
 
 pub fn Llama.rim(self) -> Vector { @basket().point(0.0, -@stake_height) }
 
-pub fn Llama.shoulder(self) -> Vector { @body().point(66.0, -4.0) }
+pub fn Llama.shoulder(self) -> Vector { @body().point(70.0, -4.0) }
 
 pub fn Character.neck(self) -> Vector {
   xy(22.0, if @is_tall { -166.0 } else { -108.0 })

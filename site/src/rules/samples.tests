@@ -26,3 +26,10 @@ pub fn wait_seconds(edit crossing: Crossing, seconds: F64) {
 pub fn loads(crossing: Crossing) -> List<Int> {
   List.filled_by(crossing.herd.llamas.size, llama => crossing.cargo.manifest.load(llama))
 }
+
+pub fn with_extra_on(llama: Int, trail: Trail = level_trail()) -> Crossing {
+  var crossing = Crossing(trail)
+  crossing.pick_up(40, :pack_on(llama))
+  wait_seconds(edit crossing, 3.0)
+  crossing
+}

@@ -1,0 +1,32 @@
+// The player's hand, while it's carrying a potato.
+import ./cargo { Cargo, Surroundings }
+import ./llama { Llama }
+import ./manifest { PotatoId }
+import ./vector { Vector, xy }
+
+const dragging_speed = 4000.0
+const packing_speed = 1300.0
+
+// A hand follows the pointer, or goes to where the pointer let go, or finds a hollow by itself.
+pub type Errand = hold_at(Vector) | drop_at(Vector) | pack_on(llama: Int)
+
+pub data Hand { potato: PotatoId, errand: Errand }
+
+// Returns true once it has let go.
+pub fn Hand.step(self, edit cargo: Cargo, llamas: [Llama], around: Surroundings) -> Bool {
+  is_there = match @errand {
+    :hold_at(point) | :drop_at(point) =>
+      cargo.carry(@potato, cargo.lower(@potato, point, around), dragging_speed)
+    :pack_on(number) => {
+      hollow = cargo.hollow(@potato, llamas[number], around)
+
+      // Aiming high while it's far off makes it swoop over the stakes.
+      rise = min((hollow.x - cargo.potatoes[@potato].position.x).abs() * 1.5, 200.0)
+      cargo.carry(@potato, hollow - xy(0.0, rise), packing_speed) and rise < 5.0
+    }
+  }
+
+  if not is_there or @errand is :hold_at(_) { return false }
+  cargo.release(@potato, Vector {}, 0.0)
+  true
+}
