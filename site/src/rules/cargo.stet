@@ -50,6 +50,11 @@ pub fn Cargo.pick_up(edit self, id: PotatoId) {
   @potatoes[id].layer = :in_fingers
 }
 
+pub fn Cargo.flick(edit self, id: PotatoId) {
+  @manifest.record(id, :flicked)
+  @potatoes[id].layer = :in_fingers
+}
+
 // Moves a potato that's being held one step toward `target`, and returns true if it has got there.
 pub fn Cargo.carry(edit self, id: PotatoId, target: Vector, speed: F64) -> Bool {
   edit potato = @potatoes[id]

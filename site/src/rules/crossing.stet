@@ -3,21 +3,41 @@ import ./cargo { Cargo, Hems, Surroundings }
 import ./contacts { Rail }
 import ./hand { Errand, Hand }
 import ./herd { Herd }
+import ./lob { Lob }
 import ./manifest { PotatoId, herd_limit }
 import ./trail { Trail }
 import ./tumble { step_seconds }
-import ./vector { xy }
+import ./vector { Vector, xy }
+
+// A double click would otherwise send two potatoes along the same arc.
+const steps_between_lobs = 60
+
+// The load has to stay put for this long at the end of the trail.
+const steps_to_settle = 120
 
 pub type Noise = landing | bump
+
+// The path that one lob took, up to its first landing.
+pub data Arc { potato: PotatoId, points: List<Vector>, is_complete: Bool = false }
 
 pub type Crossing {
   pub readonly trail: Trail,
   pub readonly herd: Herd,
   pub readonly cargo: Cargo,
   pub readonly hand: Hand? = none,
+  pub readonly arcs: List<Arc> = [],
+
+  // How many potatoes have been moved by hand since the first lob.
+  pub readonly pickups: Int = 0,
+  flick: Lob? = none,
   rails: List<Rail>,
   steps: Int = 0,
+  next_lob_step: Int = 0,
+  steps_settled: Int = 0,
 }
+  claim if @steps_settled > 0 {
+    @herd.march.has_arrived() and @cargo.manifest.is_all_loaded()
+  }
 
 // Forty potatoes come ready packed, and the other one lies on the path ahead.
 pub fn Crossing.new(take trail: Trail) -> Crossing {
@@ -55,6 +75,21 @@ pub fn Crossing.seconds(self) -> F64 { F64(@steps) * step_seconds }
 pub fn Crossing.wind(self) -> F64 { @trail.wind.at(@seconds()) }
 
 pub fn Crossing.step(edit self) -> List<Noise> {
+  spec start = old @herd.march.distance
+  spec places = old @cargo.manifest.places
+  spec limits = old @cargo.manifest.limits
+
+  // The herd moves only under a flying potato, and never away from one that needs reloading.
+  claim if @herd.march.distance != start {
+    places.has(:midair) and not places.has(:spilled) and not places.has(:handled)
+  }
+
+  // No llama is ever made to take a step with more than it agreed to carry.
+  claim if @herd.march.distance != start {
+    every llama in 0..limits.size { places.count(place => place == :on(llama)) <= limits[llama] }
+  }
+
+  proof manifest.walks_only_under_a_potato(@cargo.manifest)
   var noises = List<Noise>()
   @steps += 1
   if @herd.step(@cargo.manifest) { noises.push(:bump) }
@@ -67,13 +102,53 @@ pub fn Crossing.step(edit self) -> List<Noise> {
   }
 
   if @hand is some(hand) and hand.step(edit @cargo, @herd.llamas, around) { @hand = none }
+  if @flick is some(flick) and flick.step(edit @cargo) { @flick = none }
   if @cargo.step(around) { noises.push(:landing) }
+  is_delivered = @herd.march.has_arrived() and @cargo.manifest.is_all_loaded()
+  @steps_settled = if is_delivered { @steps_settled + 1 } else { 0 }
+  @trace_arcs()
   noises
+}
+
+fn Crossing.trace_arcs(edit self) {
+  for edit arc in @arcs {
+    if arc.is_complete { continue }
+    arc.is_complete = @cargo.manifest.places[arc.potato] != :midair
+    if arc.is_complete or @steps % 4 == 0 { arc.points.push(@cargo.potatoes[arc.potato].position) }
+  }
+}
+
+pub fn Crossing.is_finished(self) -> Bool {
+  claim if result {
+    @herd.march.has_arrived() and @cargo.manifest.is_all_loaded()
+  }
+
+  @steps_settled >= steps_to_settle
+}
+
+pub fn Crossing.moves(self) -> Int { @arcs.size + @pickups }
+
+pub fn Crossing.plan(self, potato: PotatoId, aim: Vector) -> Lob? {
+  lob.plan(@cargo, @herd.llamas, potato, aim)
+}
+
+// Returns false if that potato can't be thrown now.
+pub fn Crossing.throw(edit self, potato: PotatoId, aim: Vector) -> Bool {
+  if @flick is not none or @steps < @next_lob_step or @is_finished() { return false }
+  planned = @plan(potato, aim) else return false
+  @steps_settled = 0
+  @cargo.flick(potato)
+  @flick = planned
+  @next_lob_step = @steps + steps_between_lobs
+  @arcs.push(Arc { potato, points: [@cargo.potatoes[potato].position] })
+  true
 }
 
 // Does nothing if the hand is full.
 pub fn Crossing.pick_up(edit self, potato: PotatoId, errand: Errand) {
-  if @hand is not none { return }
+  if @hand is not none or @flick?.potato == potato or @is_finished() { return }
+  if not @arcs.is_empty() { @pickups += 1 }
+  @steps_settled = 0
   @cargo.pick_up(potato)
   @hand = Hand { potato, errand }
 }

@@ -2,7 +2,7 @@
 import ./crossing { Crossing }
 import ./terrain { Terrain }
 import ./trail { Bearer, Trail }
-import ./vector { xy }
+import ./vector { Vector, xy }
 
 // Agnes and Consuelo are the tall ones.
 pub fn level_trail() -> Trail {
@@ -32,4 +32,8 @@ pub fn with_extra_on(llama: Int, trail: Trail = level_trail()) -> Crossing {
   crossing.pick_up(40, :pack_on(llama))
   wait_seconds(edit crossing, 3.0)
   crossing
+}
+
+pub fn throw_from(edit crossing: Crossing, llama: Int, aim: Vector) -> Bool {
+  crossing.throw(crossing.cargo.top_of_pile(llama) else panic("the basket is empty"), aim)
 }
