@@ -1,0 +1,24 @@
+import ./samples { level_trail, wait_seconds, with_extra_on }
+import ./trail { Trail, Wind }
+import ./vector { xy }
+
+test "a lob goes where it was forecast to, even in gusts" {
+  (reach, catcher) = each((130.0, some(0)), (20.0, some(1)), (-200.0, some(3)), (400.0, none))
+  var crossing =
+    with_extra_on(0, trail: Trail { ..level_trail(), wind: Wind { steady: -30.0, gusts: 25.0 } })
+  potato = crossing.cargo.top_of_pile(0) else panic("the basket is empty")
+  aim = xy(reach, -340.0)
+  forecast = of(crossing, crossing.plan(potato, aim) else panic("it's on top"))
+  expect forecast.catcher == catcher
+  expect crossing.throw(potato, aim)
+  while not crossing.arcs[0].is_complete { _ = crossing.step() }
+
+  points = crossing.arcs[0].points
+  for point in points[3..points.size - 3] {
+    expect forecast.path.any(near => near.distance_to(point) < 1.0)
+  }
+
+  expect crossing.herd.leader_x().is_near(forecast.herd.leader_x(), 8.0)
+  expect crossing.cargo.manifest.places[potato]
+    == if catcher is some(llama) { :on(llama) } else { :spilled }
+}
