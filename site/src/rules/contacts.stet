@@ -79,7 +79,16 @@ fn add_ground(
     if gap > within { continue }
     id = contact_id(lump_part(index, i), ground_part)
     point = lump.center - normal * lump.radius
-    found.push(Contact { id, potato: index, obstacle: :ground, point, normal, gap })
+    surface_velocity = xy(0.0, terrain.sinking_speed(lump.center.x))
+    found.push(Contact {
+      id,
+      potato: index,
+      obstacle: :ground,
+      point,
+      normal,
+      gap,
+      surface_velocity,
+    })
   }
 }
 

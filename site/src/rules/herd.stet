@@ -64,15 +64,16 @@ pub fn Herd.step(edit self, manifest: Manifest) -> Bool {
     @change_pace(0.0)
   }
 
-  var has_bumped = false
+  var has_bumped = false, sitters = List<F64>()
   for number, edit llama in @llamas {
     if llama.step(manifest.is_seated(number)) { has_bumped = true }
     if llama.crouch > 0.9 {
       @march.duck(number)
-      @terrain.weigh_down(llama.feet.origin.x, step_seconds)
+      sitters.push(llama.feet.origin.x)
     }
   }
 
+  @terrain.weigh_down(sitters, step_seconds)
   @line_up()
   has_bumped
 }

@@ -49,7 +49,7 @@ pub data Llama {
 
 // The stakes are cut so that the top of a full load stands just clear of them.
 pub fn Llama.new(character: Character, limit: Int) -> Llama {
-  Llama { character, stake_height: F64(limit) * 10.0 + 14.0 }
+  Llama { character, stake_height: F64(limit) * 10.0 + 4.0 }
 }
 
 pub fn Llama.stand_at(edit self, x: F64, terrain: Terrain) {

@@ -48,6 +48,14 @@ pub fn Manifest.first_seated(self) -> Int? {
   none
 }
 
+pub fn Manifest.first_with_room(self) -> Int? {
+  for llama in 0..@limits.size {
+    if @room(llama) > 0 { return llama }
+  }
+
+  none
+}
+
 pub fn Manifest.is_all_loaded(self) -> Bool { @places.all(place => place is :on(_)) }
 
 pub fn Manifest.may_walk(self) -> Bool {

@@ -4,11 +4,11 @@ import ./vector { Vector, ease }
 const bridge_sag = 78.0
 
 // How much of its span a bridge's low point can travel in a second.
-const slack_speed = 0.55
+const slack_speed = 0.4
 
 // `low_point` is where the slack hangs, from 0 at the near end to 1 at the far one. It starts near
-// the far end, which leaves a steep climb out.
-pub data Bridge { from: F64, to: F64, low_point: F64 = 0.8 }
+// the far end, which leaves a steep climb out. `drift` is how fast it's moving.
+pub data Bridge { from: F64, to: F64, low_point: F64 = 0.8, drift: F64 = 0.0 }
 
 // The path runs smoothly through each of `waypoints`, from left to right, and is level beyond them.
 pub data Terrain { waypoints: List<Vector>, bridges: List<Bridge> = [] }
@@ -48,11 +48,21 @@ pub fn Terrain.climb(self, x: F64) -> F64 { (@ground_y(x - 4.0) - @ground_y(x + 
 
 pub fn Terrain.is_bridge(self, x: F64) -> Bool { @bridges.any(bridge => bridge.spans(x)) }
 
-// A llama that sits on a bridge draws the slack toward itself, and the ropes hold it there.
-pub fn Terrain.weigh_down(edit self, x: F64, seconds: F64) {
+// How fast the ground is dropping, which it only does on a bridge that's tilting.
+pub fn Terrain.sinking_speed(self, x: F64) -> F64 {
+  bridge = @bridges.first_where(each => each.spans(x)) else return 0.0
+  moment = 0.001
+  later = Bridge { ..bridge, low_point: bridge.low_point + bridge.drift * moment }
+  (later.sag_at(x) - bridge.sag_at(x)) / moment
+}
+
+// Llamas that sit on a bridge draw the slack toward themselves, and the ropes hold it there.
+pub fn Terrain.weigh_down(edit self, sitters: [F64], seconds: F64) {
   for edit bridge in @bridges {
-    if not bridge.spans(x) { continue }
-    remaining = bridge.share_at(x).clamp(0.25, 0.8) - bridge.low_point
-    bridge.low_point += (remaining * 5.0).clamp(-slack_speed, slack_speed) * seconds
+    pull = sitters
+      .filter(x => bridge.spans(x))
+      .sum(x => bridge.share_at(x).clamp(0.25, 0.8) - bridge.low_point)
+    bridge.drift = (pull * 5.0).clamp(-slack_speed, slack_speed)
+    bridge.low_point += bridge.drift * seconds
   }
 }

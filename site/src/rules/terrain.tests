@@ -18,13 +18,13 @@ test "a bridge meets the land at both ends" {
 test "sitting near the start of a bridge tilts it, and eases the climb out" {
   var terrain = gorge()
   expect terrain.ground_y(740.0).is_near(78.0, 0.01) and terrain.climb(860.0) > 0.6
-  for _ in 0..400 { terrain.weigh_down(340.0, 0.01) }
+  for _ in 0..400 { terrain.weigh_down([340.0], 0.01) }
 
   expect terrain.ground_y(340.0).is_near(78.0, 0.01) and terrain.climb(860.0) < 0.2
 }
 
 test "sitting on the bank leaves the bridge alone" {
   var terrain = gorge()
-  terrain.weigh_down(90.0, 0.1)
+  terrain.weigh_down([90.0], 0.1)
   expect terrain == gorge()
 }

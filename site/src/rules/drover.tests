@@ -1,0 +1,61 @@
+// A player for the tests. It makes only the moves that a person can.
+import ./crossing { Crossing }
+import ./forecast { Forecast }
+import ./manifest { PotatoId }
+import ./samples { wait_seconds }
+import ./vector { Vector, xy }
+
+// Plays until the trail is finished, or gives up after 300 turns.
+pub fn play(edit crossing: Crossing, height: F64) {
+  for _ in 0..300 {
+    while crossing.hand is not none or crossing.cargo.manifest.places.has(:midair) {
+      wait_seconds(edit crossing, 0.1)
+    }
+
+    wait_seconds(edit crossing, 1.2)
+    if crossing.is_finished() { return }
+    take_turn(edit crossing, height)
+  }
+}
+
+fn take_turn(edit crossing: Crossing, height: F64) {
+  if crossing.cargo.manifest.places.find(:spilled) is some(potato) {
+    crossing.reload(potato)
+  } else if not crossing.herd.march.has_arrived() {
+    seated = crossing.cargo.manifest.first_seated() else return
+    potato = crossing.cargo.top_of_pile(seated) else return
+
+    // While one llama is short of a full load, one lob isn't enough to get everybody up.
+    if crossing.cargo.manifest.first_with_room() is not none {
+      crossing.reload(potato)
+    } else {
+      _ = crossing.throw(potato, best_aim(crossing, potato, height))
+    }
+  }
+}
+
+fn look_ahead(crossing: Crossing, potato: PotatoId, aim: Vector) -> Forecast {
+  forecast.of(
+    crossing,
+    crossing.plan(potato, aim) else panic("the top potato can always be thrown"),
+  )
+}
+
+fn best_aim(crossing: Crossing, potato: PotatoId, height: F64) -> Vector {
+  var aim = xy(0.0, -height)
+  target = who_should_sit(look_ahead(crossing, potato, aim), crossing.arcs.size)
+  for _ in 0..4 {
+    ahead = look_ahead(crossing, potato, aim)
+    aim.x += (ahead.herd.llamas[target].rim().x - ahead.path[ahead.path.size - 1].x) / 2.0
+  }
+
+  aim
+}
+
+// That's whoever is at a branch, or else the last llama on a bridge, or else each in turn.
+fn who_should_sit(ahead: Forecast, turn: Int) -> Int {
+  herd = ahead.herd
+  if herd.march.touching().first() is some(snag) { return snag.llama }
+  herd.llamas.find_last_where(llama => herd.terrain.is_bridge(llama.feet.origin.x))
+    else (turn % herd.llamas.size)
+}

@@ -1,0 +1,101 @@
+import ./crossing { Crossing, hems_of }
+import ./drover
+import ./samples { loads, wait_seconds }
+
+test "every trail starts with forty potatoes packed" {
+  trail = Pass.all[each(0..7)].trail()
+  expect loads(Crossing(trail)) == trail.bearers.map(bearer => bearer.limit)
+}
+
+test "every trail can be finished within its par" {
+  set_time_limit(5m)
+  for pass in Pass.all {
+    expect [400.0, 320.0, 360.0].any(height => {
+      var crossing = Crossing(pass.trail())
+      drover.play(edit crossing, height)
+      crossing.is_finished() and crossing.moves() <= pass.par
+    })
+  }
+}
+
+type Blunder =
+  | wild_lob(llama: u8, across: i8, up: u8)
+  | drop(potato: u8, across: i8)
+  | pile_on(potato: u8, llama: u8)
+
+type Blunders = List<Blunder> where it.size <= 12
+
+fn commit(edit crossing: Crossing, blunder: Blunder) {
+  herd_size = crossing.herd.llamas.size
+  match blunder {
+    :wild_lob(llama, across, up) => {
+      thrower = crossing.cargo.manifest.first_seated() else (Int(llama) % herd_size)
+      potato = crossing.cargo.top_of_pile(thrower) else return
+      _ = crossing.throw(potato, xy(F64(across) * 5.0, F64(up) * -2.0))
+    }
+    :drop(potato, across) => crossing.pick_up(
+      potato % 41,
+      :drop_at(xy(crossing.herd.leader_x() + F64(across) * 8.0, -500.0)),
+    )
+    :pile_on(potato, llama) => crossing.pick_up(potato % 41, :pack_on(Int(llama) % herd_size))
+  }
+}
+
+// This goes by positions alone, and so is independent of how the game finds who's carrying what.
+fn expect_every_potato_where_listed(crossing: Crossing) {
+  hems = hems_of(crossing.trail)
+  for id, potato in crossing.cargo.potatoes {
+    height = crossing.herd.terrain.ground_y(potato.position.x) - potato.position.y
+    expect 0.0 < height < 1000.0 and hems.left - 30.0 < potato.position.x < hems.right + 30.0
+    if crossing.cargo.manifest.places[id] is :on(llama) {
+      expect (potato.position.x - crossing.herd.llamas[llama].feet.origin.x).abs()
+        < 130.0 + 0.25 * potato.velocity.length() + potato.reach
+    }
+  }
+}
+
+test "no run of blunders loses a potato, or stops a trail from being finished" (
+  blunders: Blunders,
+) {
+  set_time_limit(5m)
+  var crossing = Crossing(Trail {
+    ..Pass.summit.trail(),
+    length: 500,
+    terrain: land([(0, 0)], bridges: [(-560, 300)]),
+    branches: [340],
+  })
+
+  for blunder in blunders {
+    commit(edit crossing, blunder)
+    for _ in 0..10 {
+      wait_seconds(edit crossing, 0.1)
+      expect_every_potato_where_listed(crossing)
+    }
+  }
+
+  drover.play(edit crossing, 300.0)
+  expect crossing.is_finished()
+}
+
+test "a trail can be finished after every potato has been tipped out" {
+  var crossing = Crossing(Pass.meadow.trail())
+  for potato in 0..41 {
+    crossing.pick_up(potato, :drop_at(xy(260.0, -200.0)))
+    wait_seconds(edit crossing, 0.5)
+  }
+
+  wait_seconds(edit crossing, 1.0)
+  expect crossing.cargo.manifest.count(:spilled) == 41
+  drover.play(edit crossing, 300.0)
+  expect crossing.is_finished()
+}
+
+test "a spilled potato rides on a bridge that's tilting, and doesn't sink through it" {
+  var crossing =
+    Crossing(Trail { ..Pass.summit.trail(), terrain: land([(0, 0)], bridges: [(-560, 300)]) })
+  crossing.pick_up(0, :pack_on(1))
+  for _ in 0..30 {
+    wait_seconds(edit crossing, 0.1)
+    expect_every_potato_where_listed(crossing)
+  }
+}
