@@ -68,16 +68,12 @@ fn crosses(text: Str) -> (List<(Int, Int)>, Int) {
 // Stitches one line, centered under `top`. Each cross is `size` wide, and a letter is seven high.
 pub fn write(edit work: Embroidery, dye: Dye, text: Str, top: Vector, size: F64) {
   (cells, columns) = crosses(text)
-  arm = size * 0.33
+  arm = size * 0.34
   for slant in [arm, -arm] {
-    work.sew(
-      dye,
-      max(size * 0.46, 1.7),
-      cells.map(((column, row)) => {
-        center = top + xy(F64(column) - F64(columns - 1) / 2.0, F64(row) + 0.5) * size
-        Stitch { from: center - xy(arm, slant), to: center + xy(arm, slant) }
-      }),
-    )
+    work.sew(dye, 1.8, cells.map(((column, row)) => {
+      center = top + xy(F64(column) - F64(columns - 1) / 2.0, F64(row) + 0.5) * size
+      Stitch { from: center - xy(arm, slant), to: center + xy(arm, slant) }
+    }))
   }
 }
 

@@ -1,0 +1,58 @@
+// The part of a trail's embroidery that never moves.
+import ../captions
+import ../rules/crossing { hems_of }
+import ../rules/passes { Pass }
+import ../rules/trail { Trail }
+import ../rules/vector { Vector, xy }
+import ./curves { divided }
+import ./dye { Dye }
+import ./embroidery { Embroidery }
+import ./ground
+import ./lettering
+import ./palette
+import ./sky
+
+pub fn of(pass: Pass) -> Embroidery {
+  (trail, colors) = (pass.trail(), palette.of(pass))
+  (terrain, hems) = (trail.terrain, hems_of(trail))
+  texts = captions.mottoes(pass)
+  var work = Embroidery(seed: Int(pass))
+  if pass == :summit {
+    sky.stars(edit work, colors.sun, terrain, hems)
+  } else {
+    clouds(edit work, trail)
+  }
+
+  sky.sun(edit work, colors.sun, motto_place(trail, 0.5, texts.size) + xy(0.0, 130.0))
+  sky.mountains(edit work, colors, terrain, hems)
+  sky.foothills(edit work, colors.hills, terrain, hems)
+  ground.land(edit work, colors, terrain, hems)
+  mottoes(edit work, colors.words, trail, texts)
+  ground.hems(edit work, hems)
+  work
+}
+
+fn clouds(edit work: Embroidery, trail: Trail) {
+  hems = hems_of(trail)
+  for (height, spacing) in [(470.0, 640.0), (820.0, 560.0), (1080.0, 690.0), (1350.0, 610.0)] {
+    for place in divided([xy(hems.left + 150.0, 0.0), xy(hems.right - 150.0, 0.0)], spacing) {
+      center = work.near(xy(place.x, trail.terrain.land_y(place.x) - height), 24.0)
+      sky.cloud(edit work, center)
+    }
+  }
+}
+
+// The first motto is over the herd as it sets out, and the last is over it as it arrives.
+fn motto_place(trail: Trail, number: F64, count: Int) -> Vector {
+  x = (hems_of(trail).left + 300.0) / 2.0 + F64(trail.length) * number / F64(count - 1)
+  xy(x, trail.terrain.land_y(x) - 676.0)
+}
+
+fn mottoes(edit work: Embroidery, dye: Dye, trail: Trail, texts: [Str]) {
+  for i, text in texts {
+    top = motto_place(trail, F64(i), texts.size)
+    for row, line in text.lines() {
+      lettering.write(edit work, dye, line, top + xy(0.0, 54.0 * F64(row)), 5.4)
+    }
+  }
+}

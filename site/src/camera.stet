@@ -1,0 +1,39 @@
+// Which part of the cloth is on the screen.
+import ./art/curves { Bounds }
+import ./rules/crossing { Crossing, hems_of }
+import ./rules/herd { spacing }
+import ./rules/vector { Vector, xy }
+
+// The room below the path, and above the tallest basket's stakes, which fits the highest lob.
+const footroom = 135.0
+const headroom = 610.0
+
+// `scale` is screen pixels to each unit of cloth.
+pub data Camera { area: Bounds, scale: F64 }
+
+// Frames the herd on a screen of this size.
+pub fn Camera.new(crossing: Crossing, screen: Vector) -> Camera {
+  herd = crossing.herd
+  train_length = F64(herd.llamas.size * spacing)
+  least_height = footroom + headroom + (herd.llamas.map(llama => llama.stake_height).max() else 0.0)
+  scale = min(screen.x / max(train_length + 170.0, 860.0), screen.y / least_height)
+  size = screen / scale
+
+  // A wide screen spends most of its spare room on the road ahead.
+  tail = herd.leader_x() - train_length + 130.0
+  hems = hems_of(crossing.trail)
+  (leftmost, rightmost) = (hems.left - 64.0, hems.right + 64.0 - size.x)
+  left = if leftmost > rightmost {
+    (leftmost + rightmost) / 2.0
+  } else {
+    (tail - (size.x - train_length) * 0.35).clamp(leftmost, rightmost)
+  }
+
+  level = herd.llamas.sum(llama => llama.feet.origin.y) / F64(herd.llamas.size)
+  bottom = level + footroom + (size.y - least_height) * 0.4
+  Camera { area: Bounds { left, top: bottom - size.y, right: left + size.x, bottom }, scale }
+}
+
+pub fn Camera.cloth_point(self, on_screen: Vector) -> Vector {
+  xy(@area.left, @area.top) + on_screen / @scale
+}

@@ -1,0 +1,43 @@
+// The canvas, and the loop that moves and draws the game.
+import browser
+import ./art/picture { Picture }
+import ./camera { Camera }
+import ./game
+import ./rules/vector { xy }
+
+// A hidden tab gets no frames, so a long gap counts as a short one.
+const longest_frame_ms = 100.0
+
+var screen = xy(1280.0, 640.0)
+
+fn pixel_ratio() -> F64 { min(window.device_pixel_ratio, 2.0) }
+
+fn fit(canvas: HTMLCanvasElement) {
+  @screen = xy(F64(max(canvas.client_width, 100)), F64(max(canvas.client_height, 100)))
+  (width, height) = ((@screen.x * pixel_ratio()).round(), (@screen.y * pixel_ratio()).round())
+  if F64(canvas.width) != width { canvas.width = width }
+  if F64(canvas.height) != height { canvas.height = height }
+}
+
+fn animate(canvas: HTMLCanvasElement) {
+  pen = canvas.get_context("2d", alpha: false) else return
+  var drawing = Picture(game.pass, pixel_ratio())
+  var last_frame = await Window.next_frame()
+  loop {
+    if drawing.pass != game.pass { drawing = Picture(game.pass, pixel_ratio()) }
+    fit(canvas)
+    drawing.draw(pen, game.attempt, Camera(game.attempt, @screen), pixel_ratio())
+    now = await Window.next_frame()
+    game.advance(min(now - last_frame, longest_frame_ms) / 1000.0)
+    last_frame = now
+  }
+}
+
+pub view Cloth() {
+  <canvas
+    id="cloth"
+    role="img"
+    aria-label="Embroidered llamas, carrying potatoes"
+    on.mount={await animate(element)}
+  ></canvas>
+}
