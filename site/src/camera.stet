@@ -37,3 +37,9 @@ pub fn Camera.new(crossing: Crossing, screen: Vector) -> Camera {
 pub fn Camera.cloth_point(self, on_screen: Vector) -> Vector {
   xy(@area.left, @area.top) + on_screen / @scale
 }
+
+// A potato that's out of view is shown at the nearest edge, so that it's never out of reach.
+pub fn Camera.pinned(self, point: Vector) -> Vector {
+  inside = @area.padded(-30.0)
+  xy(point.x.clamp(inside.left, inside.right), point.y.clamp(inside.top, inside.bottom))
+}

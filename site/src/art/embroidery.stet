@@ -5,8 +5,8 @@ import ../rules/vector { Vector, polar, xy }
 import ./curves { Bounds, divided, spaced }
 import ./dye { Dye }
 
-// No stitch is longer than this, so one that starts further than this from an area can't show in
-// it.
+// No stitch in the scenery is longer than this, so one that starts further than this from an area
+// can't show in it.
 pub const longest_stitch = 60.0
 
 pub data Stitch { from: Vector, to: Vector }

@@ -17,13 +17,13 @@ pub fn of(pass: Pass) -> Embroidery {
   (terrain, hems) = (trail.terrain, hems_of(trail))
   texts = captions.mottoes(pass)
   var work = Embroidery(seed: Int(pass))
+  sky.sun(edit work, colors.sun, motto_place(trail, 0.5, texts.size) + xy(0.0, 130.0))
   if pass == :summit {
     sky.stars(edit work, colors.sun, terrain, hems)
   } else {
     clouds(edit work, trail)
   }
 
-  sky.sun(edit work, colors.sun, motto_place(trail, 0.5, texts.size) + xy(0.0, 130.0))
   sky.mountains(edit work, colors, terrain, hems)
   sky.foothills(edit work, colors.hills, terrain, hems)
   ground.land(edit work, colors, terrain, hems)

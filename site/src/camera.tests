@@ -1,0 +1,13 @@
+import ./rules/passes { Pass }
+
+test "the whole herd and the highest lob are in view, on any screen" {
+  attempt = Crossing(Pass.all[each(0..7)].trail())
+  for screen in [xy(1366.0, 640.0), xy(390.0, 600.0), xy(840.0, 280.0), xy(3400.0, 700.0)] {
+    area = Camera(attempt, screen).area
+    for llama in attempt.herd.llamas {
+      expect area.has(llama.head() + xy(45.0, 0.0))
+        and area.has(llama.feet.origin + xy(-100.0, 50.0))
+      expect area.has(llama.rim() - xy(0.0, 470.0))
+    }
+  }
+}
