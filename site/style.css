@@ -59,3 +59,80 @@ main > header hgroup p {
   font-style: italic;
   white-space: nowrap;
 }
+
+#cloth { cursor: crosshair }
+#cloth.gripping { cursor: grab }
+
+.moves {
+  margin: 0;
+  white-space: nowrap;
+}
+
+progress {
+  width: clamp(3rem, 16vw, 14rem);
+  height: 4px;
+  border-radius: 0;
+  background: rgb(243 232 207 / 0.25);
+  mask: repeating-linear-gradient(90deg, #000 0 10px, transparent 10px 14px);
+}
+
+progress::-webkit-progress-bar { background: none }
+progress::-webkit-progress-value { background: var(--gold) }
+progress::-moz-progress-bar { background: var(--gold) }
+
+main > footer {
+  padding-block: 0.8rem 0.5rem;
+  background-position: 0 4px;
+}
+
+/* The remark has a fixed height, so that the cloth doesn't jump when it changes. */
+[role="status"] {
+  flex: 1;
+  align-content: center;
+  height: 2lh;
+  margin: 0;
+  line-height: 1.25;
+}
+
+[role="status"] b { color: var(--gold) }
+
+.tools {
+  display: flex;
+  align-items: center;
+  gap: 0.5rem;
+}
+
+.tools .segmented {
+  background: rgb(0 0 0 / 0.25);
+}
+
+/* A button is a scrap of felt with a stitched edge. */
+.tools button {
+  position: relative;
+  border: 0;
+  color: var(--wool);
+  background: var(--twill), #5a363a;
+  box-shadow: none;
+}
+
+.tools button::after {
+  content: "";
+  position: absolute;
+  inset: 3px;
+  border: 1px dashed;
+  border-radius: 4px;
+  opacity: 0.45;
+}
+
+.tools button:hover:enabled { filter: brightness(1.15) }
+.tools button:focus-visible { outline: 2px solid var(--gold) }
+
+.tools button[aria-pressed="true"] {
+  color: var(--binding);
+  background: var(--twill), var(--wool);
+}
+
+.tools button.primary {
+  color: var(--binding);
+  background: var(--twill), var(--gold);
+}

@@ -2,7 +2,8 @@ import test_tabs { css, open_tab, wait }
 
 with test_tabs
 
-test "the first trail is worked on oatmeal wool, over green felt" {
+test "page: the first trail is worked on oatmeal wool, over green felt" {
+  set_time_limit(120s)
   tab = open_tab("/")
   wait(100ms)
   height = tab.bounding_box(css("#cloth")).height

@@ -1,4 +1,5 @@
 // The sampler's remarks.
+import ./rules/crossing { Crossing }
 import ./rules/passes { Pass }
 
 // These are stitched into the sky, from the start of the trail to its end.
@@ -10,4 +11,72 @@ pub table mottoes(pass: Pass) -> List<Str> {
   :salt_flats  => ["The others had\nthe day off.", "Twenty each.\nIt was put in writing.", "All this salt,\nand still no supper."]
   :summit      => ["It is dark.\nThey can still count.", "The stars number\nmore than forty.", "The view was\nnot remarked upon."]
   :market_road => ["Derek has\na note from his doctor.", "Patience is a virtue.\nSo is arithmetic.", "Nearly there,\nas far as anyone cares.", "The order\nwas for forty."]
+}
+
+fn name_of(attempt: Crossing, llama: Int) -> Text { attempt.herd.llamas[llama].character.title }
+
+// What the picture shows, for someone who can't see it.
+pub fn roll_call(attempt: Crossing) -> Text {
+  manifest = attempt.cargo.manifest
+  lines = List.filled_by(manifest.limits.size, llama => {
+    posture = if manifest.is_seated(llama) { "sits" } else { "stands" }
+    "{name_of(attempt, llama)} {posture} with {manifest.load(llama)} of {manifest.limits[llama]}."
+  })
+
+  lines.join(" ")
+}
+
+// What's happening, and what to do about it.
+pub data Remark { news: Text, advice: Text = "" }
+
+pub fn remark_on(attempt: Crossing) -> Remark {
+  manifest = attempt.cargo.manifest
+  if manifest.places.has(:handled) {
+    return Remark { news: "A potato in the hand fools nobody.", advice: "It has to go on a llama." }
+  }
+
+  if manifest.places.has(:spilled) { return about_spills(attempt) }
+  if attempt.herd.march.has_arrived() {
+    return Remark { news: "The herd has arrived, and is unmoved." }
+  }
+
+  if about_the_way_ahead(attempt) is some(remark) { return remark }
+  seated = manifest.first_seated()
+    else return Remark { news: "Nobody is carrying it. The herd strolls on." }
+  news = "{name_of(attempt, seated)} has counted {manifest.load(seated)}, and has sat down."
+  if manifest.is_all_loaded() and manifest.first_with_room() is some(other) {
+    return Remark { news, advice: "{name_of(attempt, other)} has room, so fill that basket first." }
+  }
+
+  Remark { news, advice: "Drag up into the sky, and let go to lob a potato." }
+}
+
+fn about_spills(attempt: Crossing) -> Remark {
+  spilled = attempt.cargo.manifest.count(:spilled)
+  if spilled == 1 and attempt.arcs.is_empty() {
+    return Remark { news: "One potato is left over.", advice: "Drag it onto any llama." }
+  }
+
+  Remark {
+    news: "{spilled.with_noun("potato has", "potatoes have")} spilled.",
+    advice: "Nobody moves until the load is back on.",
+  }
+}
+
+fn about_the_way_ahead(attempt: Crossing) -> Remark? {
+  ducking = attempt.herd.march.touching()
+    .first_where(snag => not attempt.cargo.manifest.is_seated(snag.llama))
+  if ducking is some(snag) {
+    name = name_of(attempt, snag.llama)
+    return Remark {
+      news: "{name} has met a branch.",
+      advice: "Land the potato on {name}, who will sit, and so duck it.",
+    }
+  }
+
+  if not attempt.herd.is_toiling_up_a_bridge() { return none }
+  Remark {
+    news: "The bridge is steep, and the going is slow.",
+    advice: "A llama that sits nearer its start will tilt it.",
+  }
 }

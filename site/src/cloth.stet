@@ -1,20 +1,20 @@
 // The canvas, and the loop that moves and draws the game.
 import browser
 import ./art/picture { Picture }
-import ./camera { Camera }
+import ./captions
+import ./controls
 import ./game
 import ./rules/vector { xy }
 
 // A hidden tab gets no frames, so a long gap counts as a short one.
 const longest_frame_ms = 100.0
 
-var screen = xy(1280.0, 640.0)
-
 fn pixel_ratio() -> F64 { min(window.device_pixel_ratio, 2.0) }
 
 fn fit(canvas: HTMLCanvasElement) {
-  @screen = xy(F64(max(canvas.client_width, 100)), F64(max(canvas.client_height, 100)))
-  (width, height) = ((@screen.x * pixel_ratio()).round(), (@screen.y * pixel_ratio()).round())
+  screen = xy(F64(max(canvas.client_width, 100)), F64(max(canvas.client_height, 100)))
+  controls.resize(screen)
+  (width, height) = ((screen.x * pixel_ratio()).round(), (screen.y * pixel_ratio()).round())
   if F64(canvas.width) != width { canvas.width = width }
   if F64(canvas.height) != height { canvas.height = height }
 }
@@ -26,7 +26,7 @@ fn animate(canvas: HTMLCanvasElement) {
   loop {
     if drawing.pass != game.pass { drawing = Picture(game.pass, pixel_ratio()) }
     fit(canvas)
-    drawing.draw(pen, game.attempt, Camera(game.attempt, @screen), pixel_ratio())
+    drawing.draw(pen, game.attempt, controls.framing, pixel_ratio())
     now = await Window.next_frame()
     game.advance(min(now - last_frame, longest_frame_ms) / 1000.0)
     last_frame = now
@@ -37,7 +37,14 @@ pub view Cloth() {
   <canvas
     id="cloth"
     role="img"
-    aria-label="Embroidered llamas, carrying potatoes"
+    aria-label="Embroidered llamas. {captions.roll_call(game.attempt)}"
+    class.gripping={controls.is_gripping}
     on.mount={await animate(element)}
+    on.pointerdown={controls.press(event)}
+    on.pointermove={controls.move(event)}
+    on.pointerup={controls.release(event)}
+    on.pointercancel={controls.interrupt()}
+    on.pointerleave={controls.leave()}
+    on.wheel={game.turn_hand(event.dy / 300.0)}
   ></canvas>
 }

@@ -162,15 +162,18 @@ pub fn Crossing.turn_hand(edit self, angle: F64) {
   if @hand is some(hand) { @cargo.turn(hand.potato, angle) }
 }
 
-// Sends a potato to the llama that has the most room, or the nearest of those.
-pub fn Crossing.reload(edit self, potato: PotatoId) {
+// The llama that has the most room, or of those, the one that's nearest to the potato.
+pub fn Crossing.roomiest(self, potato: PotatoId) -> Int {
   x = @cargo.potatoes[potato].position.x
   numbers = List.filled_by(@herd.llamas.size, number => number)
-  roomiest = numbers.min_by(
-    number => (
-      -@cargo.manifest.room(number),
-      (@herd.llamas[number].feet.origin.x - x).abs().ordered_bits(),
-    )
-  )
-  if roomiest is some(number) { @pick_up(potato, :pack_on(number)) }
+  found = numbers.min_by(number => {
+    distance = (@herd.llamas[number].feet.origin.x - x).abs()
+    (-@cargo.manifest.room(number), distance.ordered_bits())
+  })
+
+  found else panic("every trail has llamas")
+}
+
+pub fn Crossing.reload(edit self, potato: PotatoId) {
+  @pick_up(potato, :pack_on(@roomiest(potato)))
 }

@@ -1,0 +1,153 @@
+// Turns what the pointer does into lobs and restacking.
+import ./camera { Camera }
+import ./game
+import ./rules/lob { Lob }
+import ./rules/manifest { PotatoId, potato_count }
+import ./rules/vector { Vector, xy }
+
+// A press that moves fewer pixels than this is a tap.
+const tap_pixels = 8.0
+
+pub table Tool | label: Str {
+  lob          | "Lob"
+  restack      | "Restack"
+}
+
+// Only the first finger down counts, so a gesture remembers whose it is.
+data Gesture { pointer_id: Int, start: Vector, carried: PotatoId? }
+
+pub var tool = Tool.lob
+var screen = xy(1280.0, 640.0)
+var pointer: Vector? = none
+var gesture: Gesture? = none
+
+// A potato that was picked out to be lobbed, in place of the usual one.
+var chosen: PotatoId? = none
+
+pub live framing = Camera(game.attempt, @screen)
+live pointed_at = @pointer.map(point => @framing.cloth_point(point))
+
+// Unless another was chosen, the next to fly is the top one on a seated llama.
+pub live next_to_fly: PotatoId? = if @chosen is some(potato) and can_fly(potato) {
+  potato
+} else {
+  top_of_seated_pile()
+}
+
+pub live planned_lob: Lob? = plan_lob()
+
+pub live is_gripping =
+  @gesture?.carried is not none or (@gesture is none and potato_to_carry() is not none)
+
+fn can_fly(potato: PotatoId) -> Bool { game.attempt.plan(potato, Vector {}) is not none }
+
+fn top_of_seated_pile() -> PotatoId? {
+  game.attempt.cargo.top_of_pile(try game.attempt.cargo.manifest.first_seated())
+}
+
+// The pointer marks the top of the arc. Bringing it back down to the piles calls the lob off.
+fn aim() -> Vector? {
+  if @tool != :lob or @is_gripping { return none }
+  offset = (try @pointed_at) - (try game.attempt.plan(try @next_to_fly, Vector {})).from
+  if offset.y < -20.0 { offset } else { none }
+}
+
+fn plan_lob() -> Lob? { game.attempt.plan(try @next_to_fly, try aim()) }
+
+fn nearest_potato(is_wanted: fn(PotatoId) -> Bool) -> PotatoId? {
+  point = try @pointed_at
+  var nearest: PotatoId? = none, reach = max(36.0, 26.0 / @framing.scale)
+  for id in 0..potato_count {
+    distance = @framing.pinned(game.attempt.cargo.potatoes[id].position).distance_to(point)
+    if distance < reach and is_wanted(id) {
+      nearest = id
+      reach = distance
+    }
+  }
+
+  nearest
+}
+
+fn potato_to_carry() -> PotatoId? {
+  if game.attempt.hand is not none { return none }
+  nearest_potato(id => match game.attempt.cargo.manifest.places[id] {
+    :spilled => true
+    :on(_) => @tool == :restack
+    :midair | :handled => false
+  })
+}
+
+pub fn press(event: PointerEvent) {
+  if event.button != 0 or @gesture is not none { return }
+  start = xy(event.x, event.y)
+  @pointer = start
+  carried = potato_to_carry()
+  @gesture = Gesture { pointer_id: event.id, start, carried }
+  if carried is some(potato) {
+    game.pick_up(potato, :hold_at(@framing.cloth_point(start)))
+  } else if nearest_potato(can_fly) is some(potato) {
+    @chosen = potato
+  }
+}
+
+pub fn move(event: PointerEvent) {
+  if @gesture is some(gesture) and gesture.pointer_id != event.id { return }
+  point = xy(event.x, event.y)
+  @pointer = point
+  game.guide_hand(:hold_at(@framing.cloth_point(point)))
+}
+
+pub fn release(event: PointerEvent) {
+  ending = @gesture else return
+  if ending.pointer_id != event.id { return }
+  point = xy(event.x, event.y)
+  @pointer = point
+  if ending.carried is none {
+    throw()
+  } else if point.distance_to(ending.start) < tap_pixels {
+    put_away()
+  } else {
+    game.guide_hand(:drop_at(@framing.cloth_point(point)))
+  }
+
+  @gesture = none
+}
+
+pub fn leave() {
+  if @gesture is none { @pointer = none }
+}
+
+// A gesture that's cut short throws nothing and drops nothing.
+pub fn interrupt() {
+  put_away()
+  @gesture = none
+  @pointer = none
+  @chosen = none
+}
+
+// A button that's let go in another window may never be reported.
+task watch_for_blur {
+  loop {
+    await Window.wait_for(["blur"])
+    interrupt()
+  }
+}
+
+fn put_away() {
+  if game.attempt.hand is some(hand) {
+    game.guide_hand(:pack_on(game.attempt.roomiest(hand.potato)))
+  }
+}
+
+fn throw() {
+  potato = @next_to_fly else return
+  game.throw(potato, aim() else return)
+  @chosen = none
+}
+
+pub fn use_tool(next: Tool) {
+  interrupt()
+  @tool = next
+}
+
+pub fn resize(size: Vector) { @screen = size }
