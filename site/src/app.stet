@@ -25,7 +25,7 @@ view Tally() {
   <progress aria-label="Distance covered" max="100" value={@percent}></progress>
   <p class="moves">
     <b>{game.attempt.moves().with_noun("move", "moves")}</b>
-    " of par {game.pass.par}"
+    " · par {game.pass.par}"
   </p>
 }
 

@@ -1,4 +1,6 @@
 import test_tabs { css, open_tab, wait }
+import ./player { Player }
+import ./rules/vector { Vector, xy }
 
 with test_tabs
 
@@ -11,4 +13,27 @@ test "page: the first trail is worked on oatmeal wool, over green felt" {
     (tab.color_at(css("#cloth"), 100.0, 8.0), tab.color_at(css("#cloth"), 900.0, height * 0.89))
   expect sky.r > 210 and sky.r > sky.g > sky.b
   expect earth.g < 120 and earth.g > earth.r
+}
+
+test "page: a lob leaves an arc of red running stitch where it flew" {
+  set_time_limit(120s)
+  you = Player()
+
+  // The spare potato is still on the ground, so neither the herd nor the camera will move.
+  peak = xy(-100.0, -530.0)
+  expect not is_red_near(you, peak)
+  you.drag(xy(0.0, -235.0), peak)
+  wait(2s)
+  expect is_red_near(you, peak) and you.percent() == 0
+}
+
+fn is_red_near(you: Player, point: Vector) -> Bool {
+  for across in -9..=9 by 3 {
+    for down in 1..=5 by 2 {
+      color = you.color(point + xy(F64(across), F64(down)))
+      if color.r > color.g + 70 { return true }
+    }
+  }
+
+  false
 }

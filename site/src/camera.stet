@@ -29,7 +29,7 @@ pub fn Camera.new(crossing: Crossing, screen: Vector) -> Camera {
     (tail - (size.x - train_length) * 0.35).clamp(leftmost, rightmost)
   }
 
-  level = herd.llamas.sum(llama => llama.feet.origin.y) / F64(herd.llamas.size)
+  level = herd.llamas.sum(llama => herd.terrain.land_y(llama.feet.origin.x)) / F64(herd.llamas.size)
   bottom = level + footroom + (size.y - least_height) * 0.4
   Camera { area: Bounds { left, top: bottom - size.y, right: left + size.x, bottom }, scale }
 }

@@ -48,7 +48,7 @@ pub fn remark_on(attempt: Crossing) -> Remark {
     return Remark { news, advice: "{name_of(attempt, other)} has room, so fill that basket first." }
   }
 
-  Remark { news, advice: "Drag up into the sky, and let go to lob a potato." }
+  Remark { news, advice: "Drag into the sky to lob. The bowls mark where the baskets will be." }
 }
 
 fn about_spills(attempt: Crossing) -> Remark {

@@ -1,6 +1,6 @@
 // The canvas, and the loop that moves and draws the game.
 import browser
-import ./art/picture { Picture }
+import ./art/picture { Picture, Scene }
 import ./captions
 import ./controls
 import ./game
@@ -19,6 +19,18 @@ fn fit(canvas: HTMLCanvasElement) {
   if F64(canvas.height) != height { canvas.height = height }
 }
 
+fn draw(edit drawing: Picture, pen: CanvasRenderingContext2D) {
+  attempt = game.attempt
+  scene = Scene {
+    crossing: attempt,
+    camera: controls.framing,
+    next_to_fly: controls.next_to_fly,
+    planned_lob: controls.planned_lob,
+  }
+
+  drawing.draw(pen, scene, pixel_ratio())
+}
+
 fn animate(canvas: HTMLCanvasElement) {
   pen = canvas.get_context("2d", alpha: false) else return
   var drawing = Picture(game.pass, pixel_ratio())
@@ -26,7 +38,7 @@ fn animate(canvas: HTMLCanvasElement) {
   loop {
     if drawing.pass != game.pass { drawing = Picture(game.pass, pixel_ratio()) }
     fit(canvas)
-    drawing.draw(pen, game.attempt, controls.framing, pixel_ratio())
+    draw(edit drawing, pen)
     now = await Window.next_frame()
     game.advance(min(now - last_frame, longest_frame_ms) / 1000.0)
     last_frame = now

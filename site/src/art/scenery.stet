@@ -34,7 +34,7 @@ pub fn of(pass: Pass) -> Embroidery {
 
 fn clouds(edit work: Embroidery, trail: Trail) {
   hems = hems_of(trail)
-  for (height, spacing) in [(470.0, 640.0), (820.0, 560.0), (1080.0, 690.0), (1350.0, 610.0)] {
+  for (height, spacing) in [(450.0, 640.0), (820.0, 560.0), (1080.0, 690.0), (1350.0, 610.0)] {
     for place in divided([xy(hems.left + 150.0, 0.0), xy(hems.right - 150.0, 0.0)], spacing) {
       center = work.near(xy(place.x, trail.terrain.land_y(place.x) - height), 24.0)
       sky.cloud(edit work, center)
@@ -45,7 +45,8 @@ fn clouds(edit work: Embroidery, trail: Trail) {
 // The first motto is over the herd as it sets out, and the last is over it as it arrives.
 fn motto_place(trail: Trail, number: F64, count: Int) -> Vector {
   x = (hems_of(trail).left + 300.0) / 2.0 + F64(trail.length) * number / F64(count - 1)
-  xy(x, trail.terrain.land_y(x) - 676.0)
+  level = [-300.0, 0.0, 300.0].sum(offset => trail.terrain.land_y(x + offset)) / 3.0
+  xy(x, level - 660.0)
 }
 
 fn mottoes(edit work: Embroidery, dye: Dye, trail: Trail, texts: [Str]) {
