@@ -3,37 +3,83 @@ import browser
 import ../camera { Camera }
 import ../rules/crossing { Crossing }
 import ../rules/forecast
+import ../rules/llama { Spring }
 import ../rules/lob { Lob }
 import ../rules/passes { Pass }
+import ../rules/tumble { step_seconds }
 import ./backdrop { Backdrop }
+import ./curves { Bounds }
 import ./dye { cochineal, cream }
 import ./embroidery { Embroidery }
 import ./figures { Figures }
 import ./marks
 import ./needle { Pen }
+import ./obstacles
+import ./palette
 
 pub data Scene { crossing: read Crossing, camera: Camera, next_to_fly: Int?, planned_lob: Lob? }
 
 // What's kept from one frame of a trail to the next.
-pub type Picture { pub readonly pass: Pass, backdrop: Backdrop, figures: Figures? = none }
+pub type Picture {
+  pub readonly pass: Pass,
+  backdrop: Backdrop,
+  figures: Figures? = none,
+
+  // How far each branch is bent, as of `seconds` into the crossing.
+  branches: List<Spring>,
+  seconds: F64 = 0.0,
+}
 
 pub fn Picture.new(pass: Pass, pixel_ratio: F64) -> Picture {
-  Picture { pass, backdrop: Backdrop(pass, pixel_ratio) }
+  Picture {
+    pass,
+    backdrop: Backdrop(pass, pixel_ratio),
+    branches: pass.trail().branches.map(_ => Spring {}),
+  }
 }
 
 pub fn Picture.draw(edit self, pen: Pen, scene: Scene, pixel_ratio: F64) {
   (crossing, area) = (scene.crossing, scene.camera.area)
   zoom = scene.camera.scale * pixel_ratio
   @backdrop.show(pen, (area.left * zoom).round(), (area.top * zoom).round(), zoom)
-  needle.paint(pen, behind_the_herd(crossing), area)
+  @swing_branches(crossing)
+  needle.paint(pen, @weather(crossing, area), area)
+  needle.paint(pen, @behind_the_herd(crossing), area)
   if @figures?.zoom != zoom { @figures = Figures(crossing, zoom) }
   if edit @figures is some(cast) { cast.draw(pen, crossing, scene.camera) }
   needle.paint(pen, guides(@pass, scene), area)
 }
 
-fn behind_the_herd(crossing: Crossing) -> Embroidery {
+// A branch follows the llama that's pushing it, and whips back when that one ducks.
+fn Picture.swing_branches(edit self, crossing: Crossing) {
+  steps = ((crossing.seconds() - @seconds) / step_seconds).round().to_int_clamped(0, 30)
+  @seconds = crossing.seconds()
+  for number, edit bend in @branches {
+    push = obstacles.push_on(number, crossing.herd.march)
+    for _ in 0..steps { bend.step(9.0, 0.2) }
+
+    if push > 0.0 { bend = Spring { offset: push } }
+  }
+}
+
+fn Picture.behind_the_herd(self, crossing: Crossing) -> Embroidery {
+  terrain = crossing.herd.terrain
   var work = Embroidery()
   marks.arcs(edit work, crossing.arcs)
+  for span in terrain.bridges { obstacles.bridge(edit work, span, terrain) }
+
+  for number, x in crossing.trail.branches {
+    obstacles.branch(edit work, terrain.land_at(F64(x)), @branches[number].offset)
+  }
+
+  work
+}
+
+fn Picture.weather(self, crossing: Crossing, area: Bounds) -> Embroidery {
+  var work = Embroidery()
+  colors = palette.of(@pass)
+  dye = colors.words.mixed(colors.cloth, 0.4)
+  obstacles.wind(edit work, dye, crossing.trail.wind, crossing.seconds(), area)
   work
 }
 

@@ -7,7 +7,7 @@ import ./dye { Dye }
 import ./embroidery { Embroidery }
 
 const skins = [
-  Dye(0xc8934e), Dye(0xe0b45f), Dye(0xa9693a), Dye(0xb9564c), Dye(0xd3a263), Dye(0x7d4a78),
+  Dye(0xc8934e), Dye(0x7d4a78), Dye(0xa9693a), Dye(0xb9564c), Dye(0xd3a263), Dye(0xe0b45f),
   Dye(0xb98045),
 ]
 

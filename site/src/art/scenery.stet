@@ -5,9 +5,10 @@ import ../rules/passes { Pass }
 import ../rules/trail { Trail }
 import ../rules/vector { Vector, xy }
 import ./curves { divided }
-import ./dye { Dye }
+import ./dye { Dye, cochineal, leaf, teal }
 import ./embroidery { Embroidery }
 import ./ground
+import ./landmarks
 import ./lettering
 import ./palette
 import ./sky
@@ -26,10 +27,34 @@ pub fn of(pass: Pass) -> Embroidery {
 
   sky.mountains(edit work, colors, terrain, hems)
   sky.foothills(edit work, colors.hills, terrain, hems)
+  wayside(edit work, pass)
   ground.land(edit work, colors, terrain, hems)
   mottoes(edit work, colors.words, trail, texts)
   ground.hems(edit work, hems)
   work
+}
+
+fn wayside(edit work: Embroidery, pass: Pass) {
+  trail = pass.trail()
+  (terrain, hems) = (trail.terrain, hems_of(trail))
+  green = leaf.mixed(palette.of(pass).earth, 0.35)
+  for place in divided([xy(hems.left + 100.0, 0.0), xy(hems.right - 90.0, 0.0)], 170.0) {
+    x = place.x + work.between(-40.0, 40.0)
+    root = xy(x, sky.brow_y(terrain, x) + 14.0)
+    if (pass == :meadow and x < -800.0) or (pass == :market_road and x > 2500.0) {
+      door = work.pick([teal, cochineal])
+      landmarks.cottage(edit work, door, root)
+    } else if pass == :low_wood {
+      landmarks.sapling(edit work, green, root)
+    } else if pass != :summit and x > 150.0 and work.between(0.0, 1.0) < 0.4 {
+      landmarks.cactus(edit work, green, root)
+    }
+  }
+
+  for x in trail.branches { landmarks.tree(edit work, terrain.land_at(F64(x))) }
+
+  end = F64(trail.length)
+  landmarks.finish(edit work, terrain.land_at(end + 150.0), terrain.land_at(end + 370.0))
 }
 
 fn clouds(edit work: Embroidery, trail: Trail) {

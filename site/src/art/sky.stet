@@ -78,12 +78,13 @@ fn crooked(edit work: Embroidery, from: Vector, to: Vector, wobble: F64) -> List
   line + [to]
 }
 
+pub fn brow_y(terrain: Terrain, x: F64) -> F64 {
+  terrain.land_y(x) - 150.0 + 38.0 * (x / 210.0).sin() + 18.0 * (x / 87.0).sin()
+}
+
 // The foothills are terraced with rows of running stitch.
 pub fn foothills(edit work: Embroidery, dye: Dye, terrain: Terrain, hems: Hems) {
-  brow = graph(hems.left - 20.0, hems.right + 20.0, x => {
-    terrain.land_y(x) - 150.0 + 38.0 * (x / 210.0).sin() + 18.0 * (x / 87.0).sin()
-  })
-
+  brow = graph(hems.left - 20.0, hems.right + 20.0, x => brow_y(terrain, x))
   work.felt(dye, brow + [xy(hems.right + 20.0, 600.0), xy(hems.left - 20.0, 600.0)])
   work.line(:blanket, dye.darker(0.18), 2.6, brow, pitch: 13.0)
   for row in 1..=11 {

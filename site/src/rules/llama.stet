@@ -24,7 +24,7 @@ pub const rim_half_width = 63.0
 // A damped spring, which rests at zero.
 pub data Spring { offset: F64 = 0.0, speed: F64 = 0.0 }
 
-fn Spring.step(edit self, frequency: F64, damping: F64) {
+pub fn Spring.step(edit self, frequency: F64, damping: F64) {
   @speed -= frequency * (frequency * @offset + 2.0 * damping * @speed) * step_seconds
   @offset += @speed * step_seconds
 }

@@ -1,5 +1,5 @@
 // The lie of the land, and the rope bridges that cross its gaps.
-import ./vector { Vector, ease }
+import ./vector { Vector, ease, xy }
 
 const bridge_sag = 78.0
 
@@ -34,6 +34,8 @@ pub fn Terrain.land_y(self, x: F64) -> F64 {
   right = @waypoints.get(next) else return left.y
   left.y + (right.y - left.y) * ease((x - left.x) / (right.x - left.x))
 }
+
+pub fn Terrain.land_at(self, x: F64) -> Vector { xy(x, @land_y(x)) }
 
 // The height of whatever is underfoot.
 pub fn Terrain.ground_y(self, x: F64) -> F64 {

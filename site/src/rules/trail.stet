@@ -11,6 +11,12 @@ pub fn Wind.at(self, seconds: F64) -> F64 {
   @steady + @gusts * (0.75 * (seconds * 0.7).sin() + 0.25 * (seconds * 1.7).sin())
 }
 
+// The sum of `at` over time, which says how far something light has been blown.
+pub fn Wind.run(self, seconds: F64) -> F64 {
+  @steady * seconds
+    - @gusts * (0.75 / 0.7 * (seconds * 0.7).cos() + 0.25 / 1.7 * (seconds * 1.7).cos())
+}
+
 // The leader starts at x = 0, and has arrived at x = `length`.
 pub data Trail {
   length: Size,
