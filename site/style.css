@@ -107,7 +107,7 @@ main > footer {
 }
 
 /* A button is a scrap of felt with a stitched edge. */
-.tools button {
+:is(.tools, dialog footer) button {
   position: relative;
   border: 0;
   color: var(--wool);
@@ -115,7 +115,7 @@ main > footer {
   box-shadow: none;
 }
 
-.tools button::after {
+:is(.tools, dialog footer) button::after {
   content: "";
   position: absolute;
   inset: 3px;
@@ -124,15 +124,108 @@ main > footer {
   opacity: 0.45;
 }
 
-.tools button:hover:enabled { filter: brightness(1.15) }
-.tools button:focus-visible { outline: 2px solid var(--gold) }
+:is(.tools, dialog footer) button:hover:enabled { filter: brightness(1.15) }
+:is(.tools, dialog footer) button:focus-visible { outline: 2px solid var(--gold) }
 
-.tools button[aria-pressed="true"] {
+:is(.tools, dialog footer) button[aria-pressed="true"] {
   color: var(--binding);
   background: var(--twill), var(--wool);
 }
 
-.tools button.primary {
+:is(.tools, dialog footer) button.primary {
   color: var(--binding);
   background: var(--twill), var(--gold);
+}
+
+dialog {
+  width: min(34rem, 100vw - 1rem);
+  max-width: none;
+  padding: 1.6rem 1.7rem;
+  border: 0;
+  outline: 2px dashed #a82a36;
+  outline-offset: -11px;
+  color: var(--binding);
+  background: var(--twill), var(--wool);
+}
+
+dialog::backdrop {
+  background: rgb(40 20 22 / 0.6);
+  backdrop-filter: none;
+}
+
+dialog h2 {
+  color: #a82a36;
+  font-size: 1.6rem;
+  font-variant: small-caps;
+  letter-spacing: 0.04em;
+  text-align: center;
+}
+
+dialog footer {
+  display: flex;
+  flex-wrap: wrap;
+  justify-content: center;
+  gap: 0.5rem;
+}
+
+dialog small {
+  display: block;
+  color: #6b4c45;
+}
+
+.trails {
+  padding: 0;
+  list-style: none;
+}
+
+.trails button {
+  display: grid;
+  grid-template-columns: auto 1fr auto;
+  align-items: center;
+  gap: 0.8rem;
+  width: 100%;
+  padding: 0.35rem 0.5rem;
+  text-align: start;
+}
+
+.trails button:hover,
+.trails [aria-current="true"] {
+  background: rgb(238 171 42 / 0.25);
+}
+
+.trails .swatch {
+  width: 60px;
+  height: 42px;
+  outline: 1px dashed var(--binding);
+}
+
+.best { text-align: end }
+
+.rosettes {
+  display: inline-flex;
+  color: rgb(58 34 38 / 0.25);
+}
+
+.rosettes .earned { color: #c22f3d }
+.rosettes .earned svg { fill: var(--gold) }
+
+.arrival {
+  width: min(78rem, 100vw - 1rem);
+  text-align: center;
+}
+
+.arrival .rosettes { justify-content: center }
+
+.arrival .rosettes svg {
+  width: 2.4rem;
+  height: 2.4rem;
+}
+
+.arrival p { margin-block: -0.3rem }
+
+#sampler {
+  max-width: 100%;
+  max-height: max(100dvh - 22rem, 8rem);
+  margin-inline: auto;
+  box-shadow: 0 2px 6px rgb(40 20 10 / 0.4);
 }

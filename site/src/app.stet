@@ -1,9 +1,14 @@
 // One Potato Too Many: a game in which the llamas walk only while the extra potato is in the air.
 import icons { Icon }
+import widgets/tooltips
+import ./arrival { Arrival, Onward }
 import ./captions
 import ./cloth { Cloth }
 import ./controls { Tool }
 import ./game
+import ./trail_list { TrailList }
+
+var is_choosing_trail = false
 
 view Page() {
   <main class="light">
@@ -13,9 +18,24 @@ view Page() {
         <p>{game.pass.title}</p>
       </hgroup>
       <Tally/>
+      <div class="tools">
+        <button on.click={@is_choosing_trail = true}>
+          <Icon name={icons.mountain_snow}/>"Trails"
+        </button>
+        <button
+          class="icon"
+          aria-label="Start over"
+          data-tip="Start over"
+          on.click={controls.set_out(game.pass)}
+        >
+          <Icon name={icons.rotate_ccw}/>
+        </button>
+      </div>
     </header>
     <Cloth/>
-    <Workbench/>
+    if game.attempt.is_finished() { <Finished/> } else { <Workbench/> }
+    if @is_choosing_trail { <TrailList on.close={@is_choosing_trail = false}/> }
+    <tooltips.Tooltips/>
   </main>
 }
 
@@ -56,4 +76,19 @@ view Workbench() {
       </div>
     </div>
   </footer>
+}
+
+view Finished() {
+  var shows_sampler = true
+
+  <footer>
+    <p role="status"><b>"All forty-one have been delivered."</b></p>
+    if not @shows_sampler {
+      <div class="tools">
+        <button on.click={@shows_sampler = true}>"See the sampler"</button>
+        <Onward/>
+      </div>
+    }
+  </footer>
+  if @shows_sampler { <Arrival on.close={@shows_sampler = false}/> }
 }

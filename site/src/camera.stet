@@ -8,6 +8,8 @@ import ./rules/vector { Vector, xy }
 const footroom = 135.0
 const headroom = 610.0
 
+const hem_width = 64.0
+
 // `scale` is screen pixels to each unit of cloth.
 pub data Camera { area: Bounds, scale: F64 }
 
@@ -22,7 +24,7 @@ pub fn Camera.new(crossing: Crossing, screen: Vector) -> Camera {
   // A wide screen spends most of its spare room on the road ahead.
   tail = herd.leader_x() - train_length + 130.0
   hems = hems_of(crossing.trail)
-  (leftmost, rightmost) = (hems.left - 64.0, hems.right + 64.0 - size.x)
+  (leftmost, rightmost) = (hems.left - hem_width, hems.right + hem_width - size.x)
   left = if leftmost > rightmost {
     (leftmost + rightmost) / 2.0
   } else {
@@ -32,6 +34,19 @@ pub fn Camera.new(crossing: Crossing, screen: Vector) -> Camera {
   level = herd.llamas.sum(llama => herd.terrain.land_y(llama.feet.origin.x)) / F64(herd.llamas.size)
   bottom = level + footroom + (size.y - least_height) * 0.4
   Camera { area: Bounds { left, top: bottom - size.y, right: left + size.x, bottom }, scale }
+}
+
+pub fn Camera.whole_cloth(crossing: Crossing) -> Camera {
+  hems = hems_of(crossing.trail)
+  path = Bounds.around(crossing.trail.terrain.waypoints)
+  area = Bounds {
+    left: hems.left - hem_width,
+    top: path.top - 760.0,
+    right: hems.right + hem_width,
+    bottom: path.bottom + footroom + 30.0,
+  }
+
+  Camera { area, scale: 0.8 }
 }
 
 pub fn Camera.cloth_point(self, on_screen: Vector) -> Vector {

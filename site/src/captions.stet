@@ -13,6 +13,23 @@ pub table mottoes(pass: Pass) -> List<Str> {
   :market_road => ["Derek has\na note from his doctor.", "Patience is a virtue.\nSo is arithmetic.", "Nearly there,\nas far as anyone cares.", "The order\nwas for forty."]
 }
 
+pub table blurb(pass: Pass) -> Str {
+  :meadow      => "Four llamas, and no excuses."
+  :windy_gap   => "A headwind, with gusts."
+  :low_wood    => "Two branches, and two tall llamas."
+  :gorge       => "A rope bridge. The chalk begins to run out."
+  :salt_flats  => "Two llamas, and two towers."
+  :summit      => "Uphill, in a wind that can't decide."
+  :market_road => "All of the above, and Derek."
+}
+
+pub table verdict(pass: Pass, rosettes: Int) -> Str {
+  :market_road | _ => "The market took forty. You may carry the other one home."
+  _            | 3 => "The llamas are beside themselves."
+  _            | 2 => "The llamas have seen worse, and looked the same."
+  _            | _ => "The potatoes will be sold as mashed."
+}
+
 fn name_of(attempt: Crossing, llama: Int) -> Text { attempt.herd.llamas[llama].character.title }
 
 // What the picture shows, for someone who can't see it.

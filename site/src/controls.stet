@@ -3,6 +3,7 @@ import ./camera { Camera }
 import ./game
 import ./rules/lob { Lob }
 import ./rules/manifest { PotatoId, potato_count }
+import ./rules/passes { Pass }
 import ./rules/vector { Vector, xy }
 
 // A press that moves fewer pixels than this is a tap.
@@ -148,6 +149,11 @@ fn throw() {
 pub fn use_tool(next: Tool) {
   interrupt()
   @tool = next
+}
+
+pub fn set_out(pass: Pass) {
+  use_tool(:lob)
+  game.start(pass)
 }
 
 pub fn resize(size: Vector) { @screen = size }

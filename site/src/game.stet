@@ -1,20 +1,32 @@
 // The crossing that's being played.
+import storage
 import ./rules/crossing { Crossing }
 import ./rules/hand { Errand }
+import ./rules/logbook { Logbook }
 import ./rules/manifest { PotatoId }
 import ./rules/passes { Pass }
 import ./rules/tumble { step_seconds }
 import ./rules/vector { Vector }
 
-pub var pass = Pass.meadow
-pub var attempt = Crossing(Pass.meadow.trail())
+live saved = storage.slot("logbook", Logbook {})
+pub live records = @saved.value
+
+pub var pass = @records.first_uncrossed()
+pub var attempt = Crossing(@pass.trail())
 
 // The rules move in steps of one size, so the rest of a frame's time waits for the next frame.
 var seconds_owed = 0.0
 
 var is_reloading = false
 
+pub fn start(next: Pass) {
+  @pass = next
+  @attempt = Crossing(next.trail())
+  @is_reloading = false
+}
+
 pub fn advance(seconds: F64) {
+  if @attempt.is_finished() { return }
   @seconds_owed += seconds
   while @seconds_owed >= step_seconds {
     @seconds_owed -= step_seconds
@@ -22,7 +34,10 @@ pub fn advance(seconds: F64) {
   }
 
   if @is_reloading { reload_next() }
+  if @attempt.is_finished() { log_crossing(@pass, @attempt.moves()) }
 }
+
+fn log_crossing(crossed: Pass, moves: Int) { @saved.change(it => it.enter(crossed, moves)) }
 
 // Has the hand fetch the spilled potatoes, one after another.
 pub fn reload_all() { @is_reloading = true }

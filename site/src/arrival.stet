@@ -1,0 +1,65 @@
+// The end of a trail, where the whole cloth is unrolled with every lob stitched on it.
+import browser
+import icons { Icon }
+import widgets/dialog
+import ./art/picture { Picture, Scene }
+import ./camera { Camera }
+import ./captions
+import ./controls
+import ./game
+import ./rules/logbook
+import ./trail_list { Rosettes }
+
+fn unroll(canvas: HTMLCanvasElement) {
+  attempt = game.attempt
+  whole = Camera.whole_cloth(attempt)
+  canvas.width = (whole.area.width() * whole.scale).round()
+  canvas.height = (whole.area.height() * whole.scale).round()
+  pen = canvas.get_context("2d") else return
+  var drawing = Picture(game.pass, 1.0)
+  drawing.draw(
+    pen,
+    Scene { crossing: attempt, camera: whole, next_to_fly: none, planned_lob: none },
+    1.0,
+  )
+}
+
+action save_sampler() {
+  skip if running
+
+  name = "{game.pass.title}.png"
+  canvas = document.element("canvas#sampler")
+  image = await canvas.blob("image/png") else return
+  Files.download(File([image], name))
+}
+
+pub view Arrival(on.close) {
+  live moves = game.attempt.moves()
+
+  <dialog.Dialog class="arrival" aria-label="The end of the trail" on.close={on.close()}>
+    <h2>"{game.pass.title}, Crossed"</h2>
+    <canvas
+      id="sampler"
+      role="img"
+      aria-label="The whole trail, with every lob"
+      on.mount={unroll(element)}
+    ></canvas>
+    <Rosettes moves={@moves} par={game.pass.par}/>
+    <p class="score">
+      "{@moves.with_noun("move", "moves")}, against a par of {game.pass.par}: "
+      "{game.attempt.arcs.size.with_noun("lob", "lobs")}, and {game.attempt.pickups} by hand."
+    </p>
+    <p><i>{captions.verdict(game.pass, logbook.rosettes(@moves, game.pass.par))}</i></p>
+    <footer>
+      <button on.click={save_sampler()}><Icon name={icons.download}/>"Keep the sampler"</button>
+      <button on.click={controls.set_out(game.pass)}>"Cross again"</button>
+      <Onward/>
+    </footer>
+  </dialog.Dialog>
+}
+
+pub view Onward() {
+  <button class="primary" autofocus on.click={controls.set_out(game.pass.next() else :meadow)}>
+    if game.pass.next() is none { "Back to the farm" } else { "Next trail" }
+  </button>
+}
