@@ -113,6 +113,9 @@ fn Cargo.rest_on(edit self, id: PotatoId, holder: Support) {
   }
 }
 
+// A gentle sway counts as rest.
+pub fn Cargo.is_at_rest(self) -> Bool { @potatoes.all(potato => potato.velocity.length() < 45.0) }
+
 pub fn Cargo.pile(self, llama: Int) -> List<PotatoId> {
   var pile = List<PotatoId>()
   for id, place in @manifest.places {

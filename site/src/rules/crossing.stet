@@ -13,7 +13,7 @@ import ./vector { Vector, xy }
 const steps_between_lobs = 60
 
 // The load has to stay put for this long at the end of the trail.
-const steps_to_settle = 120
+const steps_to_settle = 75
 
 pub type Noise = landing | bump
 
@@ -104,7 +104,8 @@ pub fn Crossing.step(edit self) -> List<Noise> {
   if @hand is some(hand) and hand.step(edit @cargo, @herd.llamas, around) { @hand = none }
   if @flick is some(flick) and flick.step(edit @cargo) { @flick = none }
   if @cargo.step(around) { noises.push(:landing) }
-  is_delivered = @herd.march.has_arrived() and @cargo.manifest.is_all_loaded()
+  is_delivered =
+    @herd.march.has_arrived() and @cargo.manifest.is_all_loaded() and @cargo.is_at_rest()
   @steps_settled = if is_delivered { @steps_settled + 1 } else { 0 }
   @trace_arcs()
   noises

@@ -59,12 +59,17 @@ test "no potato can be thrown off the end of the cloth" {
   expect crossing.cargo.potatoes.all(potato => potato.position.x > -970.0)
 }
 
-test "a trail isn't finished until the last potato is aboard" {
+test "a trail isn't finished until the last potato is aboard and at rest" {
   var crossing = with_extra_on(0, trail: Trail { ..level_trail(), length: 100 })
   expect throw_from(edit crossing, 0, xy(200.0, -300.0))
   wait_seconds(edit crossing, 5.0)
   expect crossing.herd.march.has_arrived() and not crossing.is_finished()
   crossing.reload(crossing.arcs[0].potato)
-  wait_seconds(edit crossing, 3.0)
+  while not crossing.cargo.manifest.is_all_loaded() { _ = crossing.step() }
+
+  // The llama is still going down, and the bump may yet spill something.
+  wait_seconds(edit crossing, 1.1)
+  expect not crossing.is_finished()
+  wait_seconds(edit crossing, 2.0)
   expect crossing.is_finished() and not throw_from(edit crossing, 0, straight_up)
 }
