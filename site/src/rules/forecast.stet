@@ -43,6 +43,11 @@ fn catcher_at(herd: Herd, position: Vector) -> Int? {
 }
 
 fn hits_something(herd: Herd, position: Vector) -> Bool {
+  for number, llama in herd.llamas {
+    // This runs in every frame while the player aims, so it skips llamas that are out of reach.
+    if llama.rim().distance_to(position) > llama.stake_height + 120.0 { continue }
+    if llama.rails(number).any(rail => rail.gap_to(position, potato_radius) < 0.0) { return true }
+  }
+
   position.y + potato_radius > herd.terrain.ground_y(position.x)
-    or herd.rails().any(rail => rail.gap_to(position, potato_radius) < 0.0)
 }
