@@ -25,7 +25,11 @@ main {
   height: 100%;
   touch-action: none;
   user-select: none;
+  outline: none;
+  cursor: crosshair;
 }
+
+#cloth.gripping { cursor: grab }
 
 /* The bars above and below the cloth are its binding, and each is tacked on with gold thread. */
 main > header,
@@ -59,9 +63,6 @@ main > header hgroup p {
   font-style: italic;
   white-space: nowrap;
 }
-
-#cloth { cursor: crosshair }
-#cloth.gripping { cursor: grab }
 
 .moves {
   margin: 0;
@@ -228,4 +229,15 @@ dialog small {
   max-height: max(100dvh - 22rem, 8rem);
   margin-inline: auto;
   box-shadow: 0 2px 6px rgb(40 20 10 / 0.4);
+}
+
+.help { width: min(44rem, 100vw - 1rem) }
+.help h2 { outline: none }
+.help li { margin-block: 0.25rem }
+
+.help .shortcuts {
+  display: grid;
+  grid-template-columns: repeat(3, 1fr);
+  gap: 0 1.5rem;
+  font-size: 0.9rem;
 }

@@ -6,12 +6,15 @@ import ./captions
 import ./cloth { Cloth }
 import ./controls { Tool }
 import ./game
+import ./help { Help }
+import ./keyboard
 import ./trail_list { TrailList }
 
 var is_choosing_trail = false
+var shows_help = false
 
 view Page() {
-  <main class="light">
+  <main class="light" on.keydown={keyboard.press(event, false)}>
     <header>
       <hgroup>
         <h1>"One Potato Too Many"</h1>
@@ -30,11 +33,20 @@ view Page() {
         >
           <Icon name={icons.rotate_ccw}/>
         </button>
+        <button
+          class="icon"
+          aria-label="How to play"
+          data-tip="How to play"
+          on.click={@shows_help = true}
+        >
+          <Icon name={icons.circle_question_mark}/>
+        </button>
       </div>
     </header>
     <Cloth/>
     if game.attempt.is_finished() { <Finished/> } else { <Workbench/> }
     if @is_choosing_trail { <TrailList on.close={@is_choosing_trail = false}/> }
+    if @shows_help { <Help on.close={@shows_help = false}/> }
     <tooltips.Tooltips/>
   </main>
 }

@@ -4,6 +4,7 @@ import ./art/picture { Picture, Scene }
 import ./captions
 import ./controls
 import ./game
+import ./keyboard
 import ./rules/vector { xy }
 
 // A hidden tab gets no frames, so a long gap counts as a short one.
@@ -51,6 +52,9 @@ pub view Cloth() {
     role="img"
     aria-label="Embroidered llamas. {captions.roll_call(game.attempt)}"
     class.gripping={controls.is_gripping}
+    tabindex="0"
+    autofocus
+    on.keydown={keyboard.press(event, true)}
     on.mount={await animate(element)}
     on.pointerdown={controls.press(event)}
     on.pointermove={controls.move(event)}

@@ -1,4 +1,4 @@
-// Turns what the pointer does into lobs and restacking.
+// Turns what the pointer and the keys do into lobs and restacking.
 import ./camera { Camera }
 import ./game
 import ./rules/lob { Lob }
@@ -8,6 +8,8 @@ import ./rules/vector { Vector, xy }
 
 // A press that moves fewer pixels than this is a tap.
 const tap_pixels = 8.0
+
+const straight_up = xy(0.0, -340.0)
 
 pub table Tool | label: Str {
   lob          | "Lob"
@@ -24,6 +26,9 @@ var gesture: Gesture? = none
 
 // A potato that was picked out to be lobbed, in place of the usual one.
 var chosen: PotatoId? = none
+
+// The keys' aim is used until the pointer next moves.
+var key_aim: Vector? = none
 
 pub live framing = Camera(game.attempt, @screen)
 live pointed_at = @pointer.map(point => @framing.cloth_point(point))
@@ -48,6 +53,7 @@ fn top_of_seated_pile() -> PotatoId? {
 
 // The pointer marks the top of the arc. Bringing it back down to the piles calls the lob off.
 fn aim() -> Vector? {
+  if @key_aim is not none { return @key_aim }
   if @tool != :lob or @is_gripping { return none }
   offset = (try @pointed_at) - (try game.attempt.plan(try @next_to_fly, Vector {})).from
   if offset.y < -20.0 { offset } else { none }
@@ -78,10 +84,15 @@ fn potato_to_carry() -> PotatoId? {
   })
 }
 
+fn point_to(point: Vector) {
+  @pointer = point
+  @key_aim = none
+}
+
 pub fn press(event: PointerEvent) {
   if event.button != 0 or @gesture is not none { return }
   start = xy(event.x, event.y)
-  @pointer = start
+  point_to(start)
   carried = potato_to_carry()
   @gesture = Gesture { pointer_id: event.id, start, carried }
   if carried is some(potato) {
@@ -94,7 +105,7 @@ pub fn press(event: PointerEvent) {
 pub fn move(event: PointerEvent) {
   if @gesture is some(gesture) and gesture.pointer_id != event.id { return }
   point = xy(event.x, event.y)
-  @pointer = point
+  point_to(point)
   game.guide_hand(:hold_at(@framing.cloth_point(point)))
 }
 
@@ -102,7 +113,7 @@ pub fn release(event: PointerEvent) {
   ending = @gesture else return
   if ending.pointer_id != event.id { return }
   point = xy(event.x, event.y)
-  @pointer = point
+  point_to(point)
   if ending.carried is none {
     throw()
   } else if point.distance_to(ending.start) < tap_pixels {
@@ -124,6 +135,7 @@ pub fn interrupt() {
   @gesture = none
   @pointer = none
   @chosen = none
+  @key_aim = none
 }
 
 // A button that's let go in another window may never be reported.
@@ -146,6 +158,39 @@ fn throw() {
   @chosen = none
 }
 
+pub fn nudge_aim(by: Vector) {
+  @tool = :lob
+  @key_aim = lob.within_reach((aim() else straight_up) + by)
+}
+
+pub fn throw_by_key() {
+  nudge_aim(Vector {})
+  throw()
+}
+
+fn bearer_of_next() -> Int? {
+  :on(llama) = game.attempt.cargo.manifest.places[try @next_to_fly] else return none
+  llama
+}
+
+pub fn choose_next_pile() {
+  herd_size = game.attempt.herd.llamas.size
+  current = bearer_of_next() else -1
+  for ahead in 1..=herd_size {
+    @chosen = game.attempt.cargo.top_of_pile((current + ahead) % herd_size)
+    if @chosen is not none { return }
+  }
+}
+
+// Moves the potato that would fly next to a neighboring llama, by hand.
+pub fn hand_along(places_back: Int) {
+  potato = @next_to_fly else return
+  llama = (bearer_of_next() else return) + places_back
+  if not (0 <= llama < game.attempt.herd.llamas.size) { return }
+  game.pick_up(potato, :pack_on(llama))
+  @chosen = none
+}
+
 pub fn use_tool(next: Tool) {
   interrupt()
   @tool = next
@@ -154,6 +199,7 @@ pub fn use_tool(next: Tool) {
 pub fn set_out(pass: Pass) {
   use_tool(:lob)
   game.start(pass)
+  Window.focus("cloth")
 }
 
 pub fn resize(size: Vector) { @screen = size }

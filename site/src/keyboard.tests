@@ -1,0 +1,42 @@
+import test_tabs { role, wait }
+import ./player { Player }
+
+with test_tabs
+
+test "page: the keys alone can load, restack, aim and lob" {
+  set_time_limit(120s)
+  you = Player()
+  you.tab.press("r")
+  wait(2s)
+  you.tab.press("d")
+  expect you.news() == "Agnes has counted 11, and has sat down."
+  you.tab.press("a")
+  wait(2s)
+  expect you.news() == "Basil has counted 11, and has sat down."
+
+  // Straight up would reach Consuelo. Nine nudges move the landing back by one more llama.
+  you.tab.key_down("left")
+  for _ in 0..8 { you.tab.key_repeat("left") }
+
+  you.tab.key_up("left")
+  you.tab.press("space")
+  wait(2500ms)
+  expect you.news() == "Derek has counted 11, and has sat down." and you.moves() == "1 move"
+}
+
+test "page: the keys can take from a pile whose llama is standing" {
+  set_time_limit(120s)
+  you = Player()
+  for key in ["s", "s", "d"] { you.tab.press(key) }
+
+  wait(1s)
+  expect you.roll_call().contains("Agnes sits with 11 of 10. Basil stands with 9 of 10.")
+}
+
+test "page: Space on a button presses the button, and lobs nothing" {
+  set_time_limit(120s)
+  you = Player()
+  you.load_up()
+  you.tab.press_in("How to play", "space")
+  expect you.tab.is_visible(role(:dialog, "How to play")) and you.moves() == "0 moves"
+}
