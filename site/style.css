@@ -241,3 +241,65 @@ dialog small {
   gap: 0 1.5rem;
   font-size: 0.9rem;
 }
+
+@media (width < 820px) and (height >= 480px) {
+  main > header,
+  main > footer {
+    flex-wrap: wrap;
+    gap: 0.3rem 0.6rem;
+    padding-inline: 0.7rem;
+    font-size: 0.9rem;
+  }
+
+  main > header hgroup {
+    flex-basis: 100%;
+    justify-content: space-between;
+    gap: 0 0.4rem;
+  }
+
+  h1 { font-size: 1rem }
+  .moves { flex: 1 }
+  .tools { gap: 0.3rem }
+
+  progress {
+    order: 1;
+    width: 100%;
+  }
+
+  main > header {
+    padding-bottom: 0.2rem;
+    background: none;
+  }
+
+  main > footer {
+    justify-content: center;
+    text-align: center;
+  }
+
+  [role="status"] {
+    flex-basis: 100%;
+    height: 3lh;
+  }
+
+  dialog { padding-inline: 1.2rem }
+  .help .shortcuts { grid-template-columns: 1fr }
+}
+
+/* A phone on its side needs all the height it can get for the sky. */
+@media (height < 480px) {
+  main > header,
+  main > footer {
+    gap: 0.6rem;
+    font-size: 0.8rem;
+  }
+
+  main > header { padding-block: 0.15rem 0.5rem }
+  main > footer { padding-block: 0.5rem 0.15rem }
+  h1 { font-size: 0.9rem }
+
+  .tools button {
+    height: 1.8rem;
+    min-height: 0;
+    padding-block: 0;
+  }
+}

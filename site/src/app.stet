@@ -8,6 +8,7 @@ import ./controls { Tool }
 import ./game
 import ./help { Help }
 import ./keyboard
+import ./sound
 import ./trail_list { TrailList }
 
 var is_choosing_trail = false
@@ -21,27 +22,7 @@ view Page() {
         <p>{game.pass.title}</p>
       </hgroup>
       <Tally/>
-      <div class="tools">
-        <button on.click={@is_choosing_trail = true}>
-          <Icon name={icons.mountain_snow}/>"Trails"
-        </button>
-        <button
-          class="icon"
-          aria-label="Start over"
-          data-tip="Start over"
-          on.click={controls.set_out(game.pass)}
-        >
-          <Icon name={icons.rotate_ccw}/>
-        </button>
-        <button
-          class="icon"
-          aria-label="How to play"
-          data-tip="How to play"
-          on.click={@shows_help = true}
-        >
-          <Icon name={icons.circle_question_mark}/>
-        </button>
-      </div>
+      <Menu/>
     </header>
     <Cloth/>
     if game.attempt.is_finished() { <Finished/> } else { <Workbench/> }
@@ -49,6 +30,25 @@ view Page() {
     if @shows_help { <Help on.close={@shows_help = false}/> }
     <tooltips.Tooltips/>
   </main>
+}
+
+view Menu() {
+  <div class="tools">
+    <button on.click={@is_choosing_trail = true}><Icon name={icons.mountain_snow}/>"Trails"</button>
+    <IconButton label="Start over" on.click={controls.set_out(game.pass)}>
+      <Icon name={icons.rotate_ccw}/>
+    </IconButton>
+    <IconButton label="Sound" aria-pressed={sound.is_on} on.click={sound.toggle()}>
+      <Icon name={if sound.is_on { icons.volume_2 } else { icons.volume_x }}/>
+    </IconButton>
+    <IconButton label="How to play" on.click={@shows_help = true}>
+      <Icon name={icons.circle_question_mark}/>
+    </IconButton>
+  </div>
+}
+
+view IconButton(label: Str, children: view(), ...button) {
+  <button class="icon" aria-label={label} data-tip={label} ...>children()</button>
 }
 
 view Tally() {

@@ -37,3 +37,23 @@ fn is_red_near(you: Player, point: Vector) -> Bool {
 
   false
 }
+
+test "page: the sound stays off once it's turned off" {
+  set_time_limit(120s)
+  tab = Player().tab
+  expect tab.attribute("Sound", "aria-pressed") == "true"
+  tab.click("Sound")
+  tab.reload()
+  expect tab.attribute("Sound", "aria-pressed") == "false"
+}
+
+test "page: it fits a phone either way up, and leaves most of the screen to the cloth" {
+  set_time_limit(120s)
+  tab = Player().tab
+  for (width, height) in [(360, 740), (740, 360)] {
+    tab.resize(width, height)
+    wait(200ms)
+    expect not tab.overflows_horizontally(css("html"))
+    expect tab.bounding_box(css("#cloth")).height > 0.66 * F64(height)
+  }
+}

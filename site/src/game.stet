@@ -7,6 +7,7 @@ import ./rules/manifest { PotatoId }
 import ./rules/passes { Pass }
 import ./rules/tumble { step_seconds }
 import ./rules/vector { Vector }
+import ./sound
 
 live saved = storage.slot("logbook", Logbook {})
 pub live records = @saved.value
@@ -27,12 +28,14 @@ pub fn start(next: Pass) {
 
 pub fn advance(seconds: F64) {
   if @attempt.is_finished() { return }
+  start_x = @attempt.herd.leader_x()
   @seconds_owed += seconds
   while @seconds_owed >= step_seconds {
     @seconds_owed -= step_seconds
-    _ = @attempt.step()
+    for noise in @attempt.step() { sound.make(noise) }
   }
 
+  sound.walk(start_x, @attempt.herd.leader_x())
   if @is_reloading { reload_next() }
   if @attempt.is_finished() { log_crossing(@pass, @attempt.moves()) }
 }

@@ -70,19 +70,19 @@ fn flower(edit work: Embroidery, palette: Palette, root: Vector) {
 }
 
 fn gorge(edit work: Embroidery, palette: Palette, bridge: Bridge, level: F64) {
-  rock = palette.hills.mixed(palette.earth, 0.55)
+  rock = palette.earth.darker(0.45)
   water = teal.mixed(palette.earth, 0.25)
   bed = [xy(bridge.to, extent), xy(bridge.from, extent)]
   far_side = graph(bridge.from, bridge.to, x => level + 14.0 + 8.0 * (x / 60.0).sin())
   work.felt(rock, far_side + bed)
-  cliff = far_side + [xy(bridge.to, level + 170.0), xy(bridge.from, level + 170.0)]
-  work.fill(rock.darker(0.12), 2.8, cliff, 1.5, length: 26.0, spread: 4.0)
-  ripple = graph(bridge.from, bridge.to, x => level + 140.0 + 5.0 * (x / 14.0).sin())
+  cliff = far_side + [xy(bridge.to, level + 110.0), xy(bridge.from, level + 110.0)]
+  work.fill(rock.lighter(0.08), 2.8, cliff, 1.5, length: 26.0, spread: 4.0)
+  ripple = graph(bridge.from, bridge.to, x => level + 96.0 + 5.0 * (x / 14.0).sin())
   work.felt(water, ripple + bed)
   for row in 0..40 {
     work.line(
       :stem,
-      water.lighter(if row % 3 == 0 { 0.7 } else { 0.25 }),
+      water.lighter(if row % 3 == 0 { 0.35 } else { 0.1 }),
       2.8,
       placed(ripple, xy(0.0, 15.0 * F64(row))),
     )

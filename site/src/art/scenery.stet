@@ -18,10 +18,12 @@ pub fn of(pass: Pass) -> Embroidery {
   (terrain, hems) = (trail.terrain, hems_of(trail))
   texts = captions.mottoes(pass)
   var work = Embroidery(seed: Int(pass))
-  sky.sun(edit work, colors.sun, motto_place(trail, 0.5, texts.size) + xy(0.0, 130.0))
+  light = motto_place(trail, 0.5, texts.size) + xy(0.0, 130.0)
   if pass == :summit {
     sky.stars(edit work, colors.sun, terrain, hems)
+    sky.moon(edit work, colors.sun, light)
   } else {
+    sky.sun(edit work, colors.sun, light)
     clouds(edit work, trail)
   }
 

@@ -19,6 +19,14 @@ pub fn sun(edit work: Embroidery, dye: Dye, center: Vector) {
   work.burst(dye.lighter(0.3), 3.0, center, 58.0, 70.0, 32)
 }
 
+pub fn moon(edit work: Embroidery, dye: Dye, center: Vector) {
+  (top, bottom) = (center + xy(22.0, -54.0), center + xy(36.0, 46.0))
+  crescent = curves.bow(top, center + xy(-105.0, 12.0), bottom)
+    + curves.bow(bottom, center + xy(-40.0, 4.0), top)
+  work.fill(dye, 3.2, crescent, 0.0, length: 40.0)
+  work.line(:stem, dye.darker(0.15), 2.6, crescent)
+}
+
 pub fn stars(edit work: Embroidery, dye: Dye, terrain: Terrain, hems: Hems) {
   for _ in 0..330 {
     x = work.between(hems.left, hems.right)
