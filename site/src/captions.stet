@@ -17,7 +17,7 @@ pub table blurb(pass: Pass) -> Str {
   :meadow      => "Four llamas, and no excuses."
   :windy_gap   => "A headwind, with gusts."
   :low_wood    => "Two branches, and two tall llamas."
-  :gorge       => "A rope bridge. The chalk begins to run out."
+  :gorge       => "A rope bridge, and fewer dots to aim by."
   :salt_flats  => "Two llamas, and two towers."
   :summit      => "Uphill, in a wind that can't decide."
   :market_road => "All of the above, and Derek."
@@ -57,15 +57,24 @@ pub fn remark_on(attempt: Crossing) -> Remark {
     return Remark { news: "The herd has arrived, and is unmoved." }
   }
 
-  if about_the_way_ahead(attempt) is some(remark) { return remark }
-  seated = manifest.first_seated()
-    else return Remark { news: "Nobody is carrying it. The herd strolls on." }
+  seated = manifest.first_seated() else {
+    return about_the_way_ahead(attempt)
+      else Remark { news: "Nobody is carrying it. The herd strolls on." }
+  }
+
   news = "{name_of(attempt, seated)} has counted {manifest.load(seated)}, and has sat down."
-  if manifest.is_all_loaded() and manifest.first_with_room() is some(other) {
+  if manifest.places.has(:midair) {
+    return Remark { news, advice: "Only a potato off that pile will help." }
+  }
+
+  if manifest.first_with_room() is some(other) {
     return Remark { news, advice: "{name_of(attempt, other)} has room, so fill that basket first." }
   }
 
-  Remark { news, advice: "Drag into the sky to lob. The bowls mark where the baskets will be." }
+  about_the_way_ahead(attempt) else Remark {
+    news,
+    advice: "Drag into the sky to lob. The bowls mark where the baskets will be.",
+  }
 }
 
 fn about_spills(attempt: Crossing) -> Remark {
