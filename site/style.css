@@ -233,6 +233,14 @@ dialog small {
 
 .help { width: min(44rem, 100vw - 1rem) }
 .help h2 { outline: none }
+.help p { color: inherit }
+
+.help kbd {
+  color: #a82a36;
+  font-size: 1rem;
+  font-weight: bold;
+}
+
 .help li { margin-block: 0.25rem }
 
 .help .shortcuts {
@@ -282,7 +290,7 @@ dialog small {
   }
 
   dialog { padding-inline: 1.2rem }
-  .help .shortcuts { grid-template-columns: 1fr }
+  .help .shortcuts { grid-template-columns: 1fr 1fr }
 }
 
 /* A phone on its side needs all the height it can get for the sky. */

@@ -8,6 +8,9 @@ import ./rules/vector { Vector, xy }
 const footroom = 135.0
 const headroom = 610.0
 
+// The room ahead of the herd, where the leader will have got to when a lob comes down.
+const lead = 190.0
+
 const hem_width = 64.0
 
 // `scale` is screen pixels to each unit of cloth.
@@ -18,17 +21,17 @@ pub fn Camera.new(crossing: Crossing, screen: Vector) -> Camera {
   herd = crossing.herd
   train_length = F64(herd.llamas.size * spacing)
   least_height = footroom + headroom + (herd.llamas.map(llama => llama.stake_height).max() else 0.0)
-  scale = min(screen.x / max(train_length + 170.0, 860.0), screen.y / least_height)
+  least_width = train_length + lead
+  scale = min(screen.x / max(least_width, 860.0), screen.y / least_height)
   size = screen / scale
 
-  // A wide screen spends most of its spare room on the road ahead.
-  tail = herd.leader_x() - train_length + 130.0
+  tail = herd.leader_x() - train_length + 110.0
   hems = hems_of(crossing.trail)
   (leftmost, rightmost) = (hems.left - hem_width, hems.right + hem_width - size.x)
   left = if leftmost > rightmost {
     (leftmost + rightmost) / 2.0
   } else {
-    (tail - (size.x - train_length) * 0.35).clamp(leftmost, rightmost)
+    (tail - (size.x - least_width) * 0.45).clamp(leftmost, rightmost)
   }
 
   level = herd.llamas.sum(llama => herd.terrain.land_y(llama.feet.origin.x)) / F64(herd.llamas.size)

@@ -7,7 +7,7 @@ test "the whole herd and the highest lob are in view, on any screen" {
     for llama in attempt.herd.llamas {
       expect area.has(llama.head() + xy(45.0, 0.0))
         and area.has(llama.feet.origin + xy(-100.0, 50.0))
-      expect area.has(llama.rim() - xy(0.0, 470.0))
+      expect area.has(llama.rim() - xy(0.0, 470.0)) and area.has(llama.rim() + xy(290.0, 0.0))
     }
   }
 }

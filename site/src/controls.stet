@@ -59,7 +59,10 @@ fn aim() -> Vector? {
   if offset.y < -20.0 { offset } else { none }
 }
 
-fn plan_lob() -> Lob? { game.attempt.plan(try @next_to_fly, try aim()) }
+fn plan_lob() -> Lob? {
+  if game.attempt.is_finished() { return none }
+  game.attempt.plan(try @next_to_fly, try aim())
+}
 
 fn nearest_potato(is_wanted: fn(PotatoId) -> Bool) -> PotatoId? {
   point = try @pointed_at

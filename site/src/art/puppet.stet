@@ -55,8 +55,14 @@ pub fn Puppet.draw(self, pen: Pen, llama: Llama, is_seated: Bool, herd: Herd) {
   @net.draw(pen, basket.origin, angle: basket.angle)
   @neck.draw(pen, llama.shoulder())
   @body.draw(pen, body.origin, angle: body.angle)
-  face = if is_seated { @stare } else { @profile }
-  face.draw(pen, llama.head())
+
+  // The stare is centered on the solid part of the head, so that a potato can be seen to rest on
+  // it.
+  if is_seated {
+    @stare.draw(pen, llama.head() + xy(8.0, 2.0))
+  } else {
+    @profile.draw(pen, llama.head())
+  }
 }
 
 pub fn Puppet.draw_frame(self, pen: Pen, llama: Llama) {
