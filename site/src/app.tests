@@ -57,3 +57,25 @@ test "page: it fits a phone either way up, and leaves most of the screen to the 
     expect tab.bounding_box(css("#cloth")).height > 0.66 * F64(height)
   }
 }
+
+// How much of a row of points across a llama's blanket is white, and how much is red.
+fn blanket_colors(you: Player, middle: Vector) -> (Int, Int) {
+  colors = List.filled_by(24, i => you.color(middle + xy(3.0 * F64(i) - 36.0, 0.0)))
+  (colors.count(color => color.g > 200), colors.count(color => color.r > color.g + 50))
+}
+
+test "page: the llama with the extra potato is drawn on the ground, with its count in red" {
+  set_time_limit(120s)
+  you = Player()
+  seated_blanket = xy(0.0, -36.0)
+  expect blanket_colors(you, seated_blanket).1 < 3
+  you.load_up()
+  (white, red) = blanket_colors(you, seated_blanket)
+  expect white > 5 and red >= 3
+  expect blanket_colors(you, xy(-224.0, -90.0)).1 == 0
+}
+
+test "page: clicking and typing at random breaks nothing" {
+  set_time_limit(5m)
+  Player().tab.run_random_steps(30)
+}

@@ -73,3 +73,14 @@ test "a trail isn't finished until the last potato is aboard and at rest" {
   wait_seconds(edit crossing, 2.0)
   expect crossing.is_finished() and not throw_from(edit crossing, 0, straight_up)
 }
+
+test "a potato that rolls off a pile is nobody's load while it falls" {
+  var crossing = with_extra_on(0)
+
+  // This leaves it teetering on the tip of Agnes's nose.
+  crossing.pick_up(40, :hold_at(xy(135.0, -400.0)))
+  wait_seconds(edit crossing, 1.5)
+  crossing.guide_hand(:drop_at(xy(135.0, 0.0)))
+  wait_seconds(edit crossing, 4.0)
+  expect crossing.cargo.manifest.places[40] == :spilled and crossing.herd.leader_x() > 0.0
+}
