@@ -76,6 +76,7 @@ pub fn Crossing.wind(self) -> F64 { @trail.wind.at(@seconds()) }
 
 pub fn Crossing.step(edit self) -> List<Noise> {
   spec start = old @herd.march.distance
+  spec is_way_clear = start < old @herd.march.length and old @herd.march.holdup() is none
   spec places = old @cargo.manifest.places
   spec limits = old @cargo.manifest.limits
 
@@ -88,6 +89,10 @@ pub fn Crossing.step(edit self) -> List<Noise> {
   claim if @herd.march.distance != start {
     every llama in 0..limits.size { places.count(place => place == :on(llama)) <= limits[llama] }
   }
+
+  // It never goes backward, and it goes forward whenever it may.
+  claim @herd.march.distance >= start
+  claim if old @cargo.manifest.may_walk() and is_way_clear { @herd.march.distance > start }
 
   proof manifest.walks_only_under_a_potato(@cargo.manifest)
   var noises = List<Noise>()
