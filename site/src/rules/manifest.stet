@@ -100,16 +100,5 @@ proof fn carry_no_more_than_limits(manifest: Manifest, llamas: Int) {
   claim manifest.places.count(place => is_on_first(place, llamas))
     <= manifest.limits[..llamas].sum()
 
-  if llamas > 0 {
-    carry_no_more_than_limits(manifest, llamas - 1)
-    one_more_llama(manifest.places, llamas - 1)
-  }
-}
-
-proof fn one_more_llama(places: [Place], llama: Int) {
-  require llama >= 0
-  claim places.count(place => is_on_first(place, llama + 1))
-    == places.count(place => is_on_first(place, llama)) + places.count(place => place == :on(llama))
-
-  if places.size > 0 { one_more_llama(places[..places.size - 1], llama) }
+  if llamas > 0 { carry_no_more_than_limits(manifest, llamas - 1) }
 }
