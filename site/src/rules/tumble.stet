@@ -107,7 +107,7 @@ fn Constraint.is_touching(self) -> Bool { @total.press > 0.0 or @contact.gap < 0
 
 // The width of the flat spot that a potato rests on. It sinks further into woolen ground.
 fn Constraint.rolling_resistance(self) -> F64 {
-  if @contact.obstacle is :ground { 7.0 } else { 1.5 }
+  if @contact.obstacle is :ground { 3.0 } else { 1.5 }
 }
 
 fn Constraint.correct(edit self, edit potatoes: [Potato]) {
