@@ -1,18 +1,19 @@
 // A player for the tests. It makes only the moves that a person can.
 import ./crossing { Crossing }
 import ./forecast { Forecast }
+import ./inspector { Inspector }
 import ./manifest { PotatoId }
-import ./samples { wait_seconds }
 import ./vector { Vector, xy }
 
-// Plays until the trail is finished, or gives up after 300 turns.
+// Plays until the trail is finished, or gives up after 300 turns. An inspector watches it all.
 pub fn play(edit crossing: Crossing, height: F64) {
+  var watcher = Inspector()
   for _ in 0..300 {
     while crossing.hand is not none or crossing.cargo.manifest.places.has(:midair) {
-      wait_seconds(edit crossing, 0.1)
+      watcher.watch(edit crossing, 0.1)
     }
 
-    wait_seconds(edit crossing, 1.2)
+    watcher.watch(edit crossing, 1.2)
     if crossing.is_finished() { return }
     take_turn(edit crossing, height)
   }

@@ -1,6 +1,7 @@
-import ./crossing { Crossing, hems_of }
+import ./crossing { Crossing }
 import ./drover
-import ./samples { loads, wait_seconds }
+import ./inspector { Inspector }
+import ./samples { loads }
 
 test "every trail starts with forty potatoes packed" {
   trail = Pass.all[each(0..7)].trail()
@@ -41,12 +42,8 @@ fn commit(edit crossing: Crossing, blunder: Blunder) {
   }
 }
 
-// This goes by positions alone, and so is independent of how the game finds who's carrying what.
-fn expect_every_potato_where_listed(crossing: Crossing) {
-  hems = hems_of(crossing.trail)
+fn expect_every_load_above_its_llama(crossing: Crossing) {
   for id, potato in crossing.cargo.potatoes {
-    height = crossing.herd.terrain.ground_y(potato.position.x) - potato.position.y
-    expect 0.0 < height < 1000.0 and hems.left - 30.0 < potato.position.x < hems.right + 30.0
     if crossing.cargo.manifest.places[id] is :on(llama) {
       expect (potato.position.x - crossing.herd.llamas[llama].feet.origin.x).abs()
         < 130.0 + 0.25 * potato.velocity.length() + potato.reach
@@ -65,11 +62,12 @@ test "no run of blunders loses a potato, or stops a trail from being finished" (
     branches: [340],
   })
 
+  var watcher = Inspector()
   for blunder in blunders {
     commit(edit crossing, blunder)
     for _ in 0..10 {
-      wait_seconds(edit crossing, 0.1)
-      expect_every_potato_where_listed(crossing)
+      watcher.watch(edit crossing, 0.1)
+      expect_every_load_above_its_llama(crossing)
     }
   }
 
@@ -79,12 +77,13 @@ test "no run of blunders loses a potato, or stops a trail from being finished" (
 
 test "a trail can be finished after every potato has been tipped out" {
   var crossing = Crossing(Pass.meadow.trail())
+  var watcher = Inspector()
   for potato in 0..41 {
     crossing.pick_up(potato, :drop_at(xy(260.0, -200.0)))
-    wait_seconds(edit crossing, 0.5)
+    watcher.watch(edit crossing, 0.5)
   }
 
-  wait_seconds(edit crossing, 1.0)
+  watcher.watch(edit crossing, 1.0)
   expect crossing.cargo.manifest.count(:spilled) == 41
   drover.play(edit crossing, 300.0)
   expect crossing.is_finished()
@@ -93,9 +92,10 @@ test "a trail can be finished after every potato has been tipped out" {
 test "a spilled potato rides on a bridge that's tilting, and doesn't sink through it" {
   var crossing =
     Crossing(Trail { ..Pass.summit.trail(), terrain: land([(0, 0)], bridges: [(-560, 300)]) })
+  var watcher = Inspector()
   crossing.pick_up(0, :pack_on(1))
   for _ in 0..30 {
-    wait_seconds(edit crossing, 0.1)
-    expect_every_potato_where_listed(crossing)
+    watcher.watch(edit crossing, 0.1)
+    expect_every_load_above_its_llama(crossing)
   }
 }

@@ -1,0 +1,149 @@
+// Watches a crossing, and checks at every step that the manifest tells the truth. It goes by where
+// things are and how they move, and shares no code with the way that the game finds its contacts.
+import ./contacts { Rail }
+import ./crossing { Crossing, hems_of }
+import ./manifest { Place, PotatoId, potato_count }
+import ./potato { Potato }
+import ./terrain { Terrain }
+import ./tumble { gravity, step_seconds }
+import ./vector { Vector, xy }
+
+// Two things that are this close look as if they touch. A potato is about 36 long.
+const whisker = 2.0
+
+// For how many steps in a row a potato may seem to be somewhere other than where it's listed. A
+// load may be jolted loose for a fifth of a second, which the game counts from the step after it
+// comes loose. A near miss can look like a landing for a twentieth.
+fn patience(place: Place) -> Int { if place is :on(_) { 24 + 1 } else { 6 } }
+
+// A potato as it was before the latest step.
+data Sighting { place: Place, position: Vector, velocity: Vector }
+
+fn sightings(crossing: Crossing) -> List<Sighting> {
+  List.filled_by(potato_count, id => {
+    potato = crossing.cargo.potatoes[id]
+    place = crossing.cargo.manifest.places[id]
+    Sighting { place, position: potato.position, velocity: potato.velocity }
+  })
+}
+
+pub type Inspector { steps_amiss: List<Int> }
+
+pub fn Inspector.new() -> Inspector { Inspector { steps_amiss: List.filled(potato_count, 0) } }
+
+pub fn Inspector.watch(edit self, edit crossing: Crossing, seconds: F64) {
+  until = crossing.seconds() + seconds
+  while crossing.seconds() < until {
+    earlier = sightings(crossing)
+    _ = crossing.step()
+    expect_all_on_the_cloth(crossing)
+    @expect_all_where_listed(crossing, earlier)
+  }
+}
+
+fn expect_all_on_the_cloth(crossing: Crossing) {
+  hems = hems_of(crossing.trail)
+  for potato in crossing.cargo.potatoes {
+    expect 0.0 < crossing.herd.terrain.ground_y(potato.position.x) - potato.position.y < 1000.0
+    expect hems.left - 30.0 < potato.position.x < hems.right + 30.0
+  }
+}
+
+fn Inspector.expect_all_where_listed(edit self, crossing: Crossing, earlier: [Sighting]) {
+  potatoes = crossing.cargo.potatoes
+  rails = crossing.herd.rails()
+  var mislisted = List<(PotatoId, Place, Vector)>()
+  for clump in clumps(potatoes) {
+    is_down = clump.any(id => touches_ground(potatoes[id], crossing.herd.terrain))
+    props = rails.filter(rail => clump.any(id => touches_rail(potatoes[id], rail)))
+    is_colliding_in_air = clump.size > 1 and not is_down and props.is_empty()
+    for id in clump {
+      place = crossing.cargo.manifest.places[id]
+      is_airborne = is_falling(potatoes[id], earlier[id]) or is_colliding_in_air
+      is_as_listed = match place {
+        :on(llama) => props.any(rail => rail.llama == llama)
+        :spilled => is_down or is_airborne
+        :midair => is_airborne or is_being_flicked(crossing, id, earlier[id])
+        :handled => is_airborne or crossing.hand?.potato == id
+      }
+
+      @steps_amiss[id] = if is_as_listed { 0 } else { @steps_amiss[id] + 1 }
+
+      // A spilled potato may bounce, but it has to have come down first.
+      is_false_spill = place == :spilled and earlier[id].place != :spilled and not is_down
+      if is_false_spill or @steps_amiss[id] > patience(place) {
+        mislisted.push((id, place, potatoes[id].position))
+      }
+    }
+  }
+
+  expect mislisted == []
+}
+
+// Nothing but gravity has changed how fast it's rising or dropping, and it has moved to match.
+fn is_falling(potato: Potato, earlier: Sighting) -> Bool {
+  potato.velocity.y.is_near(earlier.velocity.y + gravity * step_seconds, 1e-6)
+    and potato.position.distance_to(earlier.position + potato.velocity * step_seconds) < 1e-6
+}
+
+// The latest lob's potato is going straight up.
+fn is_being_flicked(crossing: Crossing, id: PotatoId, earlier: Sighting) -> Bool {
+  position = crossing.cargo.potatoes[id].position
+  crossing.arcs.last()?.potato == id
+    and position.x == earlier.position.x
+    and position.y < earlier.position.y
+}
+
+// Sorts the potatoes into groups that touch, directly or through others.
+fn clumps(potatoes: [Potato]) -> List<List<PotatoId>> {
+  var loose: List<PotatoId> = List.filled_by(potato_count, id => id)
+  var found = List<List<PotatoId>>()
+  while loose.pop() is some(first) {
+    var clump: List<PotatoId> = [first], next = 0
+    while next < clump.size {
+      for at in reverse 0..loose.size {
+        if touch(potatoes[clump[next]], potatoes[loose[at]]) { clump.push(loose.swap_remove(at)) }
+      }
+
+      next += 1
+    }
+
+    found.push(clump)
+  }
+
+  found
+}
+
+fn touch(a: Potato, b: Potato) -> Bool {
+  if (a.position.x - b.position.x).abs() > a.reach + b.reach + whisker { return false }
+  a.lumps.any(
+    one => b.lumps.any(
+      other => one.center.distance_to(other.center) < one.radius + other.radius + whisker
+    )
+  )
+}
+
+fn touches_rail(potato: Potato, rail: Rail) -> Bool {
+  touches_line(potato, rail.from, rail.to, rail.radius)
+}
+
+fn touches_ground(potato: Potato, terrain: Terrain) -> Bool {
+  if terrain.ground_y(potato.position.x) - potato.position.y > 2.0 * potato.reach { return false }
+  any i in -3..3 {
+    (left, right) = (potato.position.x + F64(i) * 8.0, potato.position.x + F64(i + 1) * 8.0)
+    touches_line(potato, xy(left, terrain.ground_y(left)), xy(right, terrain.ground_y(right)), 0.0)
+  }
+}
+
+fn touches_line(potato: Potato, from: Vector, to: Vector, thickness: F64) -> Bool {
+  within = potato.reach + thickness + whisker
+  if not (min(from.x, to.x) - within < potato.position.x < max(from.x, to.x) + within) {
+    return false
+  }
+
+  along = (to - from).direction()
+  potato.lumps.any(lump => {
+    nearest = from + along * (lump.center - from).dot(along).clamp(0.0, from.distance_to(to))
+    lump.center.distance_to(nearest) < lump.radius + thickness + whisker
+  })
+}
