@@ -14,16 +14,23 @@ const whisker = 2.0
 // For how many steps in a row a potato may seem to be somewhere other than where it's listed. A
 // load may be jolted loose for a fifth of a second, which the game counts from the step after it
 // comes loose. A near miss can look like a landing for a twentieth.
-fn patience(place: Place) -> Int { if place is :on(_) { 24 + 1 } else { 6 } }
+fn patience(place: Place) -> Int {
+  if place is :on(_) { 24 + 1 } else { 6 }
+}
 
 // A potato as it was before the latest step.
-data Sighting { place: Place, position: Vector, velocity: Vector }
+data Sighting { place: Place, position: Vector, velocity: Vector, is_held: Bool }
 
 fn sightings(crossing: Crossing) -> List<Sighting> {
   List.filled_by(potato_count, id => {
     potato = crossing.cargo.potatoes[id]
     place = crossing.cargo.manifest.places[id]
-    Sighting { place, position: potato.position, velocity: potato.velocity }
+    Sighting {
+      place,
+      position: potato.position,
+      velocity: potato.velocity,
+      is_held: potato.layer == :in_fingers,
+    }
   })
 }
 
@@ -38,6 +45,7 @@ pub fn Inspector.watch(edit self, edit crossing: Crossing, seconds: F64) {
     _ = crossing.step()
     expect_all_on_the_cloth(crossing)
     @expect_all_where_listed(crossing, earlier)
+    expect_none_shot_out(crossing.cargo.potatoes, earlier)
   }
 }
 
@@ -78,6 +86,19 @@ fn Inspector.expect_all_where_listed(edit self, crossing: Crossing, earlier: [Si
   }
 
   expect mislisted == []
+}
+
+// A potato gets its speed from a throw, from falling, from a neighbor or from a basket, and no
+// basket moves faster than 200.
+fn expect_none_shot_out(potatoes: [Potato], earlier: [Sighting]) {
+  for id, potato in potatoes {
+    unexplained = potato.velocity.length() - 200.0
+    if earlier[id].is_held or earlier[id].velocity.length() > unexplained { continue }
+    expect earlier.any(
+      other => other.position.distance_to(potato.position) < 150.0
+        and other.velocity.length() > unexplained
+    )
+  }
 }
 
 // Nothing but gravity has changed how fast it's rising or dropping, and it has moved to match.

@@ -19,6 +19,21 @@ test "every trail can be finished within its par" {
   }
 }
 
+test "a potato that's pinched between a stake and a neck doesn't burst the pile" {
+  set_time_limit(2m)
+
+  // The gap behind Eulalia's neck opens on the way up, and closes on the way down.
+  var crossing = Crossing(Trail {
+    ..Pass.summit.trail(),
+    length: 900,
+    terrain: land([(-500, 130), (250, 0), (1000, 130)]),
+  })
+
+  crossing.pick_up(40, :drop_at(xy(each(55.0, 60.0), 0.0)))
+  drover.play(edit crossing, 340.0)
+  expect crossing.is_finished()
+}
+
 type Blunder =
   | wild_lob(llama: u8, across: i8, up: u8)
   | drop(potato: u8, across: i8)

@@ -15,9 +15,20 @@ const friction = 0.7
 const allowed_overlap = 0.3
 const fastest_separation = 40.0
 
+// A potato can be pinched where nothing gives, such as between a stake and a neck. If the squeeze
+// built up from step to step, it would shoot out like a pip. This is about ten times what it takes
+// to hold up the tallest pile.
+const hardest_squeeze = 400.0
+
 // What a contact does in one step: it presses along its normal, grips across it, and resists
 // rolling.
 data Impulse { press: F64 = 0.0, grip: F64 = 0.0, twist: F64 = 0.0 }
+
+fn Impulse.eased(self) -> Impulse {
+  if @press <= hardest_squeeze { return self }
+  share = hardest_squeeze / @press
+  Impulse { press: hardest_squeeze, grip: @grip * share, twist: @twist * share }
+}
 
 // The arms run from each body's center to the contact. Each `per_` is the impulse that changes the
 // matching speed by one.
@@ -67,7 +78,7 @@ pub fn Solver.step(
     )
   }
 
-  @last_impulses = Map.of(constraints, each => (each.contact.id, each.total))
+  @last_impulses = Map.of(constraints, each => (each.contact.id, each.total.eased()))
   constraints.filter_map(each => if each.is_touching() { each.contact } else { none })
 }
 
