@@ -1,3 +1,4 @@
+import ./inspector { expect_posture }
 import ./manifest { Manifest }
 import ./samples { level_trail }
 import ./terrain { Bridge }
@@ -41,6 +42,33 @@ test "the herd rises and strolls on in line, and stops dead at a landing" {
   _ = run(edit herd, 0, 1)
   expect herd.llamas.map(llama => llama.feet.origin.x)
     == [walked, walked - 224.0, walked - 448.0, walked - 672.0]
+}
+
+// Agnes is given the extra potato and relieved of it in turn, each for that many steps.
+fn dither(spells: [u8]) {
+  var herd = Herd(level_trail())
+  for turn, steps in spells {
+    is_over = turn % 2 == 0
+    manifest = loaded(if is_over { 0 } else { none })
+    for step in 1..=Int(steps) {
+      earlier = herd.llamas[0].crouch
+      has_bumped = herd.step(manifest)
+      expect_posture(herd.llamas[0], is_over, step)
+      expect (herd.llamas[0].crouch - earlier).abs() < 0.031
+      expect has_bumped == (herd.llamas[0].crouch == 1.0 and earlier < 1.0)
+      expect herd.llamas[1..].all(other => other.crouch == 0.0)
+    }
+  }
+}
+
+test "a llama follows a load that changes halfway, smoothly, and bumps as it reaches the ground" (
+  spells: List<u8>,
+) {
+  dither(spells)
+}
+
+test "a llama that's relieved of its load too late to stop still sits with a bump" {
+  dither([66, 4, 130, 130])
 }
 
 test "a branch stops each tall llama in turn, and lets the short ones by" {

@@ -1,7 +1,9 @@
-// Watches a crossing, and checks at every step that the manifest tells the truth. It goes by where
+// Watches a crossing, and checks at every step that the manifest tells the truth, and that the
+// llamas and the potatoes behave. It goes by where
 // things are and how they move, and shares no code with the way that the game finds its contacts.
 import ./contacts { Rail }
 import ./crossing { Crossing, hems_of }
+import ./llama { Llama }
 import ./manifest { Place, PotatoId, potato_count }
 import ./potato { Potato }
 import ./terrain { Terrain }
@@ -34,7 +36,10 @@ fn sightings(crossing: Crossing) -> List<Sighting> {
   })
 }
 
-pub type Inspector { steps_amiss: List<Int> }
+// For how many steps a llama has been over its limit, or else within it.
+data Spell { is_over: Bool = false, steps: Int = 0 }
+
+pub type Inspector { steps_amiss: List<Int>, spells: Map<Int, Spell> = Map() }
 
 pub fn Inspector.new() -> Inspector { Inspector { steps_amiss: List.filled(potato_count, 0) } }
 
@@ -46,6 +51,7 @@ pub fn Inspector.watch(edit self, edit crossing: Crossing, seconds: F64) {
     expect_all_on_the_cloth(crossing)
     @expect_all_where_listed(crossing, earlier)
     expect_none_shot_out(crossing.cargo.potatoes, earlier)
+    @expect_bodies_to_follow_loads(crossing)
   }
 }
 
@@ -86,6 +92,25 @@ fn Inspector.expect_all_where_listed(edit self, crossing: Crossing, earlier: [Si
   }
 
   expect mislisted == []
+}
+
+fn Inspector.expect_bodies_to_follow_loads(edit self, crossing: Crossing) {
+  for number, llama in crossing.herd.llamas {
+    load = crossing.cargo.manifest.places.count(place => place == :on(number))
+    is_over = load > crossing.trail.bearers[number].limit
+    edit spell = @spells.get_or_insert(number, Spell {})
+    spell = Spell { is_over, steps: if is_over == spell.is_over { spell.steps + 1 } else { 0 } }
+    expect_posture(llama, is_over, spell.steps)
+  }
+}
+
+// However its load was changing before, a llama is all the way down or up within a second.
+pub fn expect_posture(llama: Llama, is_over: Bool, steps: Int) {
+  height = llama.feet.origin.y - llama.body().origin.y
+  expect 33.9 < height < 88.1
+  if steps >= 120 {
+    expect if is_over { height < 34.1 } else { height > 87.0 }
+  }
 }
 
 // A potato gets its speed from a throw, from falling, from a neighbor or from a basket, and no

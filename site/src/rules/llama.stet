@@ -61,23 +61,27 @@ pub fn Llama.stand_at(edit self, x: F64, terrain: Terrain) {
 pub fn Llama.step(edit self, is_seated: Bool) -> Bool {
   @lurch.step(4.5, 0.65)
   @sway.step(6.0, 0.16)
-  if is_seated { return @sink() }
+  was_down = @crouch == 1.0
+  if not is_seated { @rise() } else if not was_down { @sink() }
+  if was_down or @crouch < 1.0 { return false }
+
+  // One that loses its extra potato too late to stop hits the ground all the same.
+  @sway.speed -= 0.14 * @crouch_speed
+  @crouch_speed = 0.0
+  true
+}
+
+fn Llama.rise(edit self) {
   var rising = Spring { offset: @crouch, speed: @crouch_speed }
   rising.step(7.0, 1.0)
   @crouch = rising.offset.clamp(0.0, 1.0)
   @crouch_speed = rising.speed
-  false
 }
 
 // It sinks more slowly than a potato falls, so its load stays with it until the bump.
-fn Llama.sink(edit self) -> Bool {
-  if @crouch == 1.0 { return false }
+fn Llama.sink(edit self) {
   @crouch_speed += 0.6 * gravity / sitting_drop * step_seconds
   @crouch = (@crouch + @crouch_speed * step_seconds).clamp(0.0, 1.0)
-  if @crouch < 1.0 { return false }
-  @sway.speed -= 0.14 * @crouch_speed
-  @crouch_speed = 0.0
-  true
 }
 
 pub fn Llama.body(self) -> Pose {
