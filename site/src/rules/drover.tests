@@ -5,10 +5,10 @@ import ./inspector { Inspector }
 import ./manifest { PotatoId }
 import ./vector { Vector, xy }
 
-// Plays until the trail is finished, or gives up after 300 turns. An inspector watches it all.
-pub fn play(edit crossing: Crossing, height: F64) {
+// Plays until the trail is finished, or it has had that many turns. An inspector watches it all.
+pub fn play(edit crossing: Crossing, height: F64, turns: Int = 300) {
   var watcher = Inspector()
-  for _ in 0..300 {
+  for _ in 0..turns {
     while crossing.hand is not none or crossing.cargo.manifest.places.has(:midair) {
       watcher.watch(edit crossing, 0.1)
     }

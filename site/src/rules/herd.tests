@@ -1,8 +1,11 @@
-import ./inspector { expect_posture }
+import ./contacts
+import ./inspector { expect_posture, has_crossed }
 import ./manifest { Manifest }
+import ./potato { Potato }
 import ./samples { level_trail }
 import ./terrain { Bridge }
 import ./trail { Trail }
+import ./tumble { Solver }
 
 // Everyone has a full load, and the extra potato is on `seated`, or else in the air.
 fn loaded(seated: Int?) -> Manifest {
@@ -95,4 +98,51 @@ test "seating the last llama on a bridge gets the herd off it sooner than seatin
   _ = run(edit last_sat, none, 3)
   expect leader_sat.is_toiling_up_a_bridge() and not last_sat.is_toiling_up_a_bridge()
   expect last_sat.leader_x() > 2.5 * leader_sat.leader_x()
+}
+
+test "the fastest potato can't pass through a basket that's sinking, swaying or rising" (
+  number: u8,
+  moment: u8,
+  spot: u8,
+  is_from_inside: Bool,
+) {
+  // Agnes has the tallest stakes of any trail. She bumps at step 68, and gets up from step 120.
+  var trail = level_trail()
+  trail.bearers[0].limit = 20
+  var herd = Herd(trail)
+  (sitting, walking) = (loaded(0), loaded(none))
+  for step in 0..Int(moment) {
+    _ = herd.step(if step < 120 { sitting } else { walking })
+  }
+
+  // Her first three rails are the floor and the stakes. Each is shot at squarely, from close by.
+  (part, furthest) = each((0, 0.7), (1, 0.9), (2, 0.9))
+  var rails = herd.rails()
+  target = rails[part].from.toward(rails[part].to, 0.3 + (furthest - 0.3) * F64(spot) / 255.0)
+  inward = (rails[part].to - rails[part].from).direction().perpendicular()
+    * if part == 1 { 1.0 } else { -1.0 }
+  side = if is_from_inside or part == 0 { inward } else { -inward }
+  var potatoes = [Potato(number)], solver = Solver()
+  potatoes[0].move_to(target + side * (40.0 + F64(number % 13)), F64(number))
+  potatoes[0].velocity = side * -1500.0
+  expect contacts.clearance(potatoes[0], [], rails[..3]) > 0.0
+
+  var has_hit = false
+  for step in Int(moment)..Int(moment) + 60 {
+    (start, earlier) = (potatoes[0].position, rails)
+    _ = herd.step(if step < 120 { sitting } else { walking })
+    rails = herd.rails_since(rails)
+    if not solver.step(edit potatoes, rails[..3], herd.terrain)
+        .all(contact => contact.obstacle == :ground) {
+      has_hit = true
+    }
+
+    for i in 0..3 {
+      expect not has_crossed(start, earlier[i], potatoes[0].position, rails[i])
+    }
+
+    expect contacts.clearance(potatoes[0], [], rails[..3]) > -3.0
+  }
+
+  expect has_hit
 }

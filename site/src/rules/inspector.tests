@@ -13,6 +13,9 @@ import ./vector { Vector, xy }
 // Two things that are this close look as if they touch. A potato is about 36 long.
 const whisker = 2.0
 
+// They're the floor, the two stakes, the neck and the head.
+const rails_per_llama = 5
+
 // For how many steps in a row a potato may seem to be somewhere other than where it's listed. A
 // load may be jolted loose for a fifth of a second, which the game counts from the step after it
 // comes loose. A near miss can look like a landing for a twentieth.
@@ -21,9 +24,9 @@ fn patience(place: Place) -> Int {
 }
 
 // A potato as it was before the latest step.
-data Sighting { place: Place, position: Vector, velocity: Vector, is_held: Bool }
+data Sighting { place: Place, position: Vector, velocity: Vector, is_held: Bool, is_squashed: Bool }
 
-fn sightings(crossing: Crossing) -> List<Sighting> {
+fn sightings(crossing: Crossing, rails: [Rail]) -> List<Sighting> {
   List.filled_by(potato_count, id => {
     potato = crossing.cargo.potatoes[id]
     place = crossing.cargo.manifest.places[id]
@@ -32,6 +35,7 @@ fn sightings(crossing: Crossing) -> List<Sighting> {
       position: potato.position,
       velocity: potato.velocity,
       is_held: potato.layer == :in_fingers,
+      is_squashed: is_squashed(potato, rails),
     }
   })
 }
@@ -46,12 +50,14 @@ pub fn Inspector.new() -> Inspector { Inspector { steps_amiss: List.filled(potat
 pub fn Inspector.watch(edit self, edit crossing: Crossing, seconds: F64) {
   until = crossing.seconds() + seconds
   while crossing.seconds() < until {
-    earlier = sightings(crossing)
+    earlier_rails = crossing.herd.rails()
+    earlier = sightings(crossing, earlier_rails)
     _ = crossing.step()
     expect_all_on_the_cloth(crossing)
     @expect_all_where_listed(crossing, earlier)
     expect_none_shot_out(crossing.cargo.potatoes, earlier)
-    @expect_bodies_to_follow_loads(crossing)
+    expect_none_through_a_rail(crossing, earlier, earlier_rails)
+    @expect_bodies_to_follow_loads(crossing, earlier)
   }
 }
 
@@ -71,13 +77,16 @@ fn Inspector.expect_all_where_listed(edit self, crossing: Crossing, earlier: [Si
     is_down = clump.any(id => touches_ground(potatoes[id], crossing.herd.terrain))
     props = rails.filter(rail => clump.any(id => touches_rail(potatoes[id], rail)))
     is_colliding_in_air = clump.size > 1 and not is_down and props.is_empty()
+    fliers = clump.filter(id => crossing.cargo.manifest.places[id] == :midair)
     for id in clump {
       place = crossing.cargo.manifest.places[id]
-      is_airborne = is_falling(potatoes[id], earlier[id]) or is_colliding_in_air
+      is_airborne = are_falling([id], potatoes, earlier) or is_colliding_in_air
       is_as_listed = match place {
         :on(llama) => props.any(rail => rail.llama == llama)
         :spilled => is_down or is_airborne
-        :midair => is_airborne or is_being_flicked(crossing, id, earlier[id])
+        :midair => is_airborne
+          or are_falling(fliers, potatoes, earlier)
+          or is_being_flicked(crossing, id, earlier[id])
         :handled => is_airborne or crossing.hand?.potato == id
       }
 
@@ -94,9 +103,9 @@ fn Inspector.expect_all_where_listed(edit self, crossing: Crossing, earlier: [Si
   expect mislisted == []
 }
 
-fn Inspector.expect_bodies_to_follow_loads(edit self, crossing: Crossing) {
+fn Inspector.expect_bodies_to_follow_loads(edit self, crossing: Crossing, earlier: [Sighting]) {
   for number, llama in crossing.herd.llamas {
-    load = crossing.cargo.manifest.places.count(place => place == :on(number))
+    load = earlier.count(seen => seen.place == :on(number))
     is_over = load > crossing.trail.bearers[number].limit
     edit spell = @spells.get_or_insert(number, Spell {})
     spell = Spell { is_over, steps: if is_over == spell.is_over { spell.steps + 1 } else { 0 } }
@@ -126,10 +135,64 @@ fn expect_none_shot_out(potatoes: [Potato], earlier: [Sighting]) {
   }
 }
 
-// Nothing but gravity has changed how fast it's rising or dropping, and it has moved to match.
-fn is_falling(potato: Potato, earlier: Sighting) -> Bool {
-  potato.velocity.y.is_near(earlier.velocity.y + gravity * step_seconds, 1e-6)
-    and potato.position.distance_to(earlier.position + potato.velocity * step_seconds) < 1e-6
+// Only a potato that's in the fingers, or beside the path, may pass through a llama or its basket.
+// But neither a neck nor a stake gives, so one that they close on can be squeezed onto the stake,
+// and may come off on either side.
+fn expect_none_through_a_rail(crossing: Crossing, earlier: [Sighting], earlier_rails: [Rail]) {
+  rails = crossing.herd.rails()
+  for id, potato in crossing.cargo.potatoes {
+    seen = earlier[id]
+    if seen.is_held or seen.place == :spilled { continue }
+    if not seen.is_squashed and is_squashed(potato, rails) {
+      expect is_against_a_neck(crossing, id)
+    }
+
+    for i, rail in rails {
+      if (rail.from.x - potato.position.x).abs() > 120.0 { continue }
+      if seen.is_squashed and i % rails_per_llama is 1 | 2 { continue }
+      expect not has_crossed(seen.position, earlier_rails[i], potato.position, rail)
+    }
+  }
+}
+
+// A rail has sunk into it by about half of a lump's radius.
+fn is_squashed(potato: Potato, rails: [Rail]) -> Bool {
+  rails.any(rail => touches_line(potato, rail.from, rail.to, rail.radius - whisker - 6.0))
+}
+
+fn is_against_a_neck(crossing: Crossing, id: PotatoId) -> Bool {
+  potatoes = crossing.cargo.potatoes
+  clump = clumps(potatoes).first_where(each => each.has(id)) else panic("each potato is in a clump")
+  any i, rail in crossing.herd.rails() {
+    i % rails_per_llama >= 3 and clump.any(other => touches_rail(potatoes[other], rail))
+  }
+}
+
+// Whether a point has gone from one side of a moving rail to the other, between the rail's ends.
+pub fn has_crossed(start: Vector, rail_at_start: Rail, end: Vector, rail_at_end: Rail) -> Bool {
+  (before, after) = (seen_from(rail_at_start, start), seen_from(rail_at_end, end))
+  before.y * after.y < 0.0 and 0.0 <= before.toward(after, before.y / (before.y - after.y)).x <= 1.0
+}
+
+// Here the rail runs along the x axis, from 0 to 1.
+fn seen_from(rail: Rail, point: Vector) -> Vector {
+  (along, offset) = (rail.to - rail.from, point - rail.from)
+  xy(along.dot(offset), along.cross(offset)) / along.dot(along)
+}
+
+// Nothing but gravity has changed how fast these are rising or dropping, taken together, and each
+// has moved to match.
+fn are_falling(ids: [PotatoId], potatoes: [Potato], earlier: [Sighting]) -> Bool {
+  lift = ids.sum(
+    id => potatoes[id].mass
+      * (earlier[id].velocity.y + gravity * step_seconds - potatoes[id].velocity.y)
+  )
+  lift.abs() < 1e-6
+    and ids.all(
+      id => potatoes[id].position.distance_to(
+        earlier[id].position + potatoes[id].velocity * step_seconds
+      ) < 1e-6
+    )
 }
 
 // The latest lob's potato is going straight up.
@@ -160,13 +223,16 @@ fn clumps(potatoes: [Potato]) -> List<List<PotatoId>> {
   found
 }
 
+// Two that are flying apart may have touched when the step began.
 fn touch(a: Potato, b: Potato) -> Bool {
-  if (a.position.x - b.position.x).abs() > a.reach + b.reach + whisker { return false }
-  a.lumps.any(
-    one => b.lumps.any(
-      other => one.center.distance_to(other.center) < one.radius + other.radius + whisker
+  if (a.position.x - b.position.x).abs() > 2.0 * (a.reach + b.reach) { return false }
+  within = whisker + a.velocity.distance_to(b.velocity) * step_seconds
+  a.position.distance_to(b.position) < a.reach + b.reach + within
+    and a.lumps.any(
+      one => b.lumps.any(
+        other => one.center.distance_to(other.center) < one.radius + other.radius + within
+      )
     )
-  )
 }
 
 fn touches_rail(potato: Potato, rail: Rail) -> Bool {

@@ -1,3 +1,4 @@
+import random { Rng }
 import ./crossing { Crossing }
 import ./drover
 import ./inspector { Inspector }
@@ -90,8 +91,42 @@ test "no run of blunders loses a potato, or stops a trail from being finished" (
   expect crossing.is_finished()
 }
 
-test "a trail can be finished after every potato has been tipped out" {
-  var crossing = Crossing(Pass.meadow.trail())
+fn any_blunder(edit rng: Rng) -> Blunder {
+  (which, how, across) = (u8(rng.below(256)), u8(rng.below(256)), i8(rng.below(256) - 128))
+  match rng.below(3) {
+    0 => :wild_lob(which, across, how)
+    1 => :drop(which, across)
+    else => :pile_on(which, how)
+  }
+}
+
+// Blunders come in bursts all the way along, so that some are made on each slope and bridge.
+fn expect_to_muddle_across(pass: Pass, seed: Int) {
+  var crossing = Crossing(pass.trail()), rng = random.new(seed * Pass.all.size + Int(pass))
+  height = 280.0 + 120.0 * rng.float()
+  for _ in 0..100 {
+    var watcher = Inspector()
+    for _ in 0..3 {
+      commit(edit crossing, any_blunder(edit rng))
+      watcher.watch(edit crossing, rng.float())
+    }
+
+    if crossing.herd.march.has_arrived() { break }
+    drover.play(edit crossing, height, turns: 8)
+  }
+
+  drover.play(edit crossing, height)
+  expect crossing.is_finished()
+}
+
+test "every trail can be finished, with blunders all the way along it" {
+  set_time_limit(10m)
+  expect_to_muddle_across(each(Pass.all), each(0..3))
+}
+
+test "every trail can be finished after every potato has been tipped out" {
+  set_time_limit(10m)
+  var crossing = Crossing(each(Pass.all).trail())
   var watcher = Inspector()
   for potato in 0..41 {
     crossing.pick_up(potato, :drop_at(xy(260.0, -200.0)))
