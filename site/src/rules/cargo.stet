@@ -78,6 +78,12 @@ pub fn Cargo.release(edit self, id: PotatoId, velocity: Vector, spin: F64) {
 
 // Returns true if a potato has just landed.
 pub fn Cargo.step(edit self, around: Surroundings) -> Bool {
+  spec places = old @manifest.places
+  claim @manifest.limits == old @manifest.limits
+  claim every id in 0..potato_count {
+    if places[id] is :spilled | :handled { @manifest.places[id] != :midair }
+  }
+
   for id, place in @manifest.places {
     edit potato = @potatoes[id]
     if place == :midair { potato.velocity.x += around.wind * step_seconds }
@@ -88,6 +94,14 @@ pub fn Cargo.step(edit self, around: Surroundings) -> Bool {
   touching = @solver.step(edit @potatoes, around.rails, around.terrain)
   var has_landed = false
   for id, found in support.find(touching) {
+    invariant every other in 0..potato_count {
+      if other >= id {
+        @manifest.places[other] == places[other]
+      } else if places[other] is :spilled | :handled {
+        @manifest.places[other] != :midair
+      }
+    }
+
     if found is some(holder) {
       if @manifest.places[id] is :midair | :handled { has_landed = true }
       @rest_on(id, holder)

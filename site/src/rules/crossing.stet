@@ -4,7 +4,7 @@ import ./contacts { Rail }
 import ./hand { Errand, Hand }
 import ./herd { Herd }
 import ./lob { Lob }
-import ./manifest { PotatoId, herd_limit }
+import ./manifest { PotatoId, herd_limit, potato_count }
 import ./trail { Trail }
 import ./tumble { step_seconds }
 import ./vector { Vector, xy }
@@ -90,9 +90,16 @@ pub fn Crossing.step(edit self) -> List<Noise> {
     every llama in 0..limits.size { places.count(place => place == :on(llama)) <= limits[llama] }
   }
 
+  claim @cargo.manifest.limits == limits
+
   // It never goes backward, and it goes forward whenever it may.
   claim @herd.march.distance >= start
   claim if old @cargo.manifest.may_walk() and is_way_clear { @herd.march.distance > start }
+
+  // Neither a bounce nor a drop from the hand counts as being in midair.
+  claim every id in 0..potato_count {
+    if places[id] is :spilled | :handled { @cargo.manifest.places[id] != :midair }
+  }
 
   proof manifest.walks_only_under_a_potato(@cargo.manifest)
   var noises = List<Noise>()
@@ -138,8 +145,28 @@ pub fn Crossing.plan(self, potato: PotatoId, aim: Vector) -> Lob? {
   lob.plan(@cargo, @herd.llamas, potato, aim)
 }
 
+// A player's move is about one potato. It leaves the others as they were, and the herd too.
+spec fn differ_only_in(potato: PotatoId, a: Crossing, b: Crossing) -> Bool {
+  identical(a.herd, b.herd)
+    and a.cargo.manifest.limits == b.cargo.manifest.limits
+    and every other in 0..potato_count {
+      if other != potato {
+        a.cargo.manifest.places[other] == b.cargo.manifest.places[other]
+          and identical(a.cargo.potatoes[other], b.cargo.potatoes[other])
+      }
+    }
+}
+
 // Returns false if that potato can't be thrown now.
 pub fn Crossing.throw(edit self, potato: PotatoId, aim: Vector) -> Bool {
+  claim differ_only_in(potato, self, old self)
+  claim if not result { identical(self, old self) }
+
+  // Only a llama's load can be lobbed, so that's no way around reloading.
+  claim if result {
+    old @cargo.manifest.places[potato] is :on(_) and @cargo.manifest.places[potato] == :midair
+  }
+
   if @flick is not none or @steps < @next_lob_step or @is_finished() { return false }
   planned = @plan(potato, aim) else return false
   @steps_settled = 0
@@ -152,6 +179,10 @@ pub fn Crossing.throw(edit self, potato: PotatoId, aim: Vector) -> Bool {
 
 // Does nothing if the hand is full.
 pub fn Crossing.pick_up(edit self, potato: PotatoId, errand: Errand) {
+  claim differ_only_in(potato, self, old self)
+  claim identical(self, old self)
+    or (@hand?.potato == potato and @cargo.manifest.places[potato] == :handled)
+
   if @hand is not none or @flick?.potato == potato or @is_finished() { return }
   if not @arcs.is_empty() { @pickups += 1 }
   @steps_settled = 0
@@ -161,10 +192,20 @@ pub fn Crossing.pick_up(edit self, potato: PotatoId, errand: Errand) {
 
 // Gives a hand that's following the pointer something else to do.
 pub fn Crossing.guide_hand(edit self, errand: Errand) {
+  claim identical(@herd, old @herd) and identical(@cargo, old @cargo)
+  claim @hand?.potato == old @hand?.potato
+
   if edit @hand is some(hand) and hand.errand is :hold_at(_) { hand.errand = errand }
 }
 
 pub fn Crossing.turn_hand(edit self, angle: F64) {
+  claim identical(@cargo.manifest, old @cargo.manifest)
+  claim if old @hand is some(held) {
+    differ_only_in(held.potato, self, old self)
+  } else {
+    identical(self, old self)
+  }
+
   if @hand is some(hand) { @cargo.turn(hand.potato, angle) }
 }
 
@@ -181,5 +222,8 @@ pub fn Crossing.roomiest(self, potato: PotatoId) -> Int {
 }
 
 pub fn Crossing.reload(edit self, potato: PotatoId) {
+  claim differ_only_in(potato, self, old self)
+  claim identical(self, old self) or @cargo.manifest.places[potato] == :handled
+
   @pick_up(potato, :pack_on(@roomiest(potato)))
 }
