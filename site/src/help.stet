@@ -28,7 +28,7 @@ pub view Help(on.close) {
       </li>
       <li>
         <b>"Make par. "</b>
-        "Each lob is a move. After the first, so is each potato that you pick up."
+        "Each lob is a move. Once you've set off, so is each potato that you pick up."
       </li>
     </ul>
     <shortcuts.Sheet commands={keyboard.commands}/>

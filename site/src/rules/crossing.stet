@@ -27,7 +27,7 @@ pub type Crossing {
   pub readonly hand: Hand? = none,
   pub readonly arcs: List<Arc> = [],
 
-  // How many potatoes have been moved by hand since the first lob.
+  // How many potatoes have been moved by hand since the first lob, or the herd's first step.
   pub readonly pickups: Int = 0,
   flick: Lob? = none,
   rails: List<Rail>,
@@ -41,6 +41,8 @@ pub type Crossing {
 
 // Forty potatoes come ready packed, and the other one lies on the path ahead.
 pub fn Crossing.new(take trail: Trail) -> Crossing {
+  claim result.score() == 0 and result.herd.march.distance == 0
+
   train = Herd(trail)
   rails = train.rails()
   around = Surroundings { rails, terrain: trail.terrain, wind: 0.0, hems: hems_of(trail) }
@@ -101,6 +103,9 @@ pub fn Crossing.step(edit self) -> List<Noise> {
     if places[id] is :spilled | :handled { @cargo.manifest.places[id] != :midair }
   }
 
+  // Waiting is free.
+  claim @score() == old @score()
+
   proof manifest.walks_only_under_a_potato(@cargo.manifest)
   var noises = List<Noise>()
   @steps += 1
@@ -139,7 +144,14 @@ pub fn Crossing.is_finished(self) -> Bool {
   @steps_settled >= steps_to_settle
 }
 
-pub fn Crossing.moves(self) -> Int { @arcs.size + @pickups }
+// The count of moves as the claims have it, where a sum can't overflow.
+spec fn Crossing.score(self) -> Int { @arcs.size + @pickups }
+
+pub fn Crossing.moves(self) -> Int {
+  claim result == @score()
+
+  @arcs.size + @pickups
+}
 
 pub fn Crossing.plan(self, potato: PotatoId, aim: Vector) -> Lob? {
   lob.plan(@cargo, @herd.llamas, potato, aim)
@@ -161,6 +173,7 @@ spec fn differ_only_in(potato: PotatoId, a: Crossing, b: Crossing) -> Bool {
 pub fn Crossing.throw(edit self, potato: PotatoId, aim: Vector) -> Bool {
   claim differ_only_in(potato, self, old self)
   claim if not result { identical(self, old self) }
+  claim if result { @score() == old @score() + 1 }
 
   // Only a llama's load can be lobbed, so that's no way around reloading.
   claim if result {
@@ -177,14 +190,24 @@ pub fn Crossing.throw(edit self, potato: PotatoId, aim: Vector) -> Bool {
   true
 }
 
+// Packing is free until the first lob, or the herd's first step.
+spec fn cost_of_pickup(crossing: Crossing) -> Int {
+  if crossing.arcs.is_empty() and crossing.herd.march.distance == 0 { 0 } else { 1 }
+}
+
 // Does nothing if the hand is full.
 pub fn Crossing.pick_up(edit self, potato: PotatoId, errand: Errand) {
   claim differ_only_in(potato, self, old self)
   claim identical(self, old self)
     or (@hand?.potato == potato and @cargo.manifest.places[potato] == :handled)
+  claim identical(self, old self) or @score() == old @score() + cost_of_pickup(old self)
+
+  // A potato that rolls off a llama's nose gets the herd walking just as a
+  // lob does, so once the herd has left the start, no potato is moved for nothing.
+  claim if @herd.march.distance > 0 and @score() == old @score() { identical(self, old self) }
 
   if @hand is not none or @flick?.potato == potato or @is_finished() { return }
-  if not @arcs.is_empty() { @pickups += 1 }
+  if not @arcs.is_empty() or @herd.march.distance > 0 { @pickups += 1 }
   @steps_settled = 0
   @cargo.pick_up(potato)
   @hand = Hand { potato, errand }
@@ -193,13 +216,13 @@ pub fn Crossing.pick_up(edit self, potato: PotatoId, errand: Errand) {
 // Gives a hand that's following the pointer something else to do.
 pub fn Crossing.guide_hand(edit self, errand: Errand) {
   claim identical(@herd, old @herd) and identical(@cargo, old @cargo)
-  claim @hand?.potato == old @hand?.potato
+  claim @hand?.potato == old @hand?.potato and @score() == old @score()
 
   if edit @hand is some(hand) and hand.errand is :hold_at(_) { hand.errand = errand }
 }
 
 pub fn Crossing.turn_hand(edit self, angle: F64) {
-  claim identical(@cargo.manifest, old @cargo.manifest)
+  claim identical(@cargo.manifest, old @cargo.manifest) and @score() == old @score()
   claim if old @hand is some(held) {
     differ_only_in(held.potato, self, old self)
   } else {
@@ -224,6 +247,14 @@ pub fn Crossing.roomiest(self, potato: PotatoId) -> Int {
 pub fn Crossing.reload(edit self, potato: PotatoId) {
   claim differ_only_in(potato, self, old self)
   claim identical(self, old self) or @cargo.manifest.places[potato] == :handled
+  claim identical(self, old self) or @score() == old @score() + cost_of_pickup(old self)
+
+  // Reloading a spill is refused only while the player is busy with another potato.
+  claim if old @cargo.manifest.places[potato] == :spilled
+      and old @hand is none
+      and old @flick is none {
+    @hand?.potato == potato
+  }
 
   @pick_up(potato, :pack_on(@roomiest(potato)))
 }

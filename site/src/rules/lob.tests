@@ -1,3 +1,4 @@
+import ./crossing { Crossing }
 import ./samples { level_trail, loads, throw_from, wait_seconds, with_extra_on }
 import ./trail { Trail, Wind }
 import ./vector { xy }
@@ -83,4 +84,14 @@ test "a potato that rolls off a pile is nobody's load while it falls" {
   crossing.guide_hand(:drop_at(xy(135.0, 0.0)))
   wait_seconds(edit crossing, 4.0)
   expect crossing.cargo.manifest.places[40] == :spilled and crossing.herd.leader_x() > 0.0
+}
+
+test "rolling potatoes off a nose is no way to cross for free" {
+  var crossing = Crossing(level_trail())
+  for turn in 0..3 {
+    start = crossing.herd.leader_x()
+    crossing.pick_up(40, :drop_at(xy(start + 130.0, 0.0)))
+    wait_seconds(edit crossing, 4.0)
+    expect crossing.herd.leader_x() > start and crossing.moves() == turn
+  }
 }
