@@ -10,6 +10,7 @@ pub fn Logbook.best(self, pass: Pass) -> Int? { @fewest_moves.get(pass.name) }
 
 pub fn Logbook.enter(edit self, pass: Pass, moves: Int) {
   claim @best(pass) == min(moves, old @best(pass) else moves)
+  claim every other: Pass { other == pass or @best(other) == old @best(other) }
 
   // No record is ever lost or made worse.
   claim every name, earlier in old @fewest_moves {
