@@ -8,8 +8,15 @@ import ./controls { Tool }
 import ./game
 import ./help { Help }
 import ./keyboard
+import ./rules/crossing { Crossing }
+import ./rules/forecast
+import ./rules/march { March }
 import ./sound
 import ./trail_list { TrailList }
+
+// Nothing moves the herd by going around the claims on a step of the game. A forecast moves a copy.
+claim never uses March.stride except [Crossing.step, forecast.of]
+claim never uses March.duck except [Crossing.step, forecast.of]
 
 var is_choosing_trail = false
 var shows_help = false

@@ -41,7 +41,7 @@ pub type Crossing {
 
 // Forty potatoes come ready packed, and the other one lies on the path ahead.
 pub fn Crossing.new(take trail: Trail) -> Crossing {
-  claim result.score() == 0 and result.herd.march.distance == 0
+  claim result.score() == 0 and result.herd.is_at_start_of(old trail)
 
   train = Herd(trail)
   rails = train.rails()
@@ -97,6 +97,9 @@ pub fn Crossing.step(edit self) -> List<Noise> {
   // It never goes backward, and it goes forward whenever it may.
   claim @herd.march.distance >= start
   claim if old @cargo.manifest.may_walk() and is_way_clear { @herd.march.distance > start }
+
+  claim herd.ducks_only_by_sitting(old @herd, @herd, old @cargo.manifest)
+  claim @herd.has_ducked_wherever_down()
 
   // Neither a bounce nor a drop from the hand counts as being in midair.
   claim every id in 0..potato_count {

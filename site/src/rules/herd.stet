@@ -21,7 +21,32 @@ const steep_climb = 0.38
 
 pub data Herd { llamas: List<Llama>, march: March, terrain: Terrain, pace: F64 = 0.0 }
 
+// Everyone is standing, and each tall llama has each branch still to duck. The short ones have
+// none.
+pub spec fn Herd.is_at_start_of(self, trail: Trail) -> Bool {
+  is_every_meeting_listed = every branch, x in trail.branches {
+    every llama, bearer in trail.bearers {
+      if bearer.character.is_tall {
+        any snag in @march.snags {
+          snag.llama == llama
+            and snag.branch == branch
+            and snag.at == (x + llama * spacing - forehead) * hairs_per_unit
+        }
+      }
+    }
+  }
+
+  @march.distance == 0
+    and @llamas.all(llama => llama.is_staying_up())
+    and is_every_meeting_listed
+    and @march.snags.all(
+      snag => trail.bearers.get(snag.llama) is some(bearer) and bearer.character.is_tall
+    )
+}
+
 pub fn Herd.new(trail: Trail) -> Herd {
+  claim result.is_at_start_of(trail)
+
   llamas = trail.bearers.map(bearer => Llama(bearer.character, bearer.limit))
   var herd = Herd {
     llamas,
@@ -48,8 +73,44 @@ fn snags_on(trail: Trail) -> List<Snag> {
 pub fn Herd.leader_x(self) -> F64 { F64(@march.distance) / F64(hairs_per_unit) }
 
 fn Herd.line_up(edit self) {
+  claim identical(@march, old @march) and @llamas.size == old @llamas.size
+  claim every number, llama in old @llamas {
+    identical(@llamas[number], Llama { ..llama, feet: @llamas[number].feet })
+  }
+
   leader_x = @leader_x()
   for number, edit llama in @llamas { llama.stand_at(leader_x - F64(number * spacing), @terrain) }
+}
+
+// A branch is passed only by a llama that has reached it and is down, and only a llama that's over
+// its limit starts to go down.
+pub spec fn ducks_only_by_sitting(before: Herd, after: Herd, manifest: Manifest) -> Bool {
+  is_each_duck_earned = every snag in before.march.snags {
+    after.march.snags.has(snag)
+      or (snag.at <= after.march.distance
+        and after.llamas.get(snag.llama) is some(llama)
+        and llama.is_down())
+  }
+
+  is_each_duck_earned
+    and after.llamas.size == before.llamas.size
+    and every number, llama in before.llamas {
+      if llama.is_staying_up() and is_within_limit(manifest, number) {
+        after.llamas[number].is_staying_up()
+      }
+    }
+}
+
+spec fn is_within_limit(manifest: Manifest, llama: Int) -> Bool {
+  manifest.limits.get(llama) is some(limit)
+    and manifest.places.count(place => place == :on(llama)) <= limit
+}
+
+// Sitting always works: no llama is on the ground with its head still against a branch.
+pub spec fn Herd.has_ducked_wherever_down(self) -> Bool {
+  every snag in @march.snags {
+    if @llamas.get(snag.llama) is some(llama) and llama.is_down() { snag.at > @march.distance }
+  }
 }
 
 // Returns true if a llama has just hit the ground.
@@ -57,6 +118,8 @@ pub fn Herd.step(edit self, manifest: Manifest) -> Bool {
   spec is_way_clear = not old @march.has_arrived() and old @march.holdup() is none
   claim @march.distance >= old @march.distance
   claim (@march.distance > old @march.distance) == (manifest.may_walk() and is_way_clear)
+  claim ducks_only_by_sitting(old self, self, manifest)
+  claim @has_ducked_wherever_down()
 
   if manifest.may_walk() and not @march.has_arrived() and @march.holdup() is none {
     @walk()
@@ -64,8 +127,27 @@ pub fn Herd.step(edit self, manifest: Manifest) -> Bool {
     @change_pace(0.0)
   }
 
+  spec bodies = @llamas
   var has_bumped = false, sitters = List<F64>()
   for number, edit llama in @llamas {
+    invariant every later in number..@llamas.size { identical(@llamas[later], bodies[later]) }
+    invariant every snag in old @march.snags {
+      @march.snags.has(snag)
+        or (snag.at <= @march.distance
+          and 0 <= snag.llama < number
+          and @llamas[snag.llama].is_down())
+    }
+
+    invariant every done in 0..number {
+      if bodies[done].is_staying_up() and is_within_limit(manifest, done) {
+        @llamas[done].is_staying_up()
+      }
+    }
+
+    invariant every snag in @march.snags {
+      if 0 <= snag.llama < number and @llamas[snag.llama].is_down() { snag.at > @march.distance }
+    }
+
     if llama.step(manifest.is_seated(number)) { has_bumped = true }
     if llama.crouch > 0.9 {
       @march.duck(number)
@@ -86,6 +168,11 @@ fn Herd.walk(edit self) {
 }
 
 fn Herd.change_pace(edit self, pace: F64) {
+  claim identical(@march, old @march) and @llamas.size == old @llamas.size
+  claim every number, llama in old @llamas {
+    identical(@llamas[number], Llama { ..llama, lurch: @llamas[number].lurch })
+  }
+
   for edit llama in @llamas { llama.lurch.speed += @pace - pace }
 
   @pace = pace

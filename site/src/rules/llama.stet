@@ -57,8 +57,18 @@ pub fn Llama.stand_at(edit self, x: F64, terrain: Terrain) {
   @feet = Pose { origin: xy(x, (hind + fore) / 2.0), angle: (fore - hind).atan2(2.0 * half_stance) }
 }
 
+// Its head is low enough for a branch to spring over.
+pub spec fn Llama.is_down(self) -> Bool { @crouch > 0.9 }
+
+// It isn't down, and isn't dropping so fast that it couldn't stop short of that.
+pub spec fn Llama.is_staying_up(self) -> Bool {
+  0.0 <= @crouch <= 0.9 and -10.0 <= @crouch_speed <= 10.0 and @crouch_speed + 7.0 * @crouch <= 6.0
+}
+
 // Returns true at the moment that it hits the ground.
 pub fn Llama.step(edit self, is_seated: Bool) -> Bool {
+  claim if old @is_staying_up() and not is_seated { @is_staying_up() }
+
   @lurch.step(4.5, 0.65)
   @sway.step(6.0, 0.16)
   was_down = @crouch == 1.0
