@@ -92,7 +92,8 @@ pub fn Crossing.step(edit self) -> List<Noise> {
     every llama in 0..limits.size { places.count(place => place == :on(llama)) <= limits[llama] }
   }
 
-  claim @cargo.manifest.limits == limits
+  // Neither the limits nor the trail's end can shift on the way.
+  claim @cargo.manifest.limits == limits and @herd.march.length == old @herd.march.length
 
   // It never goes backward, and it goes forward whenever it may.
   claim @herd.march.distance >= start
@@ -141,7 +142,8 @@ fn Crossing.trace_arcs(edit self) {
 
 pub fn Crossing.is_finished(self) -> Bool {
   claim if result {
-    @herd.march.has_arrived() and @cargo.manifest.is_all_loaded()
+    @herd.march.distance == @herd.march.length
+      and every place in @cargo.manifest.places { place is :on(_) }
   }
 
   @steps_settled >= steps_to_settle

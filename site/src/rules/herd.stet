@@ -37,6 +37,7 @@ pub spec fn Herd.is_at_start_of(self, trail: Trail) -> Bool {
   }
 
   @march.distance == 0
+    and @march.length == trail.length * hairs_per_unit
     and @llamas.all(llama => llama.is_staying_up())
     and is_every_meeting_listed
     and @march.snags.all(
@@ -116,7 +117,7 @@ pub spec fn Herd.has_ducked_wherever_down(self) -> Bool {
 // Returns true if a llama has just hit the ground.
 pub fn Herd.step(edit self, manifest: Manifest) -> Bool {
   spec is_way_clear = not old @march.has_arrived() and old @march.holdup() is none
-  claim @march.distance >= old @march.distance
+  claim @march.distance >= old @march.distance and @march.length == old @march.length
   claim (@march.distance > old @march.distance) == (manifest.may_walk() and is_way_clear)
   claim ducks_only_by_sitting(old self, self, manifest)
   claim @has_ducked_wherever_down()

@@ -29,7 +29,11 @@ pub fn March.new(length: Size, take snags: List<Snag>) -> March {
 pub fn March.has_arrived(self) -> Bool { @distance == @length }
 
 // The snag that has stopped the herd, if one has.
-pub fn March.holdup(self) -> Snag? { @snags.first_where(snag => snag.limit() == @distance) }
+pub fn March.holdup(self) -> Snag? {
+  claim (result is none) == every snag in @snags { @distance < snag.at + branch_give }
+
+  @snags.first_where(snag => snag.limit() == @distance)
+}
 
 // The snags whose llamas have their heads against a branch.
 pub fn March.touching(self) -> List<Snag> { @snags.filter(snag => snag.at <= @distance) }
