@@ -4,8 +4,9 @@ import ./manifest { Manifest }
 import ./potato { Potato }
 import ./samples { level_trail }
 import ./terrain { Bridge }
-import ./trail { Trail }
+import ./trail { Bearer, Trail }
 import ./tumble { Solver }
+import ./vector { xy }
 
 // Everyone has a full load, and the extra potato is on `seated`, or else in the air.
 fn loaded(seated: Int?) -> Manifest {
@@ -145,4 +146,30 @@ test "the fastest potato can't pass through a basket that's sinking, swaying or 
   }
 
   expect has_hit
+}
+
+// One potato is dropped `across` from the leader's front stake, on a climb as steep as the
+// summit's. The herd carries it over the top, and the leader sits now and then on the way.
+fn expect_none_through_on_a_hill(leader: Bearer, number: Int, across: F64) {
+  var trail = level_trail()
+  trail.bearers[0] = leader
+  trail.terrain.waypoints = [xy(-275.0, 105.0), xy(275.0, 0.0), xy(1025.0, 130.0)]
+  var herd = Herd(trail), potatoes = [Potato(number)], solver = Solver()
+  var rails = herd.rails()
+  potatoes[0].move_to(rails[2].to + xy(across, -200.0), F64(number))
+  (sitting, walking) = (loaded(0), loaded(none))
+  for step in 0..1800 {
+    (start, earlier) = (potatoes[0].position, rails)
+    _ = herd.step(if step % 400 < 150 { sitting } else { walking })
+    rails = herd.rails_since(rails)
+    touching = solver.step(edit potatoes, rails, herd.terrain)
+    if touching.any(contact => contact.obstacle == :ground) { return }
+    for i, rail in rails {
+      expect not has_crossed(start, earlier[i], potatoes[0].position, rail)
+    }
+  }
+}
+
+test "a potato that's pinched behind Eulalia's head isn't forced through her stake" {
+  expect_none_through_on_a_hill(Bearer { character: :eulalia, limit: 13 }, 1, 12.0)
 }
