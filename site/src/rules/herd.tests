@@ -1,5 +1,6 @@
 import ./contacts
 import ./inspector { expect_posture, has_crossed }
+import ./llama { Character }
 import ./manifest { Manifest }
 import ./potato { Potato }
 import ./samples { level_trail }
@@ -172,4 +173,18 @@ fn expect_none_through_on_a_hill(leader: Bearer, number: Int, across: F64) {
 
 test "a potato that's pinched behind Eulalia's head isn't forced through her stake" {
   expect_none_through_on_a_hill(Bearer { character: :eulalia, limit: 13 }, 1, 12.0)
+}
+
+test "no potato is forced through any part of any llama, wherever it lies and whatever the slope" (
+  character: Character,
+  limit: u8,
+  number: u8,
+  across: i8,
+) {
+  set_time_limit(2m)
+  leader = Bearer { character, limit: 5 + Int(limit) % 16 }
+
+  // These are behind its neck, and between its basket and the next llama's nose.
+  gap = each(10.0, -150.0)
+  expect_none_through_on_a_hill(leader, number, gap + F64(across) / 10.0)
 }

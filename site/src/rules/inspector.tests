@@ -24,9 +24,9 @@ fn patience(place: Place) -> Int {
 }
 
 // A potato as it was before the latest step.
-data Sighting { place: Place, position: Vector, velocity: Vector, is_held: Bool, is_squashed: Bool }
+data Sighting { place: Place, position: Vector, velocity: Vector, is_held: Bool }
 
-fn sightings(crossing: Crossing, rails: [Rail]) -> List<Sighting> {
+fn sightings(crossing: Crossing) -> List<Sighting> {
   List.filled_by(potato_count, id => {
     potato = crossing.cargo.potatoes[id]
     place = crossing.cargo.manifest.places[id]
@@ -35,7 +35,6 @@ fn sightings(crossing: Crossing, rails: [Rail]) -> List<Sighting> {
       position: potato.position,
       velocity: potato.velocity,
       is_held: potato.layer == :in_fingers,
-      is_squashed: is_squashed(potato, rails),
     }
   })
 }
@@ -51,7 +50,7 @@ pub fn Inspector.watch(edit self, edit crossing: Crossing, seconds: F64) {
   until = crossing.seconds() + seconds
   while crossing.seconds() < until {
     earlier_rails = crossing.herd.rails()
-    earlier = sightings(crossing, earlier_rails)
+    earlier = sightings(crossing)
     _ = crossing.step()
     expect_all_on_the_cloth(crossing)
     @expect_all_where_listed(crossing, earlier)
@@ -136,36 +135,23 @@ fn expect_none_shot_out(potatoes: [Potato], earlier: [Sighting]) {
 }
 
 // Only a potato that's in the fingers, or beside the path, may pass through a llama or its basket.
-// But neither a neck nor a stake gives, so one that they close on can be squeezed onto the stake,
-// and may come off on either side.
+// Any other may dent a llama's wool, but it can't sink into a floor or a stake.
 fn expect_none_through_a_rail(crossing: Crossing, earlier: [Sighting], earlier_rails: [Rail]) {
   rails = crossing.herd.rails()
   for id, potato in crossing.cargo.potatoes {
     seen = earlier[id]
     if seen.is_held or seen.place == :spilled { continue }
-    if not seen.is_squashed and is_squashed(potato, rails) {
-      expect is_against_a_neck(crossing, id)
-    }
-
     for i, rail in rails {
       if (rail.from.x - potato.position.x).abs() > 120.0 { continue }
-      if seen.is_squashed and i % rails_per_llama is 1 | 2 { continue }
       expect not has_crossed(seen.position, earlier_rails[i], potato.position, rail)
+      if i % rails_per_llama < 3 { expect not is_squashed(potato, rail) }
     }
   }
 }
 
-// A rail has sunk into it by about half of a lump's radius.
-fn is_squashed(potato: Potato, rails: [Rail]) -> Bool {
-  rails.any(rail => touches_line(potato, rail.from, rail.to, rail.radius - whisker - 6.0))
-}
-
-fn is_against_a_neck(crossing: Crossing, id: PotatoId) -> Bool {
-  potatoes = crossing.cargo.potatoes
-  clump = clumps(potatoes).first_where(each => each.has(id)) else panic("each potato is in a clump")
-  any i, rail in crossing.herd.rails() {
-    i % rails_per_llama >= 3 and clump.any(other => touches_rail(potatoes[other], rail))
-  }
+// The rail has sunk into it by about half of a lump's radius.
+fn is_squashed(potato: Potato, rail: Rail) -> Bool {
+  touches_line(potato, rail.from, rail.to, rail.radius - whisker - 6.0)
 }
 
 // Whether a point has gone from one side of a moving rail to the other, between the rail's ends.
