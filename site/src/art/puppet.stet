@@ -53,7 +53,7 @@ pub fn Puppet.draw(self, pen: Pen, llama: Llama, is_seated: Bool, herd: Herd) {
 
   (body, basket) = (llama.body(), llama.basket())
   @net.draw(pen, basket.origin, angle: basket.angle)
-  @neck.draw(pen, llama.shoulder())
+  @neck.draw(pen, llama.shoulder(), angle: llama.lean())
   @body.draw(pen, body.origin, angle: body.angle)
 
   // The stare is centered on the solid part of the head, so that a potato can be seen to rest on

@@ -4,11 +4,13 @@ import ./terrain { Terrain }
 import ./vector { Vector, xy }
 
 // A solid part of a llama or its basket: a line with rounded ends, which potatoes can't move.
+// They can dent one that's wool.
 pub data Rail {
   llama: Int,
   from: Vector,
   to: Vector,
   radius: F64,
+  is_wool: Bool = false,
   from_velocity: Vector = Vector {},
   to_velocity: Vector = Vector {},
 }
@@ -26,6 +28,7 @@ pub data Contact {
   normal: Vector,
   gap: F64,
   surface_velocity: Vector = Vector {},
+  is_wool: Bool = false,
 }
 
 const ground_part = 999
@@ -108,6 +111,7 @@ fn add_rails(edit found: List<Contact>, index: Int, potato: Potato, rails: [Rail
         normal,
         gap,
         surface_velocity: rail.from_velocity.toward(rail.to_velocity, share),
+        is_wool: rail.is_wool,
       })
     }
   }

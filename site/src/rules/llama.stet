@@ -112,7 +112,11 @@ pub fn Character.neck(self) -> Vector {
   xy(22.0, if @is_tall { -166.0 } else { -108.0 })
 }
 
-pub fn Llama.head(self) -> Vector { @shoulder() + @character.neck() }
+// On a slope the neck leans along with the basket, which keeps the gap between them too narrow to
+// swallow a potato.
+pub fn Llama.lean(self) -> F64 { @feet.angle * 0.45 }
+
+pub fn Llama.head(self) -> Vector { @shoulder() + @character.neck().rotated(@lean()) }
 
 // The parts that a potato can land on, for the llama that's `number` in the train.
 pub fn Llama.rails(self, number: Int) -> List<Rail> {
@@ -133,7 +137,7 @@ pub fn Llama.rails(self, number: Int) -> List<Rail> {
       to: basket.point(rim_half_width, -@stake_height),
       radius: 3.0,
     },
-    Rail { llama: number, from: @shoulder(), to: head, radius: 13.0 },
-    Rail { llama: number, from: head, to: head + xy(18.0, 6.0), radius: 16.0 },
+    Rail { llama: number, from: @shoulder(), to: head, radius: 13.0, is_wool: true },
+    Rail { llama: number, from: head, to: head + xy(18.0, 6.0), radius: 16.0, is_wool: true },
   ]
 }

@@ -15,20 +15,14 @@ const friction = 0.7
 const allowed_overlap = 0.3
 const fastest_separation = 40.0
 
-// A potato can be pinched where nothing gives, such as between a stake and a neck. If the squeeze
-// built up from step to step, it would shoot out like a pip. This is about ten times what it takes
-// to hold up the tallest pile.
-const hardest_squeeze = 400.0
+// A neck or a head stops whatever hits it, but beyond that it presses no harder than this, which is
+// the weight of about thirty potatoes. So one that's pinched against a stake sinks into the wool,
+// and is neither forced through the stake nor shot out like a pip.
+const wool_firmness = 120.0
 
 // What a contact does in one step: it presses along its normal, grips across it, and resists
 // rolling.
 data Impulse { press: F64 = 0.0, grip: F64 = 0.0, twist: F64 = 0.0 }
-
-fn Impulse.eased(self) -> Impulse {
-  if @press <= hardest_squeeze { return self }
-  share = hardest_squeeze / @press
-  Impulse { press: hardest_squeeze, grip: @grip * share, twist: @twist * share }
-}
 
 // The arms run from each body's center to the contact. Each `per_` is the impulse that changes the
 // matching speed by one.
@@ -39,6 +33,7 @@ data Constraint {
   per_approach: F64,
   per_slip: F64,
   per_roll: F64,
+  most_press: F64,
   total: Impulse,
 }
 
@@ -78,7 +73,7 @@ pub fn Solver.step(
     )
   }
 
-  @last_impulses = Map.of(constraints, each => (each.contact.id, each.total.eased()))
+  @last_impulses = Map.of(constraints, each => (each.contact.id, each.total))
   constraints.filter_map(each => if each.is_touching() { each.contact } else { none })
 }
 
@@ -97,6 +92,8 @@ fn constrain(potatoes: [Potato], take contact: Contact, total: Impulse) -> Const
     roll += 1.0 / other.inertia
   }
 
+  impact = max((contact.surface_velocity - potato.velocity_at(arm)).dot(contact.normal), 0.0)
+  most_press = if contact.is_wool { impact * potato.mass + wool_firmness } else { F64.infinity() }
   Constraint {
     contact,
     arm,
@@ -104,6 +101,7 @@ fn constrain(potatoes: [Potato], take contact: Contact, total: Impulse) -> Const
     per_approach: 1.0 / approach,
     per_slip: 1.0 / slip,
     per_roll: 1.0 / roll,
+    most_press,
     total,
   }
 }
@@ -130,7 +128,7 @@ fn Constraint.correct(edit self, edit potatoes: [Potato]) {
   }
 
   separation = @relative_velocity(potatoes).dot(@contact.normal)
-  press = max(@total.press + (least_speed - separation) * @per_approach, 0.0)
+  press = (@total.press + (least_speed - separation) * @per_approach).clamp(0.0, @most_press)
   @apply(edit potatoes, Impulse { press: press - @total.press })
 
   most_grip = friction * press
