@@ -1,0 +1,37 @@
+import random
+import ./crossing { Crossing }
+import ./inspector { Inspector }
+import ./passes { Pass }
+
+// One llama sits, and the others' potatoes are heaped in the gap before or behind it. They jam
+// there and lean on both llamas, or fall through and spread under a basket.
+fn heap_between_llamas(seed: Int) {
+  var crossing = Crossing(Pass.all[seed % Pass.all.size].trail())
+  var rng = random.new(seed), watcher = Inspector()
+  herd_size = crossing.herd.llamas.size
+  gap = rng.below(herd_size + 1)
+  seated = (gap - rng.below(2)).clamp(0, herd_size - 1)
+  crossing.pick_up(40, :pack_on(seated))
+  watcher.watch(edit crossing, 2.0)
+  for _ in 0..30 {
+    giver = rng.below(herd_size)
+    if giver == seated { continue }
+    potato = crossing.cargo.top_of_pile(giver) else continue
+    x = 135.0 - F64(gap) * 224.0 + 30.0 * rng.float() - 15.0
+    load = crossing.cargo.pile(seated)
+    crossing.pick_up(potato, :drop_at(xy(x, 0.0)))
+    watcher.watch(edit crossing, 1.0)
+    for id in load {
+      across = crossing.cargo.potatoes[id].position.x - crossing.herd.llamas[seated].rim().x
+      if across.abs() < 55.0 { expect crossing.cargo.manifest.places[id] == :on(seated) }
+    }
+  }
+}
+
+test "a potato in one llama's basket isn't counted against the llama behind" {
+  heap_between_llamas(63)
+}
+
+test "a heap of spills doesn't draw a potato out through a basket's floor" {
+  heap_between_llamas(each(741, 646))
+}
