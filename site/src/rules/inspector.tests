@@ -54,6 +54,7 @@ pub fn Inspector.watch(edit self, edit crossing: Crossing, seconds: F64) {
     _ = crossing.step()
     expect_all_on_the_cloth(crossing)
     @expect_all_where_listed(crossing, earlier)
+    expect_baskets_to_keep_their_loads(crossing, earlier)
     expect_none_shot_out(crossing.cargo.potatoes, earlier)
     expect_none_through_a_rail(crossing, earlier, earlier_rails)
     @expect_bodies_to_follow_loads(crossing, earlier)
@@ -100,6 +101,18 @@ fn Inspector.expect_all_where_listed(edit self, crossing: Crossing, earlier: [Si
   }
 
   expect mislisted == []
+}
+
+// A load that's lying over a basket's floor belongs to that llama, whatever else it leans on.
+fn expect_baskets_to_keep_their_loads(crossing: Crossing, earlier: [Sighting]) {
+  (potatoes, rails) = (crossing.cargo.potatoes, crossing.herd.rails())
+  for id, place in crossing.cargo.manifest.places {
+    if earlier[id].place is not :on(_) or are_falling([id], potatoes, earlier) { continue }
+    for parts in rails.chunks(rails_per_llama) {
+      from_floor = seen_from(parts[0], potatoes[id].position)
+      if 0.0 < from_floor.x < 1.0 and from_floor.y < 0.0 { expect place == :on(parts[0].llama) }
+    }
+  }
 }
 
 fn Inspector.expect_bodies_to_follow_loads(edit self, crossing: Crossing, earlier: [Sighting]) {
