@@ -14,7 +14,13 @@ const longest_jolt = 24
 // The cloth has a hem at each end, which no potato gets past.
 pub data Hems { left: F64, right: F64 }
 
-pub data Surroundings { rails: [Rail], terrain: read Terrain, wind: F64, hems: Hems }
+pub data Surroundings {
+  llamas: [Llama],
+  rails: [Rail],
+  terrain: read Terrain,
+  wind: F64,
+  hems: Hems,
+}
 
 pub type Cargo {
   pub readonly manifest: Manifest,
@@ -92,8 +98,14 @@ pub fn Cargo.step(edit self, around: Surroundings) -> Bool {
   }
 
   touching = @solver.step(edit @potatoes, around.rails, around.terrain)
+  for edit potato in @potatoes {
+    if potato.layer is :beside_path | :in_fingers { continue }
+    basket = around.llamas.find_where(llama => llama.has_in_basket(potato.position))
+    potato.layer = if basket is some(llama) { :in_basket(llama) } else { :among_llamas }
+  }
+
   var has_landed = false
-  for id, found in support.find(touching) {
+  for id, found in support.find(touching, @potatoes.map(potato => potato.layer)) {
     invariant every other in 0..potato_count {
       if other >= id {
         @manifest.places[other] == places[other]
@@ -121,7 +133,7 @@ fn Cargo.rest_on(edit self, id: PotatoId, holder: Support) {
       @manifest.record(id, :hit_ground)
       @potatoes[id].layer = :beside_path
     }
-    :llama(number) => if @potatoes[id].layer == :among_llamas {
+    :llama(number) => if @potatoes[id].layer != :beside_path {
       @manifest.record(id, :landed_on(number))
     }
   }

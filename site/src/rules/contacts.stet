@@ -1,5 +1,5 @@
 // Finds where the potatoes touch, or are about to touch, each other, the llamas and the ground.
-import ./potato { Lump, Potato }
+import ./potato { Lump, Potato, can_meet }
 import ./terrain { Terrain }
 import ./vector { Vector, xy }
 
@@ -58,7 +58,7 @@ pub fn find(potatoes: [Potato], rails: [Rail], terrain: Terrain, seconds: F64) -
     if potato.layer == :in_fingers { continue }
     within = margin(potato.velocity.length(), seconds)
     add_ground(edit found, index, potato, terrain, within)
-    if potato.layer == :among_llamas { add_rails(edit found, index, potato, rails, within) }
+    if potato.layer != :beside_path { add_rails(edit found, index, potato, rails, within) }
     for other in 0..index { add_pair(edit found, potatoes, index, other, seconds) }
   }
 
@@ -120,7 +120,7 @@ fn add_rails(edit found: List<Contact>, index: Int, potato: Potato, rails: [Rail
 fn add_pair(edit found: List<Contact>, potatoes: [Potato], index: Int, other: Int, seconds: F64) {
   a = potatoes[index]
   b = potatoes[other]
-  if b.layer == :in_fingers { return }
+  if not can_meet(a.layer, b.layer) { return }
   within = margin(a.velocity.distance_to(b.velocity), seconds)
   if a.position.distance_to(b.position) > a.reach + b.reach + within { return }
   for i, lump in a.lumps {

@@ -45,7 +45,14 @@ pub fn Crossing.new(take trail: Trail) -> Crossing {
 
   train = Herd(trail)
   rails = train.rails()
-  around = Surroundings { rails, terrain: trail.terrain, wind: 0.0, hems: hems_of(trail) }
+  around = Surroundings {
+    llamas: train.llamas,
+    rails,
+    terrain: trail.terrain,
+    wind: 0.0,
+    hems: hems_of(trail),
+  }
+
   var packed = Cargo(trail.bearers.map(bearer => bearer.limit))
   pack(edit packed, train, around)
   packed.put(herd_limit, packed.lower(herd_limit, xy(190.0, 1000.0), around))
@@ -116,13 +123,14 @@ pub fn Crossing.step(edit self) -> List<Noise> {
   if @herd.step(@cargo.manifest) { noises.push(:bump) }
   @rails = @herd.rails_since(@rails)
   around = Surroundings {
+    llamas: @herd.llamas,
     rails: @rails,
     terrain: @herd.terrain,
     wind: @wind(),
     hems: hems_of(@trail),
   }
 
-  if @hand is some(hand) and hand.step(edit @cargo, @herd.llamas, around) { @hand = none }
+  if @hand is some(hand) and hand.step(edit @cargo, around) { @hand = none }
   if @flick is some(flick) and flick.step(edit @cargo) { @flick = none }
   if @cargo.step(around) { noises.push(:landing) }
   is_delivered =

@@ -1,6 +1,5 @@
 // The player's hand, while it's carrying a potato.
 import ./cargo { Cargo, Surroundings }
-import ./llama { Llama }
 import ./manifest { PotatoId }
 import ./vector { Vector, xy }
 
@@ -13,12 +12,12 @@ pub type Errand = hold_at(Vector) | drop_at(Vector) | pack_on(llama: Int)
 pub data Hand { potato: PotatoId, errand: Errand }
 
 // Returns true once it has let go.
-pub fn Hand.step(self, edit cargo: Cargo, llamas: [Llama], around: Surroundings) -> Bool {
+pub fn Hand.step(self, edit cargo: Cargo, around: Surroundings) -> Bool {
   is_there = match @errand {
     :hold_at(point) | :drop_at(point) =>
       cargo.carry(@potato, cargo.lower(@potato, point, around), dragging_speed)
     :pack_on(number) => {
-      hollow = cargo.hollow(@potato, llamas[number], around)
+      hollow = cargo.hollow(@potato, around.llamas[number], around)
 
       // Aiming high while it's far off makes it swoop over the stakes.
       rise = min((hollow.x - cargo.potatoes[@potato].position.x).abs() * 1.5, 200.0)

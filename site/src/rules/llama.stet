@@ -106,6 +106,16 @@ pub fn Llama.basket(self) -> Pose {
 
 pub fn Llama.rim(self) -> Vector { @basket().point(0.0, -@stake_height) }
 
+// Whether a point is in its basket, or straight above it.
+pub fn Llama.has_in_basket(self, point: Vector) -> Bool {
+  // This runs for every potato at every step, and most of them are nowhere near.
+  if (point.x - @feet.origin.x).abs() > 2.0 * rim_half_width { return false }
+  basket = @basket()
+  inside = (point - basket.origin).rotated(-basket.angle)
+  flare = (rim_half_width - floor_half_width) * min(-inside.y / @stake_height, 1.0)
+  inside.y < 0.0 and inside.x.abs() < floor_half_width + flare
+}
+
 pub fn Llama.shoulder(self) -> Vector { @body().point(70.0, -4.0) }
 
 pub fn Character.neck(self) -> Vector {

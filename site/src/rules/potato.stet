@@ -5,8 +5,17 @@ import ./vector { Vector, xy }
 pub data Lump { center: Vector, radius: F64 }
 
 // What a potato can bump into. One that has spilled lies on the near side of the path, so that a
-// llama can't sit on it. One that's between someone's fingers touches nothing.
-pub type Layer = among_llamas | beside_path | in_fingers
+// llama can't sit on it, and it can't reach into a basket. One that's between someone's fingers
+// touches nothing.
+pub type Layer = among_llamas | in_basket(llama: Int) | beside_path | in_fingers
+
+pub table can_meet(one: Layer, other: Layer) -> Bool {
+  :in_fingers   | _             => false
+  _             | :in_fingers   => false
+  :in_basket(_) | :beside_path  => false
+  :beside_path  | :in_basket(_) => false
+  _             | _             => true
+}
 
 pub data Potato {
   // The lumps around the center of mass, and the same lumps where they are on the cloth.

@@ -1,21 +1,25 @@
 import ./contacts { Contact, Obstacle }
 import ./vector { Vector }
 
+const loose = List.filled(5, Layer.among_llamas)
+
 fn touch(potato: Int, obstacle: Obstacle) -> Contact {
   Contact { id: 0, potato, obstacle, point: Vector {}, normal: Vector {}, gap: 0.0 }
 }
 
 test "a llama holds up a whole tower, in whatever order the contacts come" {
-  supports =
-    find([touch(3, :potato(2)), touch(1, :potato(2)), touch(1, :potato(0)), touch(0, :llama(2))])
+  supports = find(
+    [touch(3, :potato(2)), touch(1, :potato(2)), touch(1, :potato(0)), touch(0, :llama(2))],
+    loose,
+  )
   expect supports[..4].all(each => each == :llama(2)) and supports[4] is none
 }
 
 test "two potatoes that meet in midair hold nothing up" {
-  expect find([touch(1, :potato(0))]).all(each => each is none)
+  expect find([touch(1, :potato(0))], loose).all(each => each is none)
 }
 
 test "a potato on the ground has spilled, even if it leans on a llama" {
-  expect find([touch(0, :llama(1)), touch(0, :ground)])[0] == :ground
-  expect find([touch(0, :ground), touch(0, :llama(1))])[0] == :ground
+  expect find([touch(0, :llama(1)), touch(0, :ground)], loose)[0] == :ground
+  expect find([touch(0, :ground), touch(0, :llama(1))], loose)[0] == :ground
 }
