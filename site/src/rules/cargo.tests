@@ -31,6 +31,8 @@ test "a heap of spills doesn't draw a potato out through a basket's floor" {
   heap_between_llamas(each(741, 646))
 }
 
+test "a jam between two llamas doesn't force a potato through a neck" { heap_between_llamas(92) }
+
 test "every potato is where it's listed, whatever is heaped between the llamas" {
   set_time_limit(5m)
   heap_between_llamas(each(0..28))
