@@ -131,7 +131,8 @@ fn Constraint.correct(edit self, edit potatoes: [Potato]) {
   press = (@total.press + (least_speed - separation) * @per_approach).clamp(0.0, @most_press)
   @apply(edit potatoes, Impulse { press: press - @total.press })
 
-  most_grip = friction * press
+  // Wool that's giving way has no grip, so a jam slips loose before it can dig in.
+  most_grip = if press == @most_press { 0.0 } else { friction * press }
   slip = @contact.normal.cross(@relative_velocity(potatoes))
   grip = (@total.grip - slip * @per_slip).clamp(-most_grip, most_grip)
   @apply(edit potatoes, Impulse { grip: grip - @total.grip })
