@@ -54,7 +54,6 @@ pub fn Inspector.watch(edit self, edit crossing: Crossing, seconds: F64) {
     _ = crossing.step()
     expect_all_on_the_cloth(crossing)
     @expect_all_where_listed(crossing, earlier)
-    expect_baskets_to_keep_their_loads(crossing, earlier)
     expect_none_shot_out(crossing.cargo.potatoes, earlier)
     expect_none_through_a_rail(crossing, earlier, earlier_rails)
     @expect_bodies_to_follow_loads(crossing, earlier)
@@ -81,8 +80,9 @@ fn Inspector.expect_all_where_listed(edit self, crossing: Crossing, earlier: [Si
     for id in clump {
       place = crossing.cargo.manifest.places[id]
       is_airborne = are_falling([id], potatoes, earlier) or is_colliding_in_air
+      basket = floor_under(potatoes[id].position, rails)
       is_as_listed = match place {
-        :on(llama) => props.any(rail => rail.llama == llama)
+        :on(llama) => props.any(rail => rail.llama == llama) and (basket else llama) == llama
         :spilled => is_down or is_airborne
         :midair => is_airborne
           or are_falling(fliers, potatoes, earlier)
@@ -92,8 +92,9 @@ fn Inspector.expect_all_where_listed(edit self, crossing: Crossing, earlier: [Si
 
       @steps_amiss[id] = if is_as_listed { 0 } else { @steps_amiss[id] + 1 }
 
-      // A spilled potato may bounce, but it has to have come down first.
-      is_false_spill = place == :spilled and earlier[id].place != :spilled and not is_down
+      // A spilled potato may bounce, but it has to have come down first, and not in a basket.
+      is_new_spill = place == :spilled and earlier[id].place != :spilled
+      is_false_spill = is_new_spill and (not is_down or basket is not none)
       if is_false_spill or @steps_amiss[id] > patience(place) {
         mislisted.push((id, place, potatoes[id].position))
       }
@@ -103,16 +104,14 @@ fn Inspector.expect_all_where_listed(edit self, crossing: Crossing, earlier: [Si
   expect mislisted == []
 }
 
-// A load that's lying over a basket's floor belongs to that llama, whatever else it leans on.
-fn expect_baskets_to_keep_their_loads(crossing: Crossing, earlier: [Sighting]) {
-  (potatoes, rails) = (crossing.cargo.potatoes, crossing.herd.rails())
-  for id, place in crossing.cargo.manifest.places {
-    if earlier[id].place is not :on(_) or are_falling([id], potatoes, earlier) { continue }
-    for parts in rails.chunks(rails_per_llama) {
-      from_floor = seen_from(parts[0], potatoes[id].position)
-      if 0.0 < from_floor.x < 1.0 and from_floor.y < 0.0 { expect place == :on(parts[0].llama) }
-    }
+// A load that's over a basket's floor belongs to that llama, whatever else it leans on.
+fn floor_under(point: Vector, rails: [Rail]) -> Int? {
+  for llama in 0..rails.size / rails_per_llama {
+    from_floor = seen_from(rails[llama * rails_per_llama], point)
+    if 0.0 < from_floor.x < 1.0 and from_floor.y < 0.0 { return llama }
   }
+
+  none
 }
 
 fn Inspector.expect_bodies_to_follow_loads(edit self, crossing: Crossing, earlier: [Sighting]) {
