@@ -67,10 +67,7 @@ fn expect_every_load_above_its_llama(crossing: Crossing) {
   }
 }
 
-test "no run of blunders loses a potato, or stops a trail from being finished" (
-  blunders: Blunders,
-) {
-  set_time_limit(5m)
+fn expect_to_recover_from(blunders: [Blunder]) {
   var crossing = Crossing(Trail {
     ..Pass.summit.trail(),
     length: 500,
@@ -89,6 +86,19 @@ test "no run of blunders loses a potato, or stops a trail from being finished" (
 
   drover.play(edit crossing, 300.0)
   expect crossing.is_finished()
+}
+
+test "no run of blunders loses a potato, or stops a trail from being finished" (
+  blunders: Blunders,
+) {
+  set_time_limit(5m)
+  expect_to_recover_from(blunders)
+}
+
+test "a potato that glances off a nose isn't the load of the llama that it's flying over" {
+  expect_to_recover_from([
+    :pile_on(0, 0), :drop(0, 0), :drop(1, 0), :pile_on(0, 0), :wild_lob(0, -26, 0),
+  ])
 }
 
 fn any_blunder(edit rng: Rng) -> Blunder {
