@@ -23,3 +23,9 @@ test "a potato on the ground has spilled, even if it leans on a llama" {
   expect find([touch(0, :llama(1)), touch(0, :ground)], loose)[0] == :ground
   expect find([touch(0, :ground), touch(0, :llama(1))], loose)[0] == :ground
 }
+
+test "a pile stays with its basket when a potato on another llama leans on it" {
+  layers: List<Layer> = [:in_basket(0), :in_basket(0), :among_llamas]
+  touching = [touch(2, :llama(1)), touch(2, :potato(1)), touch(1, :potato(0)), touch(0, :llama(0))]
+  expect find(touching, layers) == [some(:llama(0)), some(:llama(0)), some(:llama(1))]
+}
