@@ -1,5 +1,6 @@
 import test_tabs { wait }
 import ./player { Player, cloth, spare_potato }
+import ./rules/crossing { Crossing }
 
 with test_tabs
 
@@ -86,4 +87,21 @@ test "page: a second finger is ignored, and an interrupted drag puts its potato 
   you.tab.cancel_touch()
   wait(2s)
   expect you.news() == "Agnes has counted 11, and has sat down." and you.percent() == 0
+}
+
+test "page: Reload fills every basket before it gives anyone the extra potato" {
+  set_time_limit(5m)
+  you = Player()
+  you.tab.click("Restack")
+  packed = Crossing(Pass.meadow.trail()).cargo
+  for llama in 0..3 {
+    top = packed.top_of_pile(llama) else panic("every basket starts full")
+    you.drag(packed.potatoes[top].position, xy(240.0 + 50.0 * F64(llama), 0.0))
+    wait(1s)
+  }
+
+  you.tab.set_frame_rate(60)
+  you.tab.click("Reload")
+  wait(4s)
+  expect you.roll_call().contains("11 of 10") and not you.roll_call().contains("9 of 10")
 }
