@@ -36,7 +36,7 @@ pub fn advance(seconds: F64) {
   }
 
   sound.walk(start_x, @attempt.herd.leader_x())
-  if @is_reloading { reload_next() }
+  if @is_reloading { @is_reloading = @attempt.reload_next() }
   if @attempt.is_finished() { log_crossing(@pass, @attempt.moves()) }
 }
 
@@ -44,14 +44,6 @@ fn log_crossing(crossed: Pass, moves: Int) { @saved.change(it => it.enter(crosse
 
 // Has the hand fetch the spilled potatoes, one after another.
 pub fn reload_all() { @is_reloading = true }
-
-fn reload_next() {
-  if @attempt.cargo.manifest.places.find(:spilled) is some(potato) {
-    @attempt.reload(potato)
-  } else {
-    @is_reloading = false
-  }
-}
 
 pub fn throw(potato: PotatoId, aim: Vector) { _ = @attempt.throw(potato, aim) }
 

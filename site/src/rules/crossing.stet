@@ -271,3 +271,10 @@ pub fn Crossing.reload(edit self, potato: PotatoId) {
 
   @pick_up(potato, :pack_on(@roomiest(potato)))
 }
+
+// Calling this in every frame reloads all of the spills. It returns false once there are none.
+pub fn Crossing.reload_next(edit self) -> Bool {
+  potato = @cargo.manifest.places.find(:spilled) else return false
+  @reload(potato)
+  true
+}

@@ -1,3 +1,4 @@
+import ./passes { Pass }
 import ./samples { level_trail, loads, wait_seconds, with_extra_on }
 import ./vector { xy }
 
@@ -59,4 +60,29 @@ test "a spilled potato is reloaded where there's room, however far off that is" 
   crossing.reload(40)
   wait_seconds(edit crossing, 2.0)
   expect crossing.cargo.manifest.places[40] == :on(3)
+}
+
+type Givers = List<u8> where it.size <= 6
+
+test "reloading fills every basket, whatever has spilled, and at any frame rate" (
+  pass: Pass,
+  givers: Givers,
+  slowness: u8,
+) {
+  set_time_limit(5m)
+  var crossing = Crossing(pass.trail())
+  for i, giver in givers {
+    potato = crossing.cargo.top_of_pile(Int(giver) % crossing.herd.llamas.size) else continue
+    crossing.pick_up(potato, :drop_at(xy(240.0 + 50.0 * F64(i), 1000.0)))
+    wait_seconds(edit crossing, 0.7)
+  }
+
+  while crossing.reload_next() {
+    for _ in 0..=slowness % 4 { _ = crossing.step() }
+  }
+
+  // This stops before the bump, which may knock something off.
+  while crossing.cargo.manifest.places.has(:handled) { _ = crossing.step() }
+
+  expect crossing.cargo.manifest.first_with_room() is none
 }
