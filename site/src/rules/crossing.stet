@@ -275,6 +275,8 @@ pub fn Crossing.reload(edit self, potato: PotatoId) {
 // Calling this in every frame reloads all of the spills. It returns false once there are none.
 pub fn Crossing.reload_next(edit self) -> Bool {
   potato = @cargo.manifest.places.find(:spilled) else return false
-  @reload(potato)
+
+  // Until the last one has landed, there's no telling who has room.
+  if not @cargo.manifest.places.any(place => place is :handled | :midair) { @reload(potato) }
   true
 }
