@@ -1,9 +1,10 @@
 // What comes of having more than one potato in the air.
+import ./contacts
 import ./crossing { Crossing }
 import ./inspector { Inspector }
 import ./manifest { Place }
-import ./samples { loads, throw_from, with_extra_on }
-import ./vector { xy }
+import ./samples { loads, throw_from, top_potato, wait_seconds, with_extra_on }
+import ./vector { Vector, xy }
 
 // The herd walks out from under this, so that the next llama catches it.
 const straight_up = xy(0.0, -340.0)
@@ -64,4 +65,26 @@ test "whatever is juggled comes down, and each lob costs a move and leaves an ar
   watcher.watch(edit crossing, 7.0)
   expect in_the_air(crossing) == 0 and crossing.herd.pace == 0.0
   expect crossing.moves() == lobs.size and crossing.arcs.count(arc => arc.is_complete) == lobs.size
+}
+
+// Derek's top potato is held high over the one that's next to fly from Agnes.
+fn holding_one_overhead() -> (Crossing, Vector) {
+  var crossing = with_extra_on(0)
+  overhead = xy(crossing.cargo.potatoes[top_potato(crossing, 0)].position.x, -610.0)
+  crossing.pick_up(top_potato(crossing, 3), :hold_at(overhead))
+  wait_seconds(edit crossing, 0.5)
+  (crossing, overhead)
+}
+
+test "a potato isn't let go inside one that's flying past the hand" {
+  (start, overhead) = holding_one_overhead()
+  var crossing = start
+  held = crossing.hand?.potato else panic("it's holding one")
+  expect throw_from(edit crossing, 0, xy(0.0, -400.0))
+  wait_seconds(edit crossing, 1.2)
+  crossing.guide_hand(:drop_at(overhead))
+  while crossing.hand is not none { _ = crossing.step() }
+
+  potatoes = crossing.cargo.potatoes
+  expect contacts.clearance(potatoes[held], [potatoes[crossing.arcs[0].potato]], []) > -2.0
 }

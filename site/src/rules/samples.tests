@@ -1,5 +1,6 @@
 // Things that the tests of several modules start from.
 import ./crossing { Crossing }
+import ./manifest { PotatoId }
 import ./terrain { Terrain }
 import ./trail { Bearer, Trail }
 import ./vector { Vector, xy }
@@ -34,6 +35,10 @@ pub fn with_extra_on(llama: Int, trail: Trail = level_trail()) -> Crossing {
   crossing
 }
 
+pub fn top_potato(crossing: Crossing, llama: Int) -> PotatoId {
+  crossing.cargo.top_of_pile(llama) else panic("the basket is empty")
+}
+
 pub fn throw_from(edit crossing: Crossing, llama: Int, aim: Vector) -> Bool {
-  crossing.throw(crossing.cargo.top_of_pile(llama) else panic("the basket is empty"), aim)
+  crossing.throw(top_potato(crossing, llama), aim)
 }
