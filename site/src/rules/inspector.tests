@@ -54,6 +54,7 @@ pub fn Inspector.watch(edit self, edit crossing: Crossing, seconds: F64) {
     _ = crossing.step()
     expect_all_on_the_cloth(crossing)
     @expect_all_where_listed(crossing, earlier)
+    expect_none_let_go_inside_anything(crossing, earlier)
     expect_none_shot_out(crossing.cargo.potatoes, earlier)
     expect_none_through_a_rail(crossing, earlier, earlier_rails)
     @expect_bodies_to_follow_loads(crossing, earlier)
@@ -130,6 +131,17 @@ pub fn expect_posture(llama: Llama, is_over: Bool, steps: Int) {
   expect 33.9 < height < 88.1
   if steps >= 120 {
     expect if is_over { height < 34.1 } else { height > 87.0 }
+  }
+}
+
+fn expect_none_let_go_inside_anything(crossing: Crossing, earlier: [Sighting]) {
+  for id, potato in crossing.cargo.potatoes {
+    if not earlier[id].is_held or potato.layer == :in_fingers { continue }
+    expect not crossing.herd.rails().any(rail => is_squashed(potato, rail))
+    for other_id, other in crossing.cargo.potatoes {
+      if other_id == id or other.layer == :in_fingers { continue }
+      expect not are_within(-6.0, potato, other)
+    }
   }
 }
 
@@ -224,7 +236,10 @@ fn clumps(potatoes: [Potato]) -> List<List<PotatoId>> {
 // Two that are flying apart may have touched when the step began.
 fn touch(a: Potato, b: Potato) -> Bool {
   if (a.position.x - b.position.x).abs() > 2.0 * (a.reach + b.reach) { return false }
-  within = whisker + a.velocity.distance_to(b.velocity) * step_seconds
+  are_within(whisker + a.velocity.distance_to(b.velocity) * step_seconds, a, b)
+}
+
+fn are_within(within: F64, a: Potato, b: Potato) -> Bool {
   a.position.distance_to(b.position) < a.reach + b.reach + within
     and a.lumps.any(
       one => b.lumps.any(

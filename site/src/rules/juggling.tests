@@ -88,3 +88,21 @@ test "a potato isn't let go inside one that's flying past the hand" {
   potatoes = crossing.cargo.potatoes
   expect contacts.clearance(potatoes[held], [potatoes[crossing.arcs[0].potato]], []) > -2.0
 }
+
+test "neither a drop nor a flick is let go inside anything, however the two are timed" {
+  set_time_limit(2m)
+  (start, overhead) = holding_one_overhead()
+  var crossing = start, watcher = Inspector()
+  delay = 0.04 * F64(each(20..40))
+  for is_lob in each([true, false], [false, true]) {
+    if is_lob {
+      expect throw_from(edit crossing, 0, xy(0.0, -400.0))
+    } else {
+      crossing.guide_hand(:drop_at(overhead))
+    }
+
+    watcher.watch(edit crossing, delay)
+  }
+
+  expect crossing.cargo.potatoes.all(potato => potato.layer != :in_fingers)
+}
