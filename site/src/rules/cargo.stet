@@ -75,11 +75,14 @@ pub fn Cargo.turn(edit self, id: PotatoId, angle: F64) {
   potato.move_to(potato.position, potato.angle + angle)
 }
 
-pub fn Cargo.release(edit self, id: PotatoId, velocity: Vector, spin: F64) {
+// Returns false, and keeps hold of it, if it's inside something.
+pub fn Cargo.release(edit self, id: PotatoId, velocity: Vector, spin: F64, rails: [Rail]) -> Bool {
+  if contacts.clearance(@potatoes[id], @potatoes, rails) < -1.0 { return false }
   edit potato = @potatoes[id]
   potato.velocity = velocity
   potato.spin = spin
   potato.layer = :among_llamas
+  true
 }
 
 // Returns true if a potato has just landed.
@@ -156,7 +159,7 @@ pub fn Cargo.top_of_pile(self, llama: Int) -> PotatoId? {
 }
 
 // Where a potato that's being held ends up if it's lowered from the sky to `wanted`. It stops short
-// if anything is in the way, so that it's never let go inside something else.
+// if anything is in the way.
 pub fn Cargo.lower(self, id: PotatoId, wanted: Vector, around: Surroundings) -> Vector {
   var probe = copy @potatoes[id]
   x = wanted.x.clamp(around.hems.left, around.hems.right)

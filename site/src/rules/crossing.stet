@@ -131,7 +131,7 @@ pub fn Crossing.step(edit self) -> List<Noise> {
   }
 
   if @hand is some(hand) and hand.step(edit @cargo, around) { @hand = none }
-  if @flick is some(flick) and flick.step(edit @cargo) { @flick = none }
+  if edit @flick is some(flick) and flick.step(edit @cargo, @rails) { @flick = none }
   if @cargo.step(around) { noises.push(:landing) }
   is_delivered =
     @herd.march.has_arrived() and @cargo.manifest.is_all_loaded() and @cargo.is_at_rest()

@@ -26,6 +26,5 @@ pub fn Hand.step(self, edit cargo: Cargo, around: Surroundings) -> Bool {
   }
 
   if not is_there or @errand is :hold_at(_) { return false }
-  cargo.release(@potato, Vector {}, 0.0)
-  true
+  cargo.release(@potato, Vector {}, 0.0, around.rails)
 }

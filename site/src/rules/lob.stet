@@ -1,8 +1,9 @@
 // A lob flicks a potato straight up until it's clear of its basket, and from there it flies freely.
 import ./cargo { Cargo }
+import ./contacts { Rail }
 import ./llama { Llama }
 import ./manifest { PotatoId }
-import ./tumble { gravity }
+import ./tumble { gravity, step_seconds }
 import ./vector { Vector, xy }
 
 pub const lowest_peak = 50.0
@@ -39,8 +40,11 @@ fn covers(upper: Vector, lower: Vector) -> Bool {
 }
 
 // Returns true once the potato has left the fingers.
-pub fn Lob.step(self, edit cargo: Cargo) -> Bool {
+pub fn Lob.step(edit self, edit cargo: Cargo, rails: [Rail]) -> Bool {
   if not cargo.carry(@potato, @from, flick_speed) { return false }
-  cargo.release(@potato, @velocity, 3.0.copysign(@velocity.x))
-  true
+  if cargo.release(@potato, @velocity, 3.0.copysign(@velocity.x), rails) { return true }
+
+  // Something is in the way, so the flick goes on up.
+  @from.y -= flick_speed * step_seconds
+  false
 }
