@@ -46,6 +46,7 @@ pub fn Cargo.new(take limits: Limits) -> Cargo {
 }
 
 pub fn Cargo.put(edit self, id: PotatoId, position: Vector) {
+  @manifest.record(id, :picked_up)
   edit potato = @potatoes[id]
   potato.move_to(position, potato.angle)
   potato.layer = :among_llamas
@@ -90,6 +91,10 @@ pub fn Cargo.step(edit self, around: Surroundings) -> Bool {
   spec places = old @manifest.places
   claim @manifest.limits == old @manifest.limits
   claim every id in 0..potato_count {
+    if places[id] == :spilled { @manifest.places[id] == :spilled }
+  }
+
+  claim every id in 0..potato_count {
     if places[id] is :spilled | :handled { @manifest.places[id] != :midair }
   }
 
@@ -110,9 +115,9 @@ pub fn Cargo.step(edit self, around: Surroundings) -> Bool {
   var has_landed = false
   for id, found in support.find(touching, @potatoes.map(potato => potato.layer)) {
     invariant every other in 0..potato_count {
-      if other >= id {
+      if other >= id or places[other] == :spilled {
         @manifest.places[other] == places[other]
-      } else if places[other] is :spilled | :handled {
+      } else if places[other] == :handled {
         @manifest.places[other] != :midair
       }
     }
@@ -136,7 +141,7 @@ fn Cargo.rest_on(edit self, id: PotatoId, holder: Support) {
       @manifest.record(id, :hit_ground)
       @potatoes[id].layer = :beside_path
     }
-    :llama(number) => if @potatoes[id].layer != :beside_path {
+    :llama(number) => if @manifest.places[id] != :spilled {
       @manifest.record(id, :landed_on(number))
     }
   }

@@ -114,6 +114,11 @@ pub fn Crossing.step(edit self) -> List<Noise> {
     if places[id] is :spilled | :handled { @cargo.manifest.places[id] != :midair }
   }
 
+  // No spill gets back aboard by itself.
+  claim every id in 0..potato_count {
+    if places[id] == :spilled { @cargo.manifest.places[id] == :spilled }
+  }
+
   // Waiting is free.
   claim @score() == old @score()
 
@@ -214,6 +219,9 @@ pub fn Crossing.pick_up(edit self, potato: PotatoId, errand: Errand) {
   claim identical(self, old self)
     or (@hand?.potato == potato and @cargo.manifest.places[potato] == :handled)
   claim identical(self, old self) or @score() == old @score() + cost_of_pickup(old self)
+
+  // A potato that's already in the hand is never left hanging in the sky.
+  claim if old @hand is not none { identical(self, old self) }
 
   // A potato that rolls off a llama's nose gets the herd walking just as a
   // lob does, so once the herd has left the start, no potato is moved for nothing.
