@@ -1,5 +1,5 @@
 import test_tabs { role, wait }
-import ./player { Player }
+import ./player { Player, cloth }
 
 with test_tabs
 
@@ -39,4 +39,15 @@ test "page: Space on a button presses the button, and lobs nothing" {
   you.load_up()
   you.tab.press_in("How to play", "space")
   expect you.tab.is_visible(role(:dialog, "How to play")) and you.moves() == "0 moves"
+}
+
+test "page: a lob that comes too soon doesn't forget which pile was chosen" {
+  set_time_limit(120s)
+  you = Player()
+  you.load_up()
+  for key in ["space", "s", "s", "s", "space"] { you.tab.press_in(cloth(), key) }
+
+  wait(700ms)
+  you.tab.press("space")
+  expect you.roll_call().contains("Consuelo stands with 9 of 10.") and you.moves() == "2 moves"
 }
