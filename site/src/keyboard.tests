@@ -51,3 +51,16 @@ test "page: a lob that comes too soon doesn't forget which pile was chosen" {
   you.tab.press("space")
   expect you.roll_call().contains("Consuelo stands with 9 of 10.") and you.moves() == "2 moves"
 }
+
+test "page: no move that's refused changes what the next one does" {
+  set_time_limit(5m)
+  (first, refused) = each(("space", "space"), ("a", "a"), ("a", "d"))
+  you = Player()
+  you.load_up()
+  for key in [first, "s", "s", "s", refused] { you.tab.press_in(cloth(), key) }
+
+  wait(1s)
+  expect you.roll_call().contains("Consuelo stands with 10 of 10.")
+  you.tab.press(each("space", "a"))
+  expect you.roll_call().contains("Consuelo stands with 9 of 10.")
+}
