@@ -157,8 +157,7 @@ fn put_away() {
 
 fn throw() {
   potato = @next_to_fly else return
-  game.throw(potato, aim() else return)
-  @chosen = none
+  if game.throw(potato, aim() else return) { @chosen = none }
 }
 
 pub fn nudge_aim(by: Vector) {
@@ -191,7 +190,7 @@ pub fn hand_along(places_back: Int) {
   llama = (bearer_of_next() else return) + places_back
   if not (0 <= llama < game.attempt.herd.llamas.size) { return }
   game.pick_up(potato, :pack_on(llama))
-  @chosen = none
+  if game.attempt.hand?.potato == potato { @chosen = none }
 }
 
 pub fn use_tool(next: Tool) {

@@ -45,7 +45,7 @@ fn log_crossing(crossed: Pass, moves: Int) { @saved.change(it => it.enter(crosse
 // Has the hand fetch the spilled potatoes, one after another.
 pub fn reload_all() { @is_reloading = true }
 
-pub fn throw(potato: PotatoId, aim: Vector) { _ = @attempt.throw(potato, aim) }
+pub fn throw(potato: PotatoId, aim: Vector) -> Bool { @attempt.throw(potato, aim) }
 
 pub fn pick_up(potato: PotatoId, errand: Errand) { @attempt.pick_up(potato, errand) }
 

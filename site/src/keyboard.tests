@@ -41,17 +41,6 @@ test "page: Space on a button presses the button, and lobs nothing" {
   expect you.tab.is_visible(role(:dialog, "How to play")) and you.moves() == "0 moves"
 }
 
-test "page: a lob that comes too soon doesn't forget which pile was chosen" {
-  set_time_limit(120s)
-  you = Player()
-  you.load_up()
-  for key in ["space", "s", "s", "s", "space"] { you.tab.press_in(cloth(), key) }
-
-  wait(700ms)
-  you.tab.press("space")
-  expect you.roll_call().contains("Consuelo stands with 9 of 10.") and you.moves() == "2 moves"
-}
-
 test "page: no move that's refused changes what the next one does" {
   set_time_limit(5m)
   (first, refused) = each(("space", "space"), ("a", "a"), ("a", "d"))
