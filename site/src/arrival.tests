@@ -33,6 +33,7 @@ test "page: crossing a trail gives a score and a sampler, and is remembered" {
   tab = you.tab
   (lobs, reloaded) = muddle_across(you)
   moves = lobs + reloaded
+  tab.press("space")
   expect tab.texts(css(".score"))
     == ["{moves} moves, against a par of 8: {lobs} lobs, and {reloaded} by hand."]
   earned = if moves <= 8 { 3 } else if moves <= 12 { 2 } else { 1 }

@@ -28,3 +28,15 @@ test "page: starting over in the middle of a lob puts everything back" {
     and you.moves() == "0 moves"
     and you.percent() == 0
 }
+
+test "page: choosing the trail that you're on goes back to your crossing" {
+  set_time_limit(120s)
+  you = Player()
+  you.load_up()
+  you.drag(spare_potato, xy(0.0, -570.0))
+  wait(3s)
+  you.tab.press_in("Trails", "enter")
+  you.tab.press("enter")
+  expect not you.tab.is_visible(role(:dialog, "Trails"))
+  expect you.moves() == "1 move" and you.percent() == 15
+}
