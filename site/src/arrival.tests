@@ -33,7 +33,7 @@ test "page: crossing a trail gives a score and a sampler, and is remembered" {
   tab = you.tab
   (lobs, reloaded) = muddle_across(you)
   moves = lobs + reloaded
-  tab.press("space")
+  you.press_every_key()
   expect tab.texts(css(".score"))
     == ["{moves} moves, against a par of 8: {lobs} lobs, and {reloaded} by hand."]
   earned = if moves <= 8 { 3 } else if moves <= 12 { 2 } else { 1 }
@@ -45,6 +45,7 @@ test "page: crossing a trail gives a score and a sampler, and is remembered" {
   expect tab.downloads().map(file => file.name) == ["The Home Meadow.png"]
 
   tab.press("escape")
+  you.press_every_key()
   tab.click("See the sampler")
   tab.click("Next trail")
   expect tab.texts(css("hgroup p")) == ["The Windy Gap"] and you.moves() == "0 moves"

@@ -1,6 +1,7 @@
 // Steps for the page tests, which are given in the cloth's own coordinates.
 import test_tabs { BrowserTab, TestColor, css, open_blank_tab, wait }
 import ./camera { Camera }
+import ./keyboard
 import ./rules/crossing { Crossing }
 import ./rules/passes { Pass }
 import ./rules/vector { Vector, xy }
@@ -44,6 +45,13 @@ pub fn Player.drag(self, from: Vector, to: Vector) {
 pub fn Player.load_up(self) {
   @tab.click("Reload")
   wait(2s)
+}
+
+// These are the keys that someone might still be pressing when a dialog opens.
+pub fn Player.press_every_key(self) {
+  for command in keyboard.commands { @tab.press(command.keys) }
+
+  @tab.press("enter")
 }
 
 pub fn Player.color(self, at: Vector) -> TestColor {

@@ -29,14 +29,15 @@ test "page: starting over in the middle of a lob puts everything back" {
     and you.percent() == 0
 }
 
-test "page: choosing the trail that you're on goes back to your crossing" {
-  set_time_limit(120s)
+test "page: pressing a dialog's button twice doesn't lose your crossing" {
+  set_time_limit(5m)
   you = Player()
   you.load_up()
   you.drag(spare_potato, xy(0.0, -570.0))
   wait(3s)
-  you.tab.press_in("Trails", "enter")
-  you.tab.press("enter")
+  key = each("enter", "space")
+  you.tab.press_in(each("Trails", "How to play"), key)
+  you.tab.press(key)
   expect not you.tab.is_visible(role(:dialog, "Trails"))
   expect you.moves() == "1 move" and you.percent() == 15
 }
