@@ -155,6 +155,7 @@ dialog::backdrop {
 }
 
 dialog h2 {
+  outline: none;
   color: #a82a36;
   font-size: 1.6rem;
   font-variant: small-caps;
@@ -232,7 +233,6 @@ dialog small {
 }
 
 .help { width: min(44rem, 100vw - 1rem) }
-.help h2 { outline: none }
 .help p { color: inherit }
 
 .help kbd {

@@ -37,7 +37,7 @@ pub view Arrival(on.close) {
   live moves = game.attempt.moves()
 
   <dialog.Dialog class="arrival" aria-label="The end of the trail" on.close={on.close()}>
-    <h2>"{game.pass.title}, Crossed"</h2>
+    <h2 tabindex="-1" autofocus>"{game.pass.title}, Crossed"</h2>
     <canvas
       id="sampler"
       role="img"
@@ -59,7 +59,7 @@ pub view Arrival(on.close) {
 }
 
 pub view Onward() {
-  <button class="primary" autofocus on.click={controls.set_out(game.pass.next() else :meadow)}>
+  <button class="primary" on.click={controls.set_out(game.pass.next() else :meadow)}>
     if game.pass.next() is none { "Back to the farm" } else { "Next trail" }
   </button>
 }

@@ -204,4 +204,13 @@ pub fn set_out(pass: Pass) {
   Window.focus("cloth")
 }
 
+// Choosing the trail that's being crossed goes back to it.
+pub fn choose_trail(pass: Pass) {
+  if pass == game.pass and not game.attempt.is_finished() {
+    Window.focus("cloth")
+  } else {
+    set_out(pass)
+  }
+}
+
 pub fn resize(size: Vector) { @screen = size }

@@ -20,7 +20,7 @@ pub view TrailList(on.close) {
             aria-current={pass == game.pass}
             autofocus={pass == game.pass}
             on.click={
-              controls.set_out(pass)
+              controls.choose_trail(pass)
               on.close()
             }
           >
