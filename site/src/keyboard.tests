@@ -1,5 +1,6 @@
 import test_tabs { role, wait }
 import ./player { Player, cloth }
+import ./rules/vector { xy }
 
 with test_tabs
 
@@ -52,4 +53,32 @@ test "page: no move that's refused changes what the next one does" {
   expect you.roll_call().contains("Consuelo stands with 10 of 10.")
   you.tab.press(each("space", "a"))
   expect you.roll_call().contains("Consuelo stands with 9 of 10.")
+}
+
+test "page: Space lobs once the Reload button has done its work" {
+  set_time_limit(120s)
+  you = Player()
+  you.tab.press_in("Reload", "enter")
+  wait(2s)
+  you.tab.press("space")
+  expect you.moves() == "1 move"
+}
+
+fn press_times(you: Player, key: Str, times: Int) {
+  for _ in 0..times { you.tab.press(key) }
+}
+
+test "page: the keys can pull out a buried potato, and set it down anywhere" {
+  set_time_limit(120s)
+  you = Player()
+  you.tab.press_in("Restack", "enter")
+
+  // The mark starts at the rim of Agnes's basket.
+  press_times(you, "down", 4)
+  you.tab.press("space")
+  expect you.news() == "A potato in the hand fools nobody."
+  press_times(you, "right", 22)
+  you.tab.press("space")
+  wait(2s)
+  expect you.news() == "2 potatoes have spilled."
 }
