@@ -1,6 +1,9 @@
 import test_tabs { role, wait }
 import ./player { Player, cloth }
-import ./rules/vector { xy }
+import ./rules/crossing { Crossing }
+import ./rules/passes { Pass }
+import ./rules/samples { top_potato }
+import ./rules/vector { Vector, polar, xy }
 
 with test_tabs
 
@@ -81,4 +84,51 @@ test "page: the keys can pull out a buried potato, and set it down anywhere" {
   you.tab.press("space")
   wait(2s)
   expect you.news() == "2 potatoes have spilled."
+}
+
+// Which of the points on a small circle are dark, which shows how a potato there is turned.
+fn outline(you: Player, center: Vector) -> List<Bool> {
+  wait(500ms)
+  List.filled_by(12, i => you.color(center + polar(16.0, 0.52 * F64(i))).b < 150)
+}
+
+test "page: the keys restack just as the pointer does" {
+  set_time_limit(5m)
+  (from, lefts, notches) = each((xy(-30.0, -215.0), 14, 4), (xy(-672.0, -155.0), 0, -4))
+  to = from + xy(-12.0 * F64(lefts), -300.0)
+  you = Player()
+  you.tab.click("Restack")
+  you.hold(from, to)
+  unturned = outline(you, to)
+  you.tab.scroll_by(cloth(), 0.0, 100.0 * F64(notches))
+  you.point(to)
+  turned = outline(you, to)
+  you.tab.pointer_up()
+  wait(3s)
+  by_pointer = you.roll_call()
+
+  you.tab.click("Start over")
+  you.tab.press("t")
+  you.point(from)
+  you.tab.press("space")
+  press_times(you, "left", lefts)
+  press_times(you, "up", 15)
+  press_times(you, if notches > 0 { "e" } else { "q" }, notches.abs())
+  expect outline(you, to) == turned and turned != unturned
+  you.tab.press("space")
+  wait(3s)
+  expect you.roll_call() == by_pointer
+}
+
+test "page: the keys can lob a potato that isn't the highest in its pile" {
+  set_time_limit(120s)
+  you = Player()
+  packed = Crossing(Pass.meadow.trail())
+  highest = packed.cargo.potatoes[top_potato(packed, 0)].position
+  skin = you.color(highest)
+  for key in ["s", "w", "space"] { you.tab.press(key) }
+
+  wait(200ms)
+  expect you.color(highest) == skin
+  expect you.roll_call().contains("Agnes stands with 9 of 10.")
 }
