@@ -29,6 +29,12 @@ main {
   cursor: crosshair;
 }
 
+/* Space lobs only while the cloth has the focus, so that has to show. */
+#cloth:focus-visible {
+  outline: 2px dashed #c22f3d;
+  outline-offset: -5px;
+}
+
 #cloth.gripping { cursor: grab }
 
 /* The bars above and below the cloth are its binding, and each is tacked on with gold thread. */

@@ -72,18 +72,24 @@ view Workbench() {
   live remark = captions.remark_on(game.attempt)
   live has_spill = game.attempt.cargo.manifest.places.has(:spilled)
 
+  // The button is about to be disabled, and Space would then go nowhere.
+  fn reload() {
+    game.reload_all()
+    Window.focus("cloth")
+  }
+
   <footer>
     <p role="status">
       <b>{@remark.news}</b>
       " "
       if controls.tool == :restack {
-        "Drag any potato. Choose Lob when you're done."
+        "Drag any potato, or use the arrows and Space. Choose Lob when you're done."
       } else {
         {@remark.advice}
       }
     </p>
     <div class="tools">
-      <button class.primary={@has_spill} disabled={not @has_spill} on.click={game.reload_all()}>
+      <button class.primary={@has_spill} disabled={not @has_spill} on.click={reload()}>
         <Icon name={icons.shopping_basket}/>"Reload"
       </button>
       <div class="segmented" role="group" aria-label="What dragging does">

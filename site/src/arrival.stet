@@ -17,11 +17,7 @@ fn unroll(canvas: HTMLCanvasElement) {
   canvas.height = (whole.area.height() * whole.scale).round()
   pen = canvas.get_context("2d") else return
   var drawing = Picture(game.pass, 1.0)
-  drawing.draw(
-    pen,
-    Scene { crossing: attempt, camera: whole, next_to_fly: none, planned_lob: none },
-    1.0,
-  )
+  drawing.draw(pen, Scene { crossing: attempt, camera: whole }, 1.0)
 }
 
 action save_sampler() {

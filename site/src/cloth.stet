@@ -27,6 +27,7 @@ fn draw(edit drawing: Picture, pen: CanvasRenderingContext2D) {
     camera: controls.framing,
     next_to_fly: controls.next_to_fly,
     planned_lob: controls.planned_lob,
+    key_mark: controls.key_mark,
   }
 
   drawing.draw(pen, scene, pixel_ratio())

@@ -27,11 +27,13 @@ var gesture: Gesture? = none
 // A potato that was picked out to be lobbed, in place of the usual one.
 var chosen: PotatoId? = none
 
-// The keys' aim is used until the pointer next moves.
+// The keys aim a lob, or move a mark that stands in for the pointer while restacking. Either is
+// used until the pointer next moves.
 var key_aim: Vector? = none
+pub var key_mark: Vector? = none
 
 pub live framing = Camera(game.attempt, @screen)
-live pointed_at = @pointer.map(point => @framing.cloth_point(point))
+live pointed_at = if @key_mark is none { @pointer.map(point => @framing.cloth_point(point)) } else { @key_mark }
 
 // Unless another was chosen, the next to fly is the top one on a seated llama.
 pub live next_to_fly: PotatoId? = if @chosen is some(potato) and can_fly(potato) {
@@ -78,8 +80,9 @@ fn nearest_potato(is_wanted: fn(PotatoId) -> Bool) -> PotatoId? {
   nearest
 }
 
+// A potato that the keys are holding can be taken over by the pointer.
 fn potato_to_carry() -> PotatoId? {
-  if game.attempt.hand is not none { return none }
+  if game.attempt.hand is some(hand) { return if hand.errand is :hold_at(_) { hand.potato } else { none } }
   nearest_potato(id => match game.attempt.cargo.manifest.places[id] {
     :spilled => true
     :on(_) => @tool == :restack
@@ -90,6 +93,7 @@ fn potato_to_carry() -> PotatoId? {
 fn point_to(point: Vector) {
   @pointer = point
   @key_aim = none
+  @key_mark = none
 }
 
 pub fn press(event: PointerEvent) {
@@ -139,6 +143,7 @@ pub fn interrupt() {
   @pointer = none
   @chosen = none
   @key_aim = none
+  @key_mark = none
 }
 
 // A button that's let go in another window may never be reported.
@@ -160,14 +165,32 @@ fn throw() {
   if game.throw(potato, aim() else return) { @chosen = none }
 }
 
-pub fn nudge_aim(by: Vector) {
-  @tool = :lob
-  @key_aim = lob.within_reach((aim() else straight_up) + by)
+pub fn nudge(by: Vector) {
+  match @tool {
+    :lob => @key_aim = lob.within_reach((aim() else straight_up) + by)
+    :restack => game.guide_hand(:hold_at(move_mark(by)))
+  }
 }
 
-pub fn throw_by_key() {
-  nudge_aim(Vector {})
-  throw()
+fn move_mark(by: Vector) -> Vector {
+  mark = @framing.pinned((@pointed_at else game.attempt.herd.llamas[0].rim()) + by)
+  @key_mark = mark
+  mark
+}
+
+pub fn act_by_key() {
+  if @tool == :lob {
+    nudge(Vector {})
+    throw()
+    return
+  }
+
+  mark = move_mark(Vector {})
+  if game.attempt.hand is not none {
+    game.guide_hand(:drop_at(mark))
+  } else if potato_to_carry() is some(potato) {
+    game.pick_up(potato, :hold_at(mark))
+  }
 }
 
 fn bearer_of_next() -> Int? {
@@ -182,6 +205,13 @@ pub fn choose_next_pile() {
     @chosen = game.attempt.cargo.top_of_pile((current + ahead) % herd_size)
     if @chosen is not none { return }
   }
+}
+
+// Goes round the potatoes that are uncovered on the same pile.
+pub fn choose_next_potato() {
+  current = @next_to_fly else return
+  uncovered = game.attempt.cargo.pile(bearer_of_next() else return).filter(id => can_fly(id))
+  @chosen = uncovered.first_where(id => id > current) else uncovered[0]
 }
 
 // Moves the potato that would fly next to a neighboring llama, by hand.

@@ -1,4 +1,4 @@
-// The keys, which can do everything that it takes to finish a trail.
+// The keys, which can do everything that a pointer can.
 import widgets/shortcuts { Command }
 import ./controls
 import ./game
@@ -14,17 +14,25 @@ pub type Move =
   | next_pile
   | pass_back
   | pass_ahead
+  | next_potato
+  | other_tool
+  | turn_left
+  | turn_right
 
 pub const commands: List<Command<Move>> = [
   Command { id: :aim_back, label: "Aim back", keys: "left" },
   Command { id: :aim_ahead, label: "Aim ahead", keys: "right" },
   Command { id: :aim_higher, label: "Aim higher", keys: "up" },
   Command { id: :aim_lower, label: "Aim lower", keys: "down" },
-  Command { id: :lob, label: "Lob", keys: "space" },
+  Command { id: :lob, label: "Lob, lift or drop", keys: "space" },
   Command { id: :reload, label: "Reload", keys: "r" },
   Command { id: :pass_back, label: "Hand it back", keys: "a" },
   Command { id: :pass_ahead, label: "Hand it ahead", keys: "d" },
   Command { id: :next_pile, label: "Use the next pile", keys: "s" },
+  Command { id: :next_potato, label: "Use the next potato", keys: "w" },
+  Command { id: :other_tool, label: "Restack, or stop", keys: "t" },
+  Command { id: :turn_left, label: "Turn it left", keys: "q" },
+  Command { id: :turn_right, label: "Turn it right", keys: "e" },
 ]
 
 var listener = shortcuts.Listener()
@@ -37,14 +45,18 @@ pub fn press(event: KeyEvent, is_on_cloth: Bool) {
   event.stop_propagation()
   Window.focus("cloth")
   match move {
-    :aim_back => controls.nudge_aim(xy(-12.0, 0.0))
-    :aim_ahead => controls.nudge_aim(xy(12.0, 0.0))
-    :aim_higher => controls.nudge_aim(xy(0.0, -20.0))
-    :aim_lower => controls.nudge_aim(xy(0.0, 20.0))
-    :lob => if not event.repeat { controls.throw_by_key() }
+    :aim_back => controls.nudge(xy(-12.0, 0.0))
+    :aim_ahead => controls.nudge(xy(12.0, 0.0))
+    :aim_higher => controls.nudge(xy(0.0, -20.0))
+    :aim_lower => controls.nudge(xy(0.0, 20.0))
+    :lob => if not event.repeat { controls.act_by_key() }
     :reload => game.reload_all()
     :next_pile => controls.choose_next_pile()
     :pass_back => controls.hand_along(1)
     :pass_ahead => controls.hand_along(-1)
+    :next_potato => controls.choose_next_potato()
+    :other_tool => controls.use_tool(if controls.tool == :lob { :restack } else { :lob })
+    :turn_left => game.turn_hand(-1.0 / 3.0)
+    :turn_right => game.turn_hand(1.0 / 3.0)
   }
 }

@@ -132,3 +132,14 @@ test "page: the keys can lob a potato that isn't the highest in its pile" {
   expect you.color(highest) == skin
   expect you.roll_call().contains("Agnes stands with 9 of 10.")
 }
+
+test "page: the pointer can put down a potato that the keys picked up" {
+  set_time_limit(120s)
+  you = Player()
+  for key in ["t", "space"] { you.tab.press(key) }
+
+  you.drag(xy(0.0, -500.0), xy(-224.0, -150.0))
+  wait(2s)
+  expect you.news() == "One potato is left over."
+  expect you.roll_call().contains("Agnes stands with 9 of 10. Basil sits with 11 of 10.")
+}

@@ -7,6 +7,7 @@ import ../rules/llama { Spring }
 import ../rules/lob { Lob }
 import ../rules/passes { Pass }
 import ../rules/tumble { step_seconds }
+import ../rules/vector { Vector }
 import ./backdrop { Backdrop }
 import ./curves { Bounds }
 import ./dye { cochineal, cream }
@@ -17,7 +18,7 @@ import ./needle { Pen }
 import ./obstacles
 import ./palette
 
-pub data Scene { crossing: read Crossing, camera: Camera, next_to_fly: Int?, planned_lob: Lob? }
+pub data Scene { crossing: read Crossing, camera: Camera, next_to_fly: Int? = none, planned_lob: Lob? = none, key_mark: Vector? = none }
 
 // What's kept from one frame of a trail to the next.
 pub type Picture {
@@ -97,6 +98,7 @@ fn guides(pass: Pass, scene: Scene) -> Embroidery {
     )
   }
 
+  if scene.key_mark is some(mark) and scene.crossing.hand is none { marks.pin(edit work, mark) }
   if scene.planned_lob is some(lob) {
     marks.chalk(edit work, forecast.of(scene.crossing, lob), pass.chalk_seconds)
   }
