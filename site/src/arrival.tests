@@ -54,3 +54,18 @@ test "page: crossing a trail gives a score and a sampler, and is remembered" {
   tab.click("Trails")
   expect tab.texts(css(".best small")) == ["Best {moves}, par 8"]
 }
+
+test "page: a crossing out of order is entered for its own trail, and only once it's finished" {
+  set_time_limit(10m)
+  you = Player()
+  earlier = `{"fewest_moves":{"meadow":99,"salt_flats":99}}`
+  you.tab.store(:local, "logbook", earlier)
+  you.tab.click("Trails")
+  you.tab.click("The Salt Flats")
+  wait(1s)
+  expect you.tab.stored(:local, "logbook") == earlier
+  (lobs, reloaded) = muddle_across(you)
+  you.tab.reload()
+  you.tab.click("Trails")
+  expect you.tab.texts(css(".best small")) == ["Best 99, par 8", "Best {lobs + reloaded}, par 13"]
+}

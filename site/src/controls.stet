@@ -33,7 +33,12 @@ var key_aim: Vector? = none
 pub var key_mark: Vector? = none
 
 pub live framing = Camera(game.attempt, @screen)
-live pointed_at = if @key_mark is none { @pointer.map(point => @framing.cloth_point(point)) } else { @key_mark }
+
+live pointed_at = if @key_mark is none {
+  @pointer.map(point => @framing.cloth_point(point))
+} else {
+  @key_mark
+}
 
 // Unless another was chosen, the next to fly is the top one on a seated llama.
 pub live next_to_fly: PotatoId? = if @chosen is some(potato) and can_fly(potato) {
@@ -82,7 +87,10 @@ fn nearest_potato(is_wanted: fn(PotatoId) -> Bool) -> PotatoId? {
 
 // A potato that the keys are holding can be taken over by the pointer.
 fn potato_to_carry() -> PotatoId? {
-  if game.attempt.hand is some(hand) { return if hand.errand is :hold_at(_) { hand.potato } else { none } }
+  if game.attempt.hand is some(hand) {
+    return if hand.errand is :hold_at(_) { hand.potato } else { none }
+  }
+
   nearest_potato(id => match game.attempt.cargo.manifest.places[id] {
     :spilled => true
     :on(_) => @tool == :restack

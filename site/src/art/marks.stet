@@ -55,6 +55,8 @@ pub fn ring(edit work: Embroidery, dye: Dye, center: Vector, seconds: F64) {
 // Shows where the keys are pointing.
 pub fn pin(edit work: Embroidery, center: Vector) {
   for (dye, width) in [(cream, 9.0), (chalk_blue, 4.5)] {
-    for arm in [xy(14.0, 0.0), xy(0.0, 14.0)] { work.straight(dye, width, center - arm, center + arm) }
+    for arm in [xy(14.0, 0.0), xy(0.0, 14.0)] {
+      work.straight(dye, width, center - arm, center + arm)
+    }
   }
 }

@@ -18,7 +18,13 @@ import ./needle { Pen }
 import ./obstacles
 import ./palette
 
-pub data Scene { crossing: read Crossing, camera: Camera, next_to_fly: Int? = none, planned_lob: Lob? = none, key_mark: Vector? = none }
+pub data Scene {
+  crossing: read Crossing,
+  camera: Camera,
+  next_to_fly: Int? = none,
+  planned_lob: Lob? = none,
+  key_mark: Vector? = none,
+}
 
 // What's kept from one frame of a trail to the next.
 pub type Picture {
