@@ -1,4 +1,4 @@
-import ./samples { level_trail, wait_seconds, with_extra_on }
+import ./samples { level_trail, throw_from, top_potato, wait_seconds, with_extra_on }
 import ./trail { Trail, Wind }
 import ./vector { xy }
 
@@ -21,4 +21,30 @@ test "a lob goes where it was forecast to, even in gusts" {
   expect crossing.herd.leader_x().is_near(forecast.herd.leader_x(), 8.0)
   expect crossing.cargo.manifest.places[potato]
     == if catcher is some(llama) { :on(llama) } else { :spilled }
+}
+
+test "a forecast allows for a potato that's already in the air" {
+  var crossing = with_extra_on(0)
+  expect throw_from(edit crossing, 0, xy(0.0, -340.0))
+  wait_seconds(edit crossing, 1.5)
+  expect_as_forecast(edit crossing, 2, xy(0.0, -340.0))
+}
+
+fn expect_as_forecast(edit crossing: Crossing, thrower: Int, aim: Vector) {
+  potato = top_potato(crossing, thrower)
+  forecast = of(crossing, crossing.plan(potato, aim) else panic("it's on top"))
+  expect crossing.throw(potato, aim)
+  while crossing.cargo.manifest.places[potato] == :midair { _ = crossing.step() }
+
+  // Each is right to within about half a potato.
+  expect crossing.herd.leader_x().is_near(forecast.herd.leader_x(), 20.0)
+  expect crossing.cargo.potatoes[potato].position.x.is_near(
+    forecast.path[forecast.path.size - 1].x,
+    20.0,
+  )
+}
+
+test "a forecast allows for the hem" {
+  var crossing = with_extra_on(3)
+  expect_as_forecast(edit crossing, 3, xy(-300.0, -340.0))
 }
