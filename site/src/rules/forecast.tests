@@ -48,3 +48,14 @@ test "a forecast allows for the hem" {
   var crossing = with_extra_on(3)
   expect_as_forecast(edit crossing, 3, xy(-300.0, -340.0))
 }
+
+test "a second lob ends as it was forecast to, whatever becomes of the first" {
+  set_time_limit(2m)
+  var crossing =
+    with_extra_on(0, trail: Trail { ..level_trail(), wind: Wind { steady: -30.0, gusts: 25.0 } })
+
+  // The first is caught by Agnes or Basil, or is spilled.
+  expect throw_from(edit crossing, 0, xy(each(130.0, 20.0, 400.0), -340.0))
+  wait_seconds(edit crossing, each(0.6, 1.5))
+  expect_as_forecast(edit crossing, each(1..4), xy(each(40.0, -500.0), -300.0))
+}
