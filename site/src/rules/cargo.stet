@@ -14,6 +14,12 @@ const longest_jolt = 24
 // The cloth has a hem at each end, which no potato gets past.
 pub data Hems { left: F64, right: F64 }
 
+pub fn Hems.turn_back(self, position: Vector, velocity: Vector) -> Vector {
+  if position.x < @left { return xy(max(velocity.x, 20.0), velocity.y) }
+  if position.x > @right { return xy(min(velocity.x, -20.0), velocity.y) }
+  velocity
+}
+
 pub data Surroundings {
   llamas: [Llama],
   rails: [Rail],
@@ -101,8 +107,7 @@ pub fn Cargo.step(edit self, around: Surroundings) -> Bool {
   for id, place in @manifest.places {
     edit potato = @potatoes[id]
     if place == :midair { potato.velocity.x += around.wind * step_seconds }
-    if potato.position.x < around.hems.left { potato.velocity.x = max(potato.velocity.x, 20.0) }
-    if potato.position.x > around.hems.right { potato.velocity.x = min(potato.velocity.x, -20.0) }
+    potato.velocity = around.hems.turn_back(potato.position, potato.velocity)
   }
 
   touching = @solver.step(edit @potatoes, around.rails, around.terrain)
