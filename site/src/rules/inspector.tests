@@ -82,13 +82,19 @@ fn Inspector.expect_all_where_listed(edit self, crossing: Crossing, earlier: [Si
       place = crossing.cargo.manifest.places[id]
       is_airborne = are_falling([id], potatoes, earlier) or is_colliding_in_air
       basket = floor_under(potatoes[id].position, rails)
+      is_just_let_go = earlier[id].is_held and potatoes[id].layer != :in_fingers
       is_as_listed = match place {
-        :on(llama) => props.any(rail => rail.llama == llama) and (basket else llama) == llama
+        :on(llama)
+          if basket is some(owner)
+            and owner != llama
+            and not is_airborne
+            and lies_on_pile(crossing, id, owner) => false
+        :on(llama) => props.any(rail => rail.llama == llama)
         :spilled => is_down or is_airborne
         :midair => is_airborne
           or are_falling(fliers, potatoes, earlier)
           or is_being_flicked(crossing, id, earlier[id])
-        :handled => is_airborne or crossing.hand?.potato == id
+        :handled => is_airborne or crossing.hand?.potato == id or is_just_let_go
       }
 
       @steps_amiss[id] = if is_as_listed { 0 } else { @steps_amiss[id] + 1 }
@@ -105,7 +111,15 @@ fn Inspector.expect_all_where_listed(edit self, crossing: Crossing, earlier: [Si
   expect mislisted == []
 }
 
-// A load that's over a basket's floor belongs to that llama, whatever else it leans on.
+// A load that lies on the pile in a basket belongs to that llama, whatever else it leans on.
+fn lies_on_pile(crossing: Crossing, id: PotatoId, llama: Int) -> Bool {
+  (potatoes, rails) = (crossing.cargo.potatoes, crossing.herd.rails())
+  pile = crossing.cargo.pile(llama)
+    .filter(other => floor_under(potatoes[other].position, rails) == llama)
+  pile.any(other => touch(potatoes[id], potatoes[other]))
+    or rails.any(rail => rail.llama == llama and touches_rail(potatoes[id], rail))
+}
+
 fn floor_under(point: Vector, rails: [Rail]) -> Int? {
   for llama in 0..rails.size / rails_per_llama {
     from_floor = seen_from(rails[llama * rails_per_llama], point)
