@@ -1,9 +1,9 @@
 // The train of llamas on its trail. It does whatever the manifest says.
 import ./contacts { Rail }
-import ./llama { Llama }
+import ./llama { Llama, Posture }
 import ./manifest { Manifest }
 import ./march { March, Snag, hairs_per_unit }
-import ./terrain { Terrain }
+import ./terrain { Terrain, is_possible_low_point }
 import ./trail { Trail }
 import ./tumble { step_seconds }
 import ./vector { ease }
@@ -69,6 +69,45 @@ fn snags_on(trail: Trail) -> List<Snag> {
   }
 
   snags
+}
+
+// All that has changed about a herd since the start of its trail. Each bridge has a low point.
+pub data SavedHerd {
+  distance: Size,
+  unducked: List<Snag>,
+  pace: F64,
+  postures: List<Posture>,
+  low_points: List<F64>,
+}
+
+pub fn Herd.save(self) -> SavedHerd {
+  SavedHerd {
+    distance: @march.distance,
+    unducked: @march.snags,
+    pace: @pace,
+    postures: @llamas.map(llama => llama.posture()),
+    low_points: @terrain.bridges.map(bridge => bridge.low_point),
+  }
+}
+
+// Returns none if no herd on this trail could have been saved like that.
+pub fn Herd.resume(trail: Trail, saved: SavedHerd) -> Herd? {
+  var herd = Herd(trail)
+  is_possible = 0.0 <= saved.pace < level_pace + 1.0
+    and saved.postures.size == herd.llamas.size
+    and saved.postures.all(posture => posture.is_possible())
+    and saved.low_points.size == herd.terrain.bridges.size
+    and saved.low_points.all(is_possible_low_point)
+  if not is_possible { return none }
+
+  herd.march = try March.resume(herd.march.length, herd.march.snags, saved.distance, saved.unducked)
+  herd.pace = saved.pace
+  for number, edit llama in herd.llamas { llama.take_up(saved.postures[number]) }
+
+  for number, edit bridge in herd.terrain.bridges { bridge.low_point = saved.low_points[number] }
+
+  herd.line_up()
+  herd
 }
 
 pub fn Herd.leader_x(self) -> F64 { F64(@march.distance) / F64(hairs_per_unit) }

@@ -188,3 +188,46 @@ test "no potato is forced through any part of any llama, wherever it lies and wh
   gap = each(10.0, -150.0)
   expect_none_through_on_a_hill(leader, number, gap + F64(across) / 10.0)
 }
+
+// The herd starts on a bridge, and Agnes meets a branch after 100.
+fn obstacle_course() -> Trail {
+  Trail {
+    ..level_trail(),
+    length: 900,
+    terrain: Terrain { waypoints: [xy(0.0, 0.0)], bridges: [Bridge { from: -560.0, to: 300.0 }] },
+    branches: [200],
+  }
+}
+
+test "a herd that's saved and resumed goes on as if it hadn't been" (spells: List<(u8, u8)>) {
+  var herd = Herd(obstacle_course())
+  for (sitter, steps) in spells {
+    manifest = loaded(if sitter % 8 < 4 { Int(sitter % 8) } else { none })
+    var resumed = Herd.resume(obstacle_course(), herd.save()) else panic("the save was refused")
+    expect resumed.llamas == herd.llamas
+    for _ in 0..=steps { expect resumed.step(manifest) == herd.step(manifest) }
+
+    expect resumed == herd
+  }
+}
+
+test "a herd that couldn't have got that way isn't resumed" {
+  trail = obstacle_course()
+  start = Herd(trail).save()
+  (for_agnes, for_consuelo) = (start.unducked[0], start.unducked[1])
+  expect Herd.resume(trail, SavedHerd { ..start, distance: 21_000 }) is not none
+  expect Herd.resume(trail, SavedHerd { ..start, distance: 90_000, unducked: [] }) is not none
+  for damaged in [
+    SavedHerd { ..start, distance: 90_001, unducked: [] },
+    SavedHerd { ..start, distance: 21_001 },
+    SavedHerd { ..start, distance: 9999, unducked: [for_consuelo] },
+    SavedHerd { ..start, unducked: start.unducked + [Snag { ..for_agnes, llama: 4 }] },
+    SavedHerd { ..start, pace: F64.nan() },
+    SavedHerd { ..start, postures: start.postures[1..] },
+    SavedHerd { ..start, postures: start.postures.map(each => Posture { ..each, crouch: 1.1 }) },
+    SavedHerd { ..start, low_points: [] },
+    SavedHerd { ..start, low_points: [1.0] },
+  ] {
+    expect Herd.resume(trail, damaged) is none
+  }
+}

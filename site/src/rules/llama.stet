@@ -52,6 +52,32 @@ pub fn Llama.new(character: Character, limit: Int) -> Llama {
   Llama { character, stake_height: F64(limit) * 10.0 + 4.0 }
 }
 
+// What can change about a llama, other than where it's standing.
+pub data Posture { crouch: F64, crouch_speed: F64, lurch: Spring, sway: Spring }
+
+pub fn Llama.posture(self) -> Posture {
+  Posture { crouch: @crouch, crouch_speed: @crouch_speed, lurch: @lurch, sway: @sway }
+}
+
+// Each limit on a speed or a spring is several times what play can reach.
+pub fn Posture.is_possible(self) -> Bool {
+  0.0 <= @crouch <= 1.0
+    and @crouch_speed.abs() <= 10.0
+    and @lurch.is_within(100.0)
+    and @sway.is_within(1.0)
+}
+
+fn Spring.is_within(self, most: F64) -> Bool {
+  @offset.abs() <= most and @speed.abs() <= 10.0 * most
+}
+
+pub fn Llama.take_up(edit self, posture: Posture) {
+  @crouch = posture.crouch
+  @crouch_speed = posture.crouch_speed
+  @lurch = posture.lurch
+  @sway = posture.sway
+}
+
 pub fn Llama.stand_at(edit self, x: F64, terrain: Terrain) {
   (hind, fore) = (terrain.ground_y(x - half_stance), terrain.ground_y(x + half_stance))
   @feet = Pose { origin: xy(x, (hind + fore) / 2.0), angle: (fore - hind).atan2(2.0 * half_stance) }

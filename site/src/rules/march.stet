@@ -26,6 +26,25 @@ pub fn March.new(length: Size, take snags: List<Snag>) -> March {
   March { distance: 0, length, snags }
 }
 
+// A march that has come `distance`, and has `unducked` left of the trail's `snags`. Returns none if
+// no herd could have got there.
+pub fn March.resume(length: Size, snags: [Snag], distance: Size, unducked: [Snag]) -> March? {
+  claim if result is some(march) {
+    march.distance == distance and march.length == length and march.snags == unducked
+  }
+
+  // No branch has been ducked ahead of time, and none has been made up.
+  claim if result is some(march) {
+    every snag in snags { snag.at <= distance or march.snags.has(snag) }
+      and every snag in march.snags { snags.has(snag) }
+  }
+
+  is_possible = distance <= length
+    and unducked.all(snag => snags.has(snag) and distance <= snag.limit())
+    and snags.all(snag => snag.at <= distance or unducked.has(snag))
+  if is_possible { March { distance, length, snags: unducked } } else { none }
+}
+
 pub fn March.has_arrived(self) -> Bool { @distance == @length }
 
 // The snag that has stopped the herd, if one has.

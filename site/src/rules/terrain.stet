@@ -58,6 +58,9 @@ pub fn Terrain.sinking_speed(self, x: F64) -> F64 {
   (later.sag_at(x) - bridge.sag_at(x)) / moment
 }
 
+// Whether sitters could have drawn a bridge's slack to there, give or take a little.
+pub fn is_possible_low_point(low_point: F64) -> Bool { 0.24 <= low_point <= 0.81 }
+
 // Llamas that sit on a bridge draw the slack toward themselves, and the ropes hold it there.
 pub fn Terrain.weigh_down(edit self, sitters: [F64], seconds: F64) {
   for edit bridge in @bridges {
