@@ -1,11 +1,11 @@
 // The potatoes themselves, together with a manifest that follows where they really are.
 import ./contacts { Rail }
 import ./llama { Llama }
-import ./manifest { Limits, Manifest, PotatoId, potato_count }
-import ./potato { Potato }
+import ./manifest { Limits, Manifest, Place, PotatoId, potato_count }
+import ./potato { Layer, Potato }
 import ./support { Support }
 import ./terrain { Terrain }
-import ./tumble { Solver, step_seconds }
+import ./tumble { Solver, fastest_fall, highest_drop, step_seconds }
 import ./vector { Vector, xy }
 
 // A potato that's jolted off its pile for less than a fifth of a second is still part of the load.
@@ -26,6 +26,19 @@ pub data Surroundings {
   terrain: read Terrain,
   wind: F64,
   hems: Hems,
+}
+
+// Whether a potato could be at this point. One that's hurled at a hem gets a little way past it,
+// and one that's in the fingers can cut through a hill.
+pub fn Surroundings.has_room_at(self, point: Vector, is_in_fingers: Bool = false) -> Bool {
+  deepest = if is_in_fingers { 400.0 } else { 20.0 }
+  @hems.left - 200.0 <= point.x <= @hems.right + 200.0
+    and -highest_drop <= point.y - @terrain.ground_y(point.x) <= deepest
+}
+
+fn Surroundings.layer_at(self, point: Vector) -> Layer {
+  basket = @llamas.find_where(llama => llama.has_in_basket(point))
+  if basket is some(llama) { :in_basket(llama) } else { :among_llamas }
 }
 
 pub type Cargo {
@@ -49,6 +62,71 @@ pub fn Cargo.new(take limits: Limits) -> Cargo {
     solver: Solver(),
     steps_adrift: List.filled(potato_count, 0),
   }
+}
+
+// A potato's shape follows from its number, and its layer from where it is.
+pub data SavedPotato {
+  place: Place,
+  position: Vector,
+  angle: F64,
+  velocity: Vector,
+  spin: F64,
+  steps_adrift: Size,
+}
+
+pub data SavedCargo { potatoes: List<SavedPotato>, solver: Solver }
+
+pub fn Cargo.save(self) -> SavedCargo {
+  potatoes = List.filled_by(potato_count, id => {
+    potato = @potatoes[id]
+    SavedPotato {
+      place: @manifest.places[id],
+      position: potato.position,
+      angle: potato.angle,
+      velocity: potato.velocity,
+      spin: potato.spin,
+      steps_adrift: @steps_adrift[id],
+    }
+  })
+
+  SavedCargo { potatoes, solver: @solver }
+}
+
+fn SavedPotato.is_possible(self, is_in_fingers: Bool, around: Surroundings) -> Bool {
+  around.has_room_at(@position, is_in_fingers: is_in_fingers)
+    and @angle.is_finite()
+    and @velocity.length() <= fastest_fall
+    and @spin.abs() <= fastest_fall
+}
+
+// `in_fingers` are the potatoes that are being held or flicked. Returns none if no cargo could have
+// been saved like that.
+pub fn Cargo.resume(
+  take limits: Limits,
+  saved: SavedCargo,
+  in_fingers: [PotatoId],
+  around: Surroundings,
+) -> Cargo? {
+  listed = try Manifest.resume(limits, saved.potatoes.map(each => each.place))
+  if not saved.solver.is_possible() { return none }
+  var potatoes = List<Potato>()
+  for id, each in saved.potatoes {
+    if not each.is_possible(in_fingers.has(id), around) { return none }
+    var potato = Potato { ..Potato(id), velocity: each.velocity, spin: each.spin }
+    potato.move_to(each.position, each.angle)
+    potato.layer = if in_fingers.has(id) {
+      :in_fingers
+    } else if each.place == :spilled {
+      :beside_path
+    } else {
+      around.layer_at(each.position)
+    }
+
+    potatoes.push(potato)
+  }
+
+  steps_adrift = saved.potatoes.map(each => Int(each.steps_adrift))
+  Cargo { manifest: listed, potatoes, solver: saved.solver, steps_adrift }
 }
 
 pub fn Cargo.put(edit self, id: PotatoId, position: Vector) {
@@ -113,8 +191,7 @@ pub fn Cargo.step(edit self, around: Surroundings) -> Bool {
   touching = @solver.step(edit @potatoes, around.rails, around.terrain)
   for edit potato in @potatoes {
     if potato.layer is :beside_path | :in_fingers { continue }
-    basket = around.llamas.find_where(llama => llama.has_in_basket(potato.position))
-    potato.layer = if basket is some(llama) { :in_basket(llama) } else { :among_llamas }
+    potato.layer = around.layer_at(potato.position)
   }
 
   var has_landed = false

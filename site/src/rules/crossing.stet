@@ -1,12 +1,13 @@
 // One attempt at one trail.
-import ./cargo { Cargo, Hems, Surroundings }
+import json { Json }
+import ./cargo { Cargo, Hems, SavedCargo, Surroundings }
 import ./contacts { Rail }
 import ./hand { Errand, Hand }
-import ./herd { Herd }
+import ./herd { Herd, SavedHerd }
 import ./lob { Lob }
-import ./manifest { PotatoId, herd_limit, potato_count }
+import ./manifest { Place, PotatoId, herd_limit, potato_count }
 import ./trail { Trail }
-import ./tumble { step_seconds }
+import ./tumble { fastest_fall, step_seconds }
 import ./vector { Vector, xy }
 
 // A double click would otherwise send two potatoes along the same arc.
@@ -29,6 +30,7 @@ pub type Crossing {
 
   // How many potatoes have been moved by hand since the first lob, or the herd's first step.
   pub readonly pickups: Int = 0,
+  has_touched_a_potato: Bool = false,
   flick: Lob? = none,
   rails: List<Rail>,
   steps: Int = 0,
@@ -162,6 +164,9 @@ pub fn Crossing.is_finished(self) -> Bool {
   @steps_settled >= steps_to_settle
 }
 
+// A crossing is under way from the first pickup or lob, until it's finished.
+pub fn Crossing.is_under_way(self) -> Bool { @has_touched_a_potato and not @is_finished() }
+
 // The count of moves as the claims have it, where a sum can't overflow.
 spec fn Crossing.score(self) -> Int { @arcs.size + @pickups }
 
@@ -200,6 +205,7 @@ pub fn Crossing.throw(edit self, potato: PotatoId, aim: Vector) -> Bool {
 
   if @flick is not none or @steps < @next_lob_step or @is_finished() { return false }
   planned = @plan(potato, aim) else return false
+  @has_touched_a_potato = true
   @steps_settled = 0
   @cargo.flick(potato)
   @flick = planned
@@ -229,6 +235,7 @@ pub fn Crossing.pick_up(edit self, potato: PotatoId, errand: Errand) {
 
   if @hand is not none or @flick?.potato == potato or @is_finished() { return }
   if not @arcs.is_empty() or @herd.march.distance > 0 { @pickups += 1 }
+  @has_touched_a_potato = true
   @steps_settled = 0
   @cargo.pick_up(potato)
   @hand = Hand { potato, errand }
@@ -287,4 +294,80 @@ pub fn Crossing.reload_next(edit self) -> Bool {
   // Until the last one has landed, there's no telling who has room.
   if not @cargo.manifest.places.any(place => place is :handled | :midair) { @reload(potato) }
   true
+}
+
+// A crossing that's under way. Whatever follows from its trail is left out.
+pub data SavedCrossing {
+  herd: SavedHerd,
+  cargo: SavedCargo,
+  hand: Hand?,
+  flick: Lob?,
+  arcs: List<Arc>,
+  pickups: Size,
+  steps: Size,
+  next_lob_step: Size,
+}
+
+pub SavedCrossing is Json { is_saved = true }
+
+pub fn Crossing.save(self) -> SavedCrossing {
+  SavedCrossing {
+    herd: @herd.save(),
+    cargo: @cargo.save(),
+    hand: @hand,
+    flick: @flick,
+    arcs: @arcs,
+    pickups: @pickups,
+    steps: @steps,
+    next_lob_step: @next_lob_step,
+  }
+}
+
+// Goes on from the moment of the save, except that a potato that was being held is let go. Returns
+// none if the save breaks the rules.
+pub fn Crossing.resume(take trail: Trail, saved: SavedCrossing) -> Crossing? {
+  train = try Herd.resume(trail, saved.herd)
+  rails = train.rails()
+  around = Surroundings {
+    llamas: train.llamas,
+    rails,
+    terrain: train.terrain,
+    wind: 0.0,
+    hems: hems_of(trail),
+  }
+
+  in_fingers = [saved.hand?.potato, saved.flick?.potato].filter_map(potato => potato)
+  limits = trail.bearers.map(bearer => bearer.limit)
+  load = try Cargo.resume(limits, saved.cargo, in_fingers, around)
+  if not saved.has_possible_moves(load.manifest.places, around) { return none }
+  Crossing {
+    trail,
+    herd: train,
+    cargo: load,
+    hand: saved.hand.map(hand => hand.letting_go()),
+    arcs: saved.arcs,
+    pickups: saved.pickups,
+    has_touched_a_potato: true,
+    flick: saved.flick,
+    rails,
+    steps: saved.steps,
+    next_lob_step: saved.next_lob_step,
+  }
+}
+
+fn SavedCrossing.has_possible_moves(self, places: [Place], around: Surroundings) -> Bool {
+  if @hand is some(hand) {
+    if places[hand.potato] != :handled or not hand.errand.is_possible(around) { return false }
+  }
+
+  if @flick is some(flick) {
+    is_possible = places[flick.potato] == :midair
+      and @arcs.last()?.potato == flick.potato
+      and around.has_room_at(flick.from)
+      and flick.velocity.length() <= fastest_fall
+    if not is_possible { return false }
+  }
+
+  @next_lob_step <= @steps + steps_between_lobs
+    and @arcs.all(arc => arc.points.all(point => around.has_room_at(point, is_in_fingers: true)))
 }

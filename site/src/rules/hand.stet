@@ -1,6 +1,7 @@
 // The player's hand, while it's carrying a potato.
 import ./cargo { Cargo, Surroundings }
 import ./manifest { PotatoId }
+import ./tumble { highest_drop }
 import ./vector { Vector, xy }
 
 const dragging_speed = 4000.0
@@ -9,7 +10,20 @@ const packing_speed = 1300.0
 // A hand follows the pointer, or goes to where the pointer let go, or finds a hollow by itself.
 pub type Errand = hold_at(Vector) | drop_at(Vector) | pack_on(llama: Int)
 
+pub fn Errand.is_possible(self, around: Surroundings) -> Bool {
+  match self {
+    :hold_at(point) | :drop_at(point) => point.length() <= highest_drop
+    :pack_on(llama) => 0 <= llama < around.llamas.size
+  }
+}
+
 pub data Hand { potato: PotatoId, errand: Errand }
+
+// Nobody is steering it any more, so it drops what it's holding. Any other errand ends by itself.
+pub fn Hand.letting_go(self) -> Hand {
+  :hold_at(point) = @errand else return self
+  Hand { potato: @potato, errand: :drop_at(point) }
+}
 
 // Returns true once it has let go.
 pub fn Hand.step(self, edit cargo: Cargo, around: Surroundings) -> Bool {

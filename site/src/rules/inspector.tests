@@ -59,6 +59,9 @@ pub fn Inspector.watch(edit self, edit crossing: Crossing, seconds: F64) {
     expect_none_through_a_rail(crossing, earlier, earlier_rails)
     @expect_bodies_to_follow_loads(crossing, earlier)
   }
+
+  // No moment of an honest game is mistaken for a damaged save.
+  expect Crossing.resume(crossing.trail, crossing.save()) is not none
 }
 
 fn expect_all_on_the_cloth(crossing: Crossing) {

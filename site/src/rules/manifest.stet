@@ -25,6 +25,13 @@ pub fn Manifest.new(take limits: Limits) -> Manifest {
   Manifest { limits, places: List.filled(potato_count, Place.spilled) }
 }
 
+// Returns none unless every potato is listed, and none on a llama that doesn't exist.
+pub fn Manifest.resume(take limits: Limits, take places: List<Place>) -> Manifest? {
+  if places.size != potato_count { return none }
+  if places.any(place => place is :on(llama) and not (0 <= llama < limits.size)) { return none }
+  Manifest { limits, places }
+}
+
 pub fn Manifest.count(self, wanted: Place) -> Int { @places.count(place => place == wanted) }
 
 pub fn Manifest.load(self, llama: Int) -> Int { @count(:on(llama)) }

@@ -35,14 +35,14 @@ test "a potato that's pinched between a stake and a neck doesn't burst the pile"
   expect crossing.is_finished()
 }
 
-type Blunder =
+pub type Blunder =
   | wild_lob(llama: u8, across: i8, up: u8)
   | drop(potato: u8, across: i8)
   | pile_on(potato: u8, llama: u8)
 
 type Blunders = List<Blunder> where it.size <= 12
 
-fn commit(edit crossing: Crossing, blunder: Blunder) {
+pub fn commit(edit crossing: Crossing, blunder: Blunder) {
   herd_size = crossing.herd.llamas.size
   match blunder {
     :wild_lob(llama, across, up) => {
@@ -101,7 +101,7 @@ test "a potato that glances off a nose isn't the load of the llama that it's fly
   ])
 }
 
-fn any_blunder(edit rng: Rng) -> Blunder {
+pub fn any_blunder(edit rng: Rng) -> Blunder {
   (which, how, across) = (u8(rng.below(256)), u8(rng.below(256)), i8(rng.below(256) - 128))
   match rng.below(3) {
     0 => :wild_lob(which, across, how)

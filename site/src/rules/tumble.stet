@@ -8,6 +8,10 @@ import ./vector { Vector }
 pub const gravity = 560.0
 pub const step_seconds = 1.0 / 120.0
 
+// A potato can be dropped from as high as a pointer can be dragged, which is far short of this.
+pub const highest_drop = 50_000.0
+pub const fastest_fall = (2.0 * gravity * highest_drop).sqrt()
+
 const passes = 8
 const friction = 0.7
 
@@ -22,7 +26,7 @@ const wool_firmness = 120.0
 
 // What a contact does in one step: it presses along its normal, grips across it, and resists
 // rolling.
-data Impulse { press: F64 = 0.0, grip: F64 = 0.0, twist: F64 = 0.0 }
+pub data Impulse { press: F64 = 0.0, grip: F64 = 0.0, twist: F64 = 0.0 }
 
 // The arms run from each body's center to the contact. Each `per_` is the impulse that changes the
 // matching speed by one.
@@ -38,9 +42,17 @@ data Constraint {
 }
 
 // Each step starts from the last one's impulses, without which a tall pile would sag.
-pub type Solver { last_impulses: Map<Int, Impulse> }
+pub data Solver { last_impulses: Map<Int, Impulse> }
 
 pub fn Solver.new() -> Solver { Solver { last_impulses: Map() } }
+
+// No contact has had to do more than stop every potato at once from the fastest fall.
+pub fn Solver.is_possible(self) -> Bool {
+  most = 41.0 * fastest_fall
+  @last_impulses.all(
+    (_, each) => [each.press, each.grip, each.twist].all(part => part.abs() <= most)
+  )
+}
 
 // Moves every potato on by one step, and returns the contacts that are really touching.
 pub fn Solver.step(

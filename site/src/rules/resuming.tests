@@ -1,0 +1,128 @@
+// Leaving a crossing, and coming back to it.
+import json
+import random
+import ./cargo { SavedCargo, SavedPotato }
+import ./crossing { Arc, Crossing, SavedCrossing }
+import ./drover
+import ./hand { Hand }
+import ./lob { Lob }
+import ./manifest { Place }
+import ./passes { Pass, any_blunder, commit }
+import ./samples { level_trail, throw_from, wait_seconds, with_extra_on }
+import ./trail { Trail }
+import ./vector { xy }
+
+fn after_leaving(crossing: Crossing) -> Crossing {
+  saved = json.decode<SavedCrossing>(json.encode(crossing.save()))
+  Crossing.resume(crossing.trail, saved) else panic("an honest save was refused")
+}
+
+test "a crossing is under way from the first pickup or lob, until it's finished" {
+  var crossing = Crossing(Trail { ..level_trail(), length: 100 })
+  wait_seconds(edit crossing, 1.0)
+  expect not crossing.throw(0, xy(0.0, -300.0)) and not crossing.is_under_way()
+  if each(true, false) {
+    crossing.reload(40)
+  } else {
+    _ = throw_from(edit crossing, 0, xy(0.0, -300.0))
+  }
+
+  expect crossing.is_under_way() and after_leaving(crossing).is_under_way()
+  drover.play(edit crossing, 300.0)
+  expect crossing.is_finished() and not crossing.is_under_way()
+}
+
+test "a player who keeps leaving has exactly the game of one who stays" {
+  set_time_limit(5m)
+  pass = each(Pass.all)
+  var stayer = with_extra_on(0, trail: pass.trail()), rng = random.new(Int(pass))
+  var leaver = copy stayer
+  for _ in 0..40 {
+    blunder = any_blunder(edit rng)
+    is_tidying = stayer.cargo.manifest.places.has(:spilled)
+    if is_tidying { _ = stayer.reload_next() } else { commit(edit stayer, blunder) }
+    if is_tidying { _ = leaver.reload_next() } else { commit(edit leaver, blunder) }
+    for _ in 0..4 {
+      leaver = after_leaving(leaver)
+      for _ in 0..=rng.below(80) { expect leaver.step() == stayer.step() }
+
+      expect leaver == stayer
+    }
+  }
+}
+
+test "a lob lands where it would have, whichever step of it you leave at" {
+  set_time_limit(2m)
+  var stayer = with_extra_on(0, trail: Pass.windy_gap.trail())
+  expect throw_from(edit stayer, 0, xy(108.0, -400.0))
+  var leaver = copy stayer
+  for _ in 0..480 {
+    leaver = after_leaving(leaver)
+    expect leaver.step() == stayer.step()
+  }
+
+  expect leaver == stayer and leaver.moves() == 1 and leaver.herd.leader_x() > 150.0
+}
+
+test "a potato that was being held is let go, from however far off, and stays counted" {
+  set_time_limit(2m)
+  (point, landing) = each(
+    (xy(300.0, -400.0), Place.spilled),
+    (xy(-224.0, -400.0), Place.on(1)),
+    (xy(-9000.0, -9000.0), Place.spilled),
+    (xy(9000.0, 9000.0), Place.spilled),
+  )
+  var crossing = Crossing(Trail { ..Pass.summit.trail(), length: 200 })
+  expect throw_from(edit crossing, 0, xy(0.0, -50.0))
+  wait_seconds(edit crossing, 2.0)
+  crossing.pick_up(40, :hold_at(point))
+  wait_seconds(edit crossing, each(0.0, 3.0))
+  for _ in 0..100 {
+    crossing = after_leaving(crossing)
+    wait_seconds(edit crossing, 0.1)
+  }
+
+  expect crossing.hand is none and crossing.cargo.manifest.places[40] == landing
+  expect crossing.moves() == 2 and crossing.herd.leader_x() == 0.0
+  drover.play(edit crossing, 300.0)
+  expect crossing.is_finished()
+}
+
+fn with_first_potato(saved: SavedCrossing, potato: SavedPotato) -> SavedCrossing {
+  var changed = saved
+  changed.cargo.potatoes[0] = potato
+  changed
+}
+
+test "a save that breaks the rules isn't resumed" {
+  var crossing = with_extra_on(0)
+  expect throw_from(edit crossing, 0, xy(0.0, -300.0))
+  crossing.pick_up(1, :pack_on(2))
+  saved = crossing.save()
+  (potatoes, first) = (saved.cargo.potatoes, saved.cargo.potatoes[0])
+  flick = saved.flick else panic("the lob has only just begun")
+  expect Crossing.resume(level_trail(), saved) is not none
+  for damaged in [
+    SavedCrossing { ..saved, cargo: SavedCargo { ..saved.cargo, potatoes: potatoes[..40] } },
+    SavedCrossing { ..saved, cargo: SavedCargo { ..saved.cargo, potatoes: potatoes + [first] } },
+    with_first_potato(saved, SavedPotato { ..first, place: :on(4) }),
+    with_first_potato(saved, SavedPotato { ..first, place: :on(-1) }),
+    with_first_potato(saved, SavedPotato { ..first, position: xy(0.0, 60.0) }),
+    with_first_potato(saved, SavedPotato { ..first, position: xy(4000.0, -20.0) }),
+    with_first_potato(saved, SavedPotato { ..first, position: xy(0.0, -1e9) }),
+    with_first_potato(saved, SavedPotato { ..first, velocity: xy(1e9, 0.0) }),
+    with_first_potato(saved, SavedPotato { ..first, angle: F64.infinity() }),
+    with_first_potato(saved, SavedPotato { ..first, spin: F64.nan() }),
+    SavedCrossing { ..saved, hand: Hand { potato: 0, errand: :pack_on(2) } },
+    SavedCrossing { ..saved, hand: Hand { potato: 1, errand: :pack_on(4) } },
+    SavedCrossing { ..saved, hand: Hand { potato: 1, errand: :drop_at(xy(F64.nan(), 0.0)) } },
+    SavedCrossing { ..saved, flick: Lob { ..flick, potato: 0 } },
+    SavedCrossing { ..saved, flick: Lob { ..flick, from: xy(0.0, 60.0) } },
+    SavedCrossing { ..saved, flick: Lob { ..flick, velocity: xy(0.0, -1e9) } },
+    SavedCrossing { ..saved, arcs: [] },
+    SavedCrossing { ..saved, arcs: [Arc { potato: flick.potato, points: [xy(1e18, 0.0)] }] },
+    SavedCrossing { ..saved, next_lob_step: saved.next_lob_step + 1 },
+  ] {
+    expect Crossing.resume(level_trail(), damaged) is none
+  }
+}
