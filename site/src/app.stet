@@ -42,7 +42,7 @@ view Page() {
 view Menu() {
   <div class="tools">
     <button on.click={@is_choosing_trail = true}><Icon name={icons.mountain_snow}/>"Trails"</button>
-    <IconButton label="Start over" on.click={controls.set_out(game.pass)}>
+    <IconButton label="Start over" on.click={controls.start_over()}>
       <Icon name={icons.rotate_ccw}/>
     </IconButton>
     <IconButton label="Sound" aria-pressed={sound.is_on} on.click={sound.toggle()}>

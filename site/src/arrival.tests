@@ -1,37 +1,13 @@
 import test_tabs { css, role, wait }
 import ./player { Player }
-import ./rules/vector { xy }
 
 with test_tabs
-
-// Lobs at the same spot on the screen every time, and reloads whatever spills. It returns how many
-// lobs that took, and how many potatoes it reloaded.
-fn muddle_across(you: Player) -> (Int, Int) {
-  var lobs = 0, reloaded = 0
-  you.load_up()
-  for _ in 0..40 {
-    news = you.news()
-    if news.ends_with("delivered.") { break }
-    if news.ends_with("spilled.") {
-      reloaded += news.cut(' ').0.to_int() else panic("the news starts with a count")
-      you.tab.click("Reload")
-    } else if news.ends_with("sat down.") {
-      you.drag(xy(-110.0, -640.0), xy(-110.0, -640.0))
-      lobs += 1
-      wait(2s)
-    }
-
-    wait(2s)
-  }
-
-  (lobs, reloaded)
-}
 
 test "page: crossing a trail gives a score and a sampler, and is remembered" {
   set_time_limit(10m)
   you = Player()
   tab = you.tab
-  (lobs, reloaded) = muddle_across(you)
+  (lobs, reloaded) = you.muddle_across()
   moves = lobs + reloaded
   you.press_every_key()
   expect tab.texts(css(".score"))
@@ -64,7 +40,7 @@ test "page: a crossing out of order is entered for its own trail, and only once 
   you.tab.click("The Salt Flats")
   wait(1s)
   expect you.tab.stored(:local, "logbook") == earlier
-  (lobs, reloaded) = muddle_across(you)
+  (lobs, reloaded) = you.muddle_across()
   you.tab.reload()
   you.tab.click("Trails")
   expect you.tab.texts(css(".best small")) == ["Best 99, par 8", "Best {lobs + reloaded}, par 13"]

@@ -236,9 +236,19 @@ pub fn use_tool(next: Tool) {
   @tool = next
 }
 
+// The crossing is left as it stands, before putting the tool down can put its potato away.
 pub fn set_out(pass: Pass) {
+  game.go_to(pass)
+  get_ready()
+}
+
+pub fn start_over() {
+  game.start_over()
+  get_ready()
+}
+
+fn get_ready() {
   use_tool(:lob)
-  game.start(pass)
   Window.focus("cloth")
 }
 

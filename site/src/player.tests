@@ -13,8 +13,9 @@ pub const spare_potato = xy(190.0, -13.0)
 
 pub fn cloth() -> Text { css("#cloth") }
 
-pub fn Player.new() -> Player {
-  tab = open_blank_tab()
+// Players who name the same browser share its storage.
+pub fn Player.new(browser: Str = "tab") -> Player {
+  tab = open_blank_tab(browser: browser)
   tab.resize(1100, 640)
   tab.add_touch_screen()
   tab.visit("/")
@@ -22,6 +23,12 @@ pub fn Player.new() -> Player {
   wait(200ms)
   box = tab.bounding_box(cloth())
   Player { tab, camera: Camera(Crossing(Pass.meadow.trail()), xy(box.width, box.height)) }
+}
+
+// The same player, once the page's camera has followed the herd to there.
+pub fn Player.watching(self, crossing: Crossing) -> Player {
+  box = @tab.bounding_box(cloth())
+  Player { tab: @tab, camera: Camera(crossing, xy(box.width, box.height)) }
 }
 
 pub fn Player.on_screen(self, point: Vector) -> Vector {
@@ -47,6 +54,53 @@ pub fn Player.load_up(self) {
   wait(2s)
 }
 
+pub fn Player.choose(self, pass: Pass) {
+  @tab.click("Trails")
+  @tab.click(pass.title)
+}
+
+// This loads up, and aims a high lob a little way ahead.
+pub fn Player.play_the_opening(self) {
+  @tab.press("r")
+  wait(2s)
+  for _ in 0..3 { @tab.press("up") }
+
+  for _ in 0..9 { @tab.press("right") }
+}
+
+pub fn Player.lob_and_wait(self) {
+  @tab.press("space")
+  wait(4s)
+}
+
+// Lobs at the same spot on the screen every time, and reloads whatever spills. It returns how many
+// lobs that took, and how many potatoes it reloaded.
+pub fn Player.muddle_across(self) -> (Int, Int) {
+  var lobs = 0, reloaded = 0
+  @load_up()
+  for _ in 0..40 {
+    news = @news()
+    if news.ends_with("delivered.") { break }
+    if news.ends_with("spilled.") {
+      reloaded += news.cut(' ').0.to_int() else panic("the news starts with a count")
+      @tab.click("Reload")
+    } else if news.ends_with("sat down.") {
+      @drag(xy(-110.0, -640.0), xy(-110.0, -640.0))
+      lobs += 1
+      wait(2s)
+    }
+
+    wait(2s)
+  }
+
+  (lobs, reloaded)
+}
+
+pub fn Player.reload_page(self) {
+  @tab.reload()
+  @tab.set_frame_rate(10)
+}
+
 // These are the keys that someone might still be pressing when a dialog opens.
 pub fn Player.press_every_key(self) {
   for command in keyboard.commands { @tab.press(command.keys) }
@@ -58,6 +112,7 @@ pub fn Player.color(self, at: Vector) -> TestColor {
   @tab.color_at(cloth(), @on_screen(at).x, @on_screen(at).y)
 }
 
+pub fn Player.trail(self) -> Text { @tab.texts(css("hgroup p")).join("") }
 pub fn Player.news(self) -> Text { @tab.texts(css("[role=status] b")).join("") }
 pub fn Player.moves(self) -> Text { @tab.texts(css(".moves b")).join("") }
 pub fn Player.roll_call(self) -> Text { @tab.name_of(cloth()) }

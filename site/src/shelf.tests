@@ -1,0 +1,132 @@
+import test_tabs { css, wait }
+import ./player { Player, spare_potato }
+import ./rules/vector { xy }
+
+with test_tabs
+
+fn two_lobs_into_the_wood() -> Player {
+  you = Player()
+  you.choose(:low_wood)
+  you.play_the_opening()
+  for _ in 0..2 { you.lob_and_wait() }
+
+  you
+}
+
+fn standing(you: Player) -> (Text, Text, Int) { (you.trail(), you.moves(), you.percent()) }
+
+// Hiding the tab has it save, and stops its clock.
+fn state_of(you: Player, pass: Pass) -> SavedCrossing {
+  you.tab.hide()
+  text = you.tab.stored(:local, key_of(pass)) else panic("nothing is saved")
+  you.tab.show()
+  json.decode<SavedCrossing>(text)
+}
+
+test "page: reloading the page keeps the trail, the loads, the arcs and a branch that was ducked" {
+  set_time_limit(5m)
+  you = two_lobs_into_the_wood()
+  loads = you.roll_call()
+  expect loads.contains("Agnes sits with 11 of 10.")
+  expect standing(you) == ("The Low Wood", "2 moves", 19)
+  arcs = state_of(you, :low_wood).arcs
+  you.reload_page()
+  wait(1s)
+  expect standing(you) == ("The Low Wood", "2 moves", 19) and you.roll_call() == loads
+  expect state_of(you, :low_wood).arcs == arcs and arcs.size == 2
+  you.lob_and_wait()
+  expect you.moves() == "3 moves" and you.percent() > 19
+}
+
+test "page: each trail keeps its own crossing, and no time passes on it while you're away" {
+  set_time_limit(5m)
+  you = two_lobs_into_the_wood()
+  you.tab.press("space")
+  wait(1s)
+  (left, loads) = (state_of(you, :low_wood), you.roll_call())
+  you.choose(:gorge)
+  expect standing(you) == ("The Gorge", "0 moves", 0) and you.tab.count(css("dialog")) == 0
+  wait(3s)
+  you.choose(:low_wood)
+  expect state_of(you, :low_wood) == left and you.roll_call() == loads and you.moves() == "3 moves"
+}
+
+test "page: a lob lands where it would have if the page had stayed open" {
+  set_time_limit(5m)
+  (stayer, leaver) = (Player(browser: "stayer"), Player(browser: "leaver"))
+  for you in [stayer, leaver] {
+    you.choose(:windy_gap)
+    you.play_the_opening()
+    you.tab.press("space")
+    wait(1s)
+  }
+
+  leaver.reload_page()
+  expect leaver.moves() == "1 move"
+    and leaver.news() == "Nobody is carrying it. The herd strolls on."
+  wait(10s)
+  (stayed, left) = (state_of(stayer, :windy_gap), state_of(leaver, :windy_gap))
+  expect left.herd.distance == stayed.herd.distance and left.arcs == stayed.arcs
+  for id, potato in left.cargo.potatoes {
+    expect potato.place == stayed.cargo.potatoes[id].place
+    expect potato.position.distance_to(stayed.cargo.potatoes[id].position) < 0.1
+  }
+}
+
+test "page: a spill stays spilled, and a potato that you were holding is let go" {
+  set_time_limit(10m)
+  you = Player()
+  you.load_up()
+  you.drag(spare_potato, xy(200.0, -400.0))
+  wait(3s)
+  walked = you.percent()
+  you.reload_page()
+  wait(2s)
+  expect you.news() == "1 potato has spilled."
+    and standing(you) == ("The Home Meadow", "1 move", walked)
+
+  saved = state_of(you, :meadow)
+  crossing = Crossing.resume(Pass.meadow.trail(), saved) else panic("the save was refused")
+  spill = saved.cargo.potatoes.first_where(each => each.place == :spilled) else panic("no spill")
+  you.watching(crossing).hold(spill.position, spill.position - xy(0.0, 400.0))
+  wait(1s)
+  expect you.news() == "A potato in the hand fools nobody."
+  you.reload_page()
+  you.tab.pointer_up()
+  wait(2s)
+  expect you.news() == "1 potato has spilled."
+    and standing(you) == ("The Home Meadow", "2 moves", walked)
+  expect state_of(you, :meadow).cargo.potatoes.count(each => each.place is :on(_)) == 40
+  _ = you.muddle_across()
+  expect you.news() == "All forty-one have been delivered."
+}
+
+test "page: going to another trail lets go of a potato, and calls off the reloading" {
+  set_time_limit(5m)
+  you = Player()
+  you.tab.press("t")
+  you.point(spare_potato)
+  for key in ["space", "up", "up", "r"] { you.tab.press(key) }
+
+  you.choose(:gorge)
+  wait(2s)
+  expect you.news() == "One potato is left over."
+  you.choose(:meadow)
+  expect you.news() == "A potato in the hand fools nobody."
+  wait(2s)
+  expect you.news() == "One potato is left over."
+}
+
+test "page: it opens at the first uncrossed trail, unless the last one that you were on is under way" {
+  set_time_limit(5m)
+  you = Player()
+  you.load_up()
+  you.choose(:summit)
+  you.load_up()
+  you.choose(:gorge)
+  you.reload_page()
+  expect you.trail() == "The Home Meadow" and you.roll_call().contains("Agnes sits with 11 of 10.")
+  you.choose(:summit)
+  you.reload_page()
+  expect you.trail() == "The Summit by Night"
+}
