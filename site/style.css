@@ -207,6 +207,11 @@ dialog small {
   outline: 1px dashed var(--binding);
 }
 
+.trails .under-way {
+  color: #a82a36;
+  font-weight: bold;
+}
+
 .best { text-align: end }
 
 .rosettes {

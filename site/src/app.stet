@@ -59,7 +59,7 @@ view IconButton(label: Str, children: view(), ...button) {
 }
 
 view Tally() {
-  live percent = game.attempt.herd.march.distance * 100 / game.attempt.herd.march.length
+  live percent = game.attempt.herd.march.percent()
 
   <progress aria-label="Distance covered" max="100" value={@percent}></progress>
   <p class="moves">

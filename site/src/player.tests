@@ -59,6 +59,18 @@ pub fn Player.choose(self, pass: Pass) {
   @tab.click(pass.title)
 }
 
+// What Trails says of each crossing that's under way.
+pub fn Player.marks(self) -> List<(Pass, Text)> {
+  @tab.click("Trails")
+  var marks = List<(Pass, Text)>()
+  for pass in Pass.all {
+    for mark in @tab.texts(css("[aria-label='{pass.title}'] .under-way")) { marks.push((pass, mark)) }
+  }
+
+  @tab.click("Close")
+  marks
+}
+
 // This loads up, and aims a high lob a little way ahead.
 pub fn Player.play_the_opening(self) {
   @tab.press("r")

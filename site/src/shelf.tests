@@ -38,6 +38,38 @@ test "page: reloading the page keeps the trail, the loads, the arcs and a branch
   expect you.moves() == "3 moves" and you.percent() > 19
 }
 
+test "page: Trails marks the crossings that are under way, and no others" {
+  set_time_limit(5m)
+  you = two_lobs_into_the_wood()
+  loads = you.roll_call()
+  wood: (Pass, Text) = (:low_wood, "Under way: 2 moves, 19% across")
+  expect you.marks() == [wood]
+  you.choose(:gorge)
+  expect you.marks() == [wood]
+  you.load_up()
+  expect you.marks() == [wood, (:gorge, "Under way: 0 moves, 0% across")]
+  you.choose(:low_wood)
+  expect standing(you) == ("The Low Wood", "2 moves", 19) and you.roll_call() == loads
+}
+
+test "page: Next trail resumes a crossing, and a finished one is no longer under way" {
+  set_time_limit(10m)
+  you = Player()
+  you.choose(:windy_gap)
+  you.play_the_opening()
+  you.lob_and_wait()
+  left = standing(you)
+  you.choose(:meadow)
+  (lobs, reloaded) = you.muddle_across()
+  you.tab.click("Next trail")
+  expect standing(you) == left and you.moves() == "1 move"
+  expect you.marks().map(mark => mark.0) == [:windy_gap]
+  you.tab.click("Trails")
+  expect you.tab.texts(css(".best small")) == ["Best {lobs + reloaded}, par 8"]
+  you.tab.click("The Home Meadow")
+  expect standing(you) == ("The Home Meadow", "0 moves", 0)
+}
+
 test "page: each trail keeps its own crossing, and no time passes on it while you're away" {
   set_time_limit(5m)
   you = two_lobs_into_the_wood()

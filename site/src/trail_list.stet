@@ -5,8 +5,10 @@ import ./art/palette
 import ./captions
 import ./controls
 import ./game
+import ./rules/crossing { Crossing }
 import ./rules/logbook
 import ./rules/passes { Pass }
+import ./shelf
 
 pub view TrailList(on.close) {
   <dialog.Dialog aria-label="Trails" on.close={on.close()}>
@@ -17,6 +19,7 @@ pub view TrailList(on.close) {
           <button
             class="plain"
             aria-label={pass.title}
+            aria-describedby="under-way-{pass.name}"
             aria-current={pass == game.pass}
             autofocus={pass == game.pass}
             on.click={
@@ -25,7 +28,13 @@ pub view TrailList(on.close) {
             }
           >
             <Swatch pass={pass}/>
-            <span><b>{pass.title}</b><small>{captions.blurb(pass)}</small></span>
+            <span>
+              <b>{pass.title}</b>
+              <small>{captions.blurb(pass)}</small>
+              <span id="under-way-{pass.name}">
+                if pass == game.pass { <UnderWay crossing={game.attempt}/> } else { <Shelved pass={pass}/> }
+              </span>
+            </span>
             if game.records.best(pass) is some(best) {
               <span class="best">
                 <Rosettes moves={best} par={pass.par}/><small>"Best {best}, par {pass.par}"</small>
@@ -37,6 +46,20 @@ pub view TrailList(on.close) {
     </ol>
     <footer><button on.click={on.close()}>"Close"</button></footer>
   </dialog.Dialog>
+}
+
+view Shelved(pass: Pass) {
+  var found = shelf.find(pass)
+
+  if @found is some(crossing) { <UnderWay crossing={crossing}/> }
+}
+
+view UnderWay(crossing: Crossing) {
+  if crossing.is_under_way() {
+    <small class="under-way">
+      "Under way: {crossing.moves().with_noun("move", "moves")}, {crossing.herd.march.percent()}% across"
+    </small>
+  }
 }
 
 view Swatch(pass: Pass) {

@@ -47,6 +47,8 @@ pub fn March.resume(length: Size, snags: [Snag], distance: Size, unducked: [Snag
 
 pub fn March.has_arrived(self) -> Bool { @distance == @length }
 
+pub fn March.percent(self) -> Int { @distance * 100 / @length }
+
 // The snag that has stopped the herd, if one has.
 pub fn March.holdup(self) -> Snag? {
   claim (result is none) == every snag in @snags { @distance < snag.at + branch_give }
