@@ -1,5 +1,6 @@
 // One Potato Too Many: a game in which the llamas walk only while the extra potato is in the air.
 import icons { Icon }
+import widgets/dialog
 import widgets/tooltips
 import ./arrival { Arrival, Onward }
 import ./captions
@@ -21,6 +22,27 @@ claim never uses March.duck except [Crossing.step, forecast.of]
 var is_choosing_trail = false
 var shows_help = false
 
+action ask_to_start_over() {
+  skip if running
+
+  is_wanted = not game.attempt.is_under_way() or await dialog.confirm(
+    "Start this trail over?",
+    detail: "This crossing will be unpicked. Your records and the other trails stay as they are.",
+    accept: "Yes, start over",
+    decline: "Keep going",
+    is_destructive: true,
+  )
+
+  if is_wanted { controls.start_over() }
+}
+
+// The herd may arrive while the question is open, and a yes could then wipe the next trail.
+task withdraw_question {
+  run while game.attempt.is_finished()
+
+  ask_to_start_over.stop()
+}
+
 view Page() {
   <main class="light" on.keydown={keyboard.press(event, false)}>
     <header>
@@ -35,6 +57,7 @@ view Page() {
     if game.attempt.is_finished() { <Finished/> } else { <Workbench/> }
     if @is_choosing_trail { <TrailList on.close={@is_choosing_trail = false}/> }
     if @shows_help { <Help on.close={@shows_help = false}/> }
+    <dialog.ConfirmDialog/>
     <tooltips.Tooltips/>
   </main>
 }
@@ -42,7 +65,7 @@ view Page() {
 view Menu() {
   <div class="tools">
     <button on.click={@is_choosing_trail = true}><Icon name={icons.mountain_snow}/>"Trails"</button>
-    <IconButton label="Start over" on.click={controls.start_over()}>
+    <IconButton label="Start over" on.click={ask_to_start_over()}>
       <Icon name={icons.rotate_ccw}/>
     </IconButton>
     <IconButton label="Sound" aria-pressed={sound.is_on} on.click={sound.toggle()}>

@@ -107,7 +107,7 @@ test "page: the keys restack just as the pointer does" {
   wait(3s)
   by_pointer = you.roll_call()
 
-  you.tab.click("Start over")
+  you.start_over()
   you.tab.press("t")
   you.point(from)
   you.tab.press("space")

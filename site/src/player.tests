@@ -1,9 +1,13 @@
 // Steps for the page tests, which are given in the cloth's own coordinates.
+import json
 import test_tabs { BrowserTab, TestColor, css, open_blank_tab, wait }
 import ./camera { Camera }
 import ./keyboard
 import ./rules/crossing { Crossing }
+import ./rules/march { hairs_per_unit }
 import ./rules/passes { Pass }
+import ./rules/terrain { Bridge, Terrain }
+import ./rules/trail { Trail }
 import ./rules/vector { Vector, xy }
 
 // `camera` is where the page's camera is until the herd moves.
@@ -23,6 +27,30 @@ pub fn Player.new(browser: Str = "tab") -> Player {
   wait(200ms)
   box = tab.bounding_box(cloth())
   Player { tab, camera: Camera(Crossing(Pass.meadow.trail()), xy(box.width, box.height)) }
+}
+
+// The herd is at the trail's end, and the hand is about to put the last potato aboard.
+pub fn Player.about_to_finish(pass: Pass) -> Player {
+  trail = pass.trail()
+  var saved = Crossing(Trail { ..trail, terrain: seen_from_its_end(trail), branches: [] }).save()
+  saved.herd.distance = trail.length * hairs_per_unit
+  for edit potato in saved.cargo.potatoes { potato.position.x += F64(trail.length) }
+
+  var crossing = Crossing.resume(trail, saved) else panic("the save was refused")
+  crossing.reload(40)
+  you = Player()
+  you.choose(pass)
+  you.tab.store(:local, "crossing/{pass.name}", json.encode(crossing.save()))
+  you.reload_page()
+  you
+}
+
+fn seen_from_its_end(trail: Trail) -> Terrain {
+  length = F64(trail.length)
+  Terrain {
+    waypoints: trail.terrain.waypoints.map(point => point - xy(length, 0.0)),
+    bridges: trail.terrain.bridges.map(span => Bridge { from: span.from - length, to: span.to - length }),
+  }
 }
 
 // The same player, once the page's camera has followed the herd to there.
@@ -57,6 +85,11 @@ pub fn Player.load_up(self) {
 pub fn Player.choose(self, pass: Pass) {
   @tab.click("Trails")
   @tab.click(pass.title)
+}
+
+pub fn Player.start_over(self) {
+  @tab.click("Start over")
+  @tab.click("Yes, start over")
 }
 
 // What Trails says of each crossing that's under way.

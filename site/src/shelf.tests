@@ -1,5 +1,5 @@
 import test_tabs { css, wait }
-import ./player { Player, spare_potato }
+import ./player { Player, cloth, spare_potato }
 import ./rules/vector { xy }
 
 with test_tabs
@@ -161,4 +161,57 @@ test "page: it opens at the first uncrossed trail, unless the last one that you 
   you.choose(:summit)
   you.reload_page()
   expect you.trail() == "The Summit by Night"
+}
+
+fn is_asking(you: Player) -> Bool { you.tab.is_visible("Start this trail over?") }
+
+test "page: Start over asks first, once a crossing is under way" {
+  set_time_limit(5m)
+  you = Player()
+  you.tab.click("Start over")
+  expect not is_asking(you)
+  you.tab.press("r")
+  wait(2s)
+  for key in ["escape", "enter", "space"] {
+    you.tab.click("Start over")
+    expect is_asking(you) and you.tab.is_focused("Keep going") and you.moves() == "0 moves"
+    you.tab.press(key)
+    expect not is_asking(you) and you.news() == "Agnes has counted 11, and has sat down."
+  }
+
+  you.start_over()
+  expect you.news() == "One potato is left over." and you.tab.is_focused(cloth())
+  you.reload_page()
+  expect you.news() == "One potato is left over." and you.marks() == []
+}
+
+test "page: starting over wipes that trail's crossing alone, and no record" {
+  set_time_limit(5m)
+  you = Player()
+  records = `{"fewest_moves":{"gorge":15}}`
+  you.tab.store(:local, "logbook", records)
+  you.load_up()
+  you.choose(:gorge)
+  you.load_up()
+  you.start_over()
+  you.reload_page()
+  expect you.marks().map(mark => mark.0) == [:meadow]
+    and you.tab.stored(:local, "logbook") == records
+}
+
+test "page: the question goes if the herd arrives, and a finished trail starts again unasked" {
+  set_time_limit(5m)
+  you = Player.about_to_finish(:meadow)
+  you.tab.click("Start over")
+  expect is_asking(you)
+  wait(3s)
+  expect not is_asking(you) and you.tab.is_visible("The Home Meadow, Crossed")
+  if each(true, false) {
+    you.tab.click("Cross again")
+  } else {
+    you.tab.press("escape")
+    you.tab.click("Start over")
+  }
+
+  expect not is_asking(you) and standing(you) == ("The Home Meadow", "0 moves", 0)
 }

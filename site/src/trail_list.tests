@@ -22,7 +22,7 @@ test "page: starting over in the middle of a lob puts everything back" {
   you.drag(spare_potato, xy(0.0, -570.0))
   wait(1s)
   expect you.percent() > 0
-  you.tab.click("Start over")
+  you.start_over()
   wait(500ms)
   expect you.news() == "One potato is left over."
     and you.moves() == "0 moves"
