@@ -215,3 +215,123 @@ test "page: the question goes if the herd arrives, and a finished trail starts a
 
   expect not is_asking(you) and standing(you) == ("The Home Meadow", "0 moves", 0)
 }
+
+type Damage = lost_potato | fifth_llama | past_the_end | cut_short | not_a_number
+
+fn damaged(text: Str, how: Damage) -> Text {
+  var saved = json.decode<SavedCrossing>(text)
+  match how {
+    :lost_potato => saved.cargo.potatoes.truncate(40)
+    :fifth_llama => saved.cargo.potatoes[7].place = :on(4)
+    :past_the_end => {
+      saved.herd.distance = 220_001
+      saved.herd.unducked = []
+    }
+    :cut_short => return text[..text.size / 2]
+    :not_a_number => saved.cargo.potatoes[7].position.x = F64.nan()
+  }
+
+  json.encode(saved)
+}
+
+test "page: a damaged crossing starts afresh, and nothing else is harmed" {
+  set_time_limit(10m)
+  you = Player()
+  you.tab.store(:local, "logbook", `{"fewest_moves":{"meadow":9}}`)
+  you.tab.store(:local, "sound", "false")
+  for pass in [Pass.gorge, :low_wood] {
+    you.choose(pass)
+    you.play_the_opening()
+    you.lob_and_wait()
+  }
+
+  (gorge, wood) = (you.tab.stored(:local, "crossing/gorge"), json.encode(state_of(you, :low_wood)))
+  for how in Damage.all {
+    you.tab.store(:local, "crossing/low_wood", damaged(wood, how))
+    you.reload_page()
+    expect you.trail() == "The Windy Gap" and you.marks().map(mark => mark.0) == [:gorge]
+    you.tab.click("Trails")
+    expect you.tab.texts(css(".best small")) == ["Best 9, par 8"]
+    you.tab.click("The Low Wood")
+    expect standing(you) == ("The Low Wood", "0 moves", 0)
+      and you.news() == "One potato is left over."
+    expect you.tab.stored(:local, "crossing/gorge") == gorge
+  }
+
+  expect you.tab.attribute("Sound", "aria-pressed") == "false"
+  you.choose(:gorge)
+  expect you.moves() == "1 move"
+}
+
+test "page: with no storage, it plays, and keeps its crossings until it's closed" {
+  set_time_limit(5m)
+  you = Player()
+  you.tab.set_storage_full(true)
+  you.play_the_opening()
+  you.lob_and_wait()
+  left = standing(you)
+  you.choose(:gorge)
+  you.choose(:meadow)
+  expect standing(you) == left and you.moves() == "1 move"
+  you.start_over()
+  you.choose(:gorge)
+  expect you.marks() == []
+}
+
+test "page: a move that the browser can't store isn't taken back by an earlier save" {
+  set_time_limit(5m)
+  you = Player()
+  you.play_the_opening()
+  you.lob_and_wait()
+  you.tab.set_storage_full(true)
+  you.lob_and_wait()
+  expect you.moves() == "2 moves"
+  you.reload_page()
+  expect you.news() == "One potato is left over." and you.marks() == []
+}
+
+// A second tab sees what would be left if the first were killed with no warning.
+test "page: each move and each landing is saved at once" {
+  set_time_limit(5m)
+  you = Player()
+  other = Player()
+  you.load_up()
+  you.drag(spare_potato, xy(200.0, -400.0))
+  other.reload_page()
+  expect other.moves() == "1 move"
+  other.choose(:gorge)
+  you.reload_page()
+  wait(3s)
+  other.choose(:meadow)
+  expect other.news() == "1 potato has spilled."
+  other.choose(:gorge)
+  you.tab.click("Reload")
+  wait(100ms)
+  other.choose(:meadow)
+  expect other.moves() == "2 moves"
+}
+
+test "page: of two tabs on one trail, the later move stands, whichever tab is closed last" {
+  set_time_limit(5m)
+  first = Player()
+  first.play_the_opening()
+  second = Player()
+  first.lob_and_wait()
+  first.tab.press("space")
+  wait(500ms)
+  second.lob_and_wait()
+  expect (first.moves(), second.moves()) == ("2 moves", "1 move")
+  left = standing(second)
+  second.tab.close()
+  first.reload_page()
+  expect standing(first) == left
+}
+
+test "page: an idle tab doesn't bring back a crossing that another has started over" {
+  set_time_limit(5m)
+  idle = Player()
+  idle.load_up()
+  Player().start_over()
+  idle.reload_page()
+  expect idle.news() == "One potato is left over."
+}
