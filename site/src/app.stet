@@ -25,13 +25,14 @@ var shows_help = false
 action ask_to_start_over() {
   skip if running
 
-  is_wanted = not game.attempt.is_under_way() or await dialog.confirm(
-    "Start this trail over?",
-    detail: "This crossing will be unpicked. Your records and the other trails stay as they are.",
-    accept: "Yes, start over",
-    decline: "Keep going",
-    is_destructive: true,
-  )
+  is_wanted = not game.attempt.is_under_way()
+    or await dialog.confirm(
+      "Start this trail over?",
+      detail: "This crossing will be unpicked. Your records and the other trails stay as they are.",
+      accept: "Yes, start over",
+      decline: "Keep going",
+      is_destructive: true,
+    )
 
   if is_wanted { controls.start_over() }
 }

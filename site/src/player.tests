@@ -49,7 +49,10 @@ fn seen_from_its_end(trail: Trail) -> Terrain {
   length = F64(trail.length)
   Terrain {
     waypoints: trail.terrain.waypoints.map(point => point - xy(length, 0.0)),
-    bridges: trail.terrain.bridges.map(span => Bridge { from: span.from - length, to: span.to - length }),
+    bridges: trail.terrain.bridges.map(span => Bridge {
+      from: span.from - length,
+      to: span.to - length,
+    }),
   }
 }
 
@@ -97,7 +100,9 @@ pub fn Player.marks(self) -> List<(Pass, Text)> {
   @tab.click("Trails")
   var marks = List<(Pass, Text)>()
   for pass in Pass.all {
-    for mark in @tab.texts(css("[aria-label='{pass.title}'] .under-way")) { marks.push((pass, mark)) }
+    for mark in @tab.texts(css("[aria-label='{pass.title}'] .under-way")) {
+      marks.push((pass, mark))
+    }
   }
 
   @tab.click("Close")

@@ -44,8 +44,14 @@ pub fn walk(from: F64, to: F64) {
   play(pitch * 2.005, pitch * 2.005, 0.25, 0.03)
 }
 
+// A resumed lob can land before anyone has pressed anything. The browser would hold those notes
+// back, and sound them all together at the first press.
+fn is_allowed() -> Bool {
+  not window.supports("UserActivation") or navigator.user_activation.has_been_active
+}
+
 fn play(first_pitch: F64, last_pitch: F64, seconds: F64, loudness: F64) {
-  if not @is_on { return }
+  if not @is_on or not is_allowed() { return }
   if @audio is none and window.supports("AudioContext") { @audio = AudioContext() }
   context = @audio else return
   now = context.current_time

@@ -32,7 +32,11 @@ pub view TrailList(on.close) {
               <b>{pass.title}</b>
               <small>{captions.blurb(pass)}</small>
               <span id="under-way-{pass.name}">
-                if pass == game.pass { <UnderWay crossing={game.attempt}/> } else { <Shelved pass={pass}/> }
+                if pass == game.pass {
+                  <UnderWay crossing={game.attempt}/>
+                } else {
+                  <Shelved pass={pass}/>
+                }
               </span>
             </span>
             if game.records.best(pass) is some(best) {
