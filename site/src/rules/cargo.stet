@@ -5,7 +5,7 @@ import ./manifest { Limits, Manifest, Place, PotatoId, potato_count }
 import ./potato { Layer, Potato }
 import ./support { Support }
 import ./terrain { Terrain }
-import ./tumble { Solver, fastest_fall, highest_drop, step_seconds }
+import ./tumble { Solver, fastest_fall, highest_drop, most_steps, step_seconds }
 import ./vector { Vector, xy }
 
 // A potato that's jolted off its pile for less than a fifth of a second is still part of the load.
@@ -97,6 +97,7 @@ fn SavedPotato.is_possible(self, is_in_fingers: Bool, around: Surroundings) -> B
     and @angle.is_finite()
     and @velocity.length() <= fastest_fall
     and @spin.abs() <= fastest_fall
+    and @steps_adrift <= most_steps
 }
 
 // `in_fingers` are the potatoes that are being held or flicked. Returns none if no cargo could have

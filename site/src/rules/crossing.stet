@@ -7,7 +7,7 @@ import ./herd { Herd, SavedHerd }
 import ./lob { Lob }
 import ./manifest { Place, PotatoId, herd_limit, potato_count }
 import ./trail { Trail }
-import ./tumble { fastest_fall, step_seconds }
+import ./tumble { fastest_fall, most_steps, step_seconds }
 import ./vector { Vector, xy }
 
 // A double click would otherwise send two potatoes along the same arc.
@@ -368,6 +368,7 @@ fn SavedCrossing.has_possible_moves(self, places: [Place], around: Surroundings)
     if not is_possible { return false }
   }
 
-  @next_lob_step <= @steps + steps_between_lobs
+  max(@steps, @pickups) <= most_steps
+    and @next_lob_step <= @steps + steps_between_lobs
     and @arcs.all(arc => arc.points.all(point => around.has_room_at(point, is_in_fingers: true)))
 }

@@ -120,9 +120,55 @@ test "a save that breaks the rules isn't resumed" {
     SavedCrossing { ..saved, flick: Lob { ..flick, from: xy(0.0, 60.0) } },
     SavedCrossing { ..saved, flick: Lob { ..flick, velocity: xy(0.0, -1e9) } },
     SavedCrossing { ..saved, arcs: [] },
+    SavedCrossing { ..saved, steps: 1 << 56 },
+    SavedCrossing { ..saved, pickups: 1 << 56 },
+    with_first_potato(saved, SavedPotato { ..first, steps_adrift: 1 << 56 }),
     SavedCrossing { ..saved, arcs: [Arc { potato: flick.potato, points: [xy(1e18, 0.0)] }] },
     SavedCrossing { ..saved, next_lob_step: saved.next_lob_step + 1 },
   ] {
     expect Crossing.resume(level_trail(), damaged) is none
   }
+}
+
+// Each edit puts another number in place of one in the save's text. Most of the text is the
+// solver's, so the first few numbers and the last few are chosen as often as the rest.
+data Edit { part: Part, which: u16, number: Int, is_tenths: Bool }
+type Part = start | anywhere | end
+type Edits = List<Edit> where 1 <= it.size <= 3
+
+fn edited(text: Str, change: Edit) -> Text {
+  var pieces: List<Text> = text.split(':').list().map(piece => "{piece}")
+  numbers = List.filled_by(pieces.size, i => i).filter(i => pieces[i][0] is '-' | '0'..='9')
+  at = numbers[
+    match change.part {
+      :start => Int(change.which) % 40
+      :anywhere => Int(change.which) % numbers.size
+      :end => numbers.size - 1 - Int(change.which) % 16
+    }
+  ]
+
+  rest = pieces[at][pieces[at].bytes.skip(0, ascii_set("0123456789.e+-"))..]
+  pieces[at] = "{change.number}{if change.is_tenths { "e-1" } else { "" }}{rest}"
+  pieces.join(":")
+}
+
+test "whatever is done to a save, it's either dropped or can be finished" (edits: Edits) {
+  set_time_limit(5m)
+  trail = Trail { ..Pass.summit.trail(), length: 150 }
+  var left = with_extra_on(0, trail: trail)
+  expect throw_from(edit left, 0, xy(0.0, -300.0))
+  left.pick_up(1, :hold_at(xy(-224.0, -400.0)))
+  var text = json.encode(left.save())
+  for change in edits { text = edited(text, change) }
+
+  var crossing =
+    Crossing.resume(trail, json.try_decode<SavedCrossing>(text) else return) else return
+
+  // A potato that has been moved may have a long way to fall, or may start inside something.
+  wait_seconds(edit crossing, 5.0)
+  while not crossing.cargo.is_at_rest() { wait_seconds(edit crossing, 1.0) }
+
+  crossing = after_leaving(crossing)
+  drover.play(edit crossing, 300.0)
+  expect crossing.is_finished()
 }

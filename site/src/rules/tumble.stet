@@ -8,6 +8,9 @@ import ./vector { Vector }
 pub const gravity = 560.0
 pub const step_seconds = 1.0 / 120.0
 
+// That's some three centuries of play, and leaves a count room to go on.
+pub const most_steps = 1 << 40
+
 // A potato can be dropped from as high as a pointer can be dragged, which is far short of this.
 pub const highest_drop = 50_000.0
 pub const fastest_fall = (2.0 * gravity * highest_drop).sqrt()
