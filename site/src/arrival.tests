@@ -1,4 +1,4 @@
-import test_tabs { css, role, wait }
+import test_tabs { BoundingBox, css, role, wait }
 import ./player { Player }
 
 with test_tabs
@@ -44,4 +44,20 @@ test "page: a crossing out of order is entered for its own trail, and only once 
   you.tab.reload()
   you.tab.click("Trails")
   expect you.tab.texts(css(".best small")) == ["Best 99, par 8", "Best {lobs + reloaded}, par 13"]
+}
+
+fn middle(box: BoundingBox) -> F64 { box.x + box.width / 2.0 }
+
+test "page: the meadow's title, sampler and rosettes share one center line" {
+  set_time_limit(5m)
+  tab = Player.about_to_finish(:meadow).tab
+  wait(3s)
+  for (width, height) in [(1280, 720), (1920, 1080), (390, 800)] {
+    tab.resize(width, height)
+    (title, sampler) = (tab.bounding_box(css(".arrival h2")), tab.bounding_box(css("#sampler")))
+    second_rosette = tab.bounding_boxes(css(".arrival .rosettes svg"))[1]
+    expect middle(sampler).is_near(middle(title), 1.0)
+    expect middle(second_rosette).is_near(middle(title), 1.0)
+    expect second_rosette.y >= sampler.y + sampler.height
+  }
 }
