@@ -1,5 +1,6 @@
 import test_tabs { BoundingBox, css, role, wait }
 import ./player { Player }
+import ./rules/passes { Pass }
 
 with test_tabs
 
@@ -59,5 +60,25 @@ test "page: the meadow's title, sampler and rosettes share one center line" {
     expect middle(sampler).is_near(middle(title), 1.0)
     expect middle(second_rosette).is_near(middle(title), 1.0)
     expect second_rosette.y >= sampler.y + sampler.height
+  }
+}
+
+test "page: on every trail and in any window, the arrival is one centered column" {
+  set_time_limit(10m)
+  tab = Player.about_to_finish(each(Pass.all)).tab
+  wait(3s)
+  for width in [320, 390, 740, 1024, 1280, 1920, 3440] {
+    for height in [300, 480, 600, 720, 1080, 1440] {
+      tab.resize(width, height)
+      title = tab.bounding_box(css(".arrival h2"))
+      var bottom = title.y + title.height
+      for part in ["#sampler", ".rosettes :nth-child(2) svg", ".score", "footer"] {
+        box = tab.bounding_box(css(".arrival {part}"))
+        expect middle(box).is_near(middle(title), 1.0) and box.y >= bottom
+        bottom = box.y + box.height
+      }
+
+      expect not tab.overflows_horizontally(css(".arrival"))
+    }
   }
 }
