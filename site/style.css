@@ -227,7 +227,10 @@ dialog small {
   text-align: center;
 }
 
-.arrival .rosettes { justify-content: center }
+.arrival .rosettes {
+  display: flex;
+  justify-content: center;
+}
 
 .arrival .rosettes svg {
   width: 2.4rem;
@@ -237,6 +240,7 @@ dialog small {
 .arrival p { margin-block: -0.3rem }
 
 #sampler {
+  display: block;
   max-width: 100%;
   max-height: max(100dvh - 22rem, 8rem);
   margin-inline: auto;
