@@ -67,6 +67,9 @@ test "page: on every trail and in any window, the arrival is one centered column
   set_time_limit(10m)
   tab = Player.about_to_finish(each(Pass.all)).tab
   wait(3s)
+
+  // A hidden tab is still laid out, but doesn't stitch the cloth again at each size.
+  tab.hide()
   for width in [320, 390, 740, 1024, 1280, 1920, 3440] {
     for height in [300, 480, 600, 720, 1080, 1440] {
       tab.resize(width, height)
