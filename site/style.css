@@ -114,7 +114,7 @@ main > footer {
 }
 
 /* A button is a scrap of felt with a stitched edge. */
-:is(.tools, dialog footer) button {
+:is(.tools, dialog footer, .confirm-buttons) button {
   position: relative;
   border: 0;
   color: var(--wool);
@@ -122,7 +122,7 @@ main > footer {
   box-shadow: none;
 }
 
-:is(.tools, dialog footer) button::after {
+:is(.tools, dialog footer, .confirm-buttons) button::after {
   content: "";
   position: absolute;
   inset: 3px;
@@ -131,18 +131,21 @@ main > footer {
   opacity: 0.45;
 }
 
-:is(.tools, dialog footer) button:hover:enabled { filter: brightness(1.15) }
-:is(.tools, dialog footer) button:focus-visible { outline: 2px solid var(--gold) }
+:is(.tools, dialog footer, .confirm-buttons) button:hover:enabled { filter: brightness(1.15) }
+:is(.tools, dialog footer, .confirm-buttons) button:focus-visible { outline: 2px solid var(--gold) }
 
-:is(.tools, dialog footer) button[aria-pressed="true"] {
+:is(.tools, dialog footer, .confirm-buttons) button[aria-pressed="true"] {
   color: var(--binding);
   background: var(--twill), var(--wool);
 }
 
-:is(.tools, dialog footer) button.primary {
+:is(.tools, dialog footer, .confirm-buttons) button.primary {
   color: var(--binding);
   background: var(--twill), var(--gold);
 }
+
+/* The answer that wipes a crossing is in red felt. */
+dialog .confirm-buttons button.danger { background: var(--twill), #a82a36 }
 
 dialog {
   width: min(34rem, 100vw - 1rem);
@@ -169,7 +172,7 @@ dialog h2 {
   text-align: center;
 }
 
-dialog footer {
+dialog :is(footer, .confirm-buttons) {
   display: flex;
   flex-wrap: wrap;
   justify-content: center;
@@ -245,6 +248,11 @@ dialog small {
   max-height: max(100dvh - 22rem, 8rem);
   margin-inline: auto;
   box-shadow: 0 2px 6px rgb(40 20 10 / 0.4);
+}
+
+.confirm p {
+  color: inherit;
+  text-align: center;
 }
 
 .help { width: min(44rem, 100vw - 1rem) }
