@@ -12,12 +12,25 @@ import ./keyboard
 import ./rules/crossing { Crossing }
 import ./rules/forecast
 import ./rules/march { March }
+import ./shelf
 import ./sound
 import ./trail_list { TrailList }
 
 // Nothing moves the herd by going around the claims on a step of the game. A forecast moves a copy.
 claim never uses March.stride except [Crossing.step, forecast.of]
 claim never uses March.duck except [Crossing.step, forecast.of]
+claim never uses March.resume except [Crossing.resume]
+
+// A crossing is wiped only by finishing it or starting over, which asks first if it's under way.
+claim never uses shelf.wipe except [game.start_over, game.log_crossing]
+
+claim before game.start_over() {
+  dialog.confirm returned true or Crossing.is_under_way returned false
+}
+
+// No move goes around the functions that save it.
+claim never uses Crossing.throw except [game.throw]
+claim never uses Crossing.pick_up except [game.pick_up, game.reload_next]
 
 var is_choosing_trail = false
 var shows_help = false

@@ -108,6 +108,15 @@ pub fn Cargo.resume(
   in_fingers: [PotatoId],
   around: Surroundings,
 ) -> Cargo? {
+  claim if result is some(resumed) {
+    resumed.manifest.limits == old limits
+      and saved.potatoes.size == potato_count
+      and every id, each in saved.potatoes {
+        resumed.manifest.places[id] == each.place
+          and identical(resumed.potatoes[id].position, each.position)
+      }
+  }
+
   listed = try Manifest.resume(limits, saved.potatoes.map(each => each.place))
   if not saved.solver.is_possible() { return none }
   var potatoes = List<Potato>()

@@ -44,6 +44,7 @@ pub type Crossing {
 // Forty potatoes come ready packed, and the other one lies on the path ahead.
 pub fn Crossing.new(take trail: Trail) -> Crossing {
   claim result.score() == 0 and result.herd.is_at_start_of(old trail)
+  claim not result.is_under_way()
 
   train = Herd(trail)
   rails = train.rails()
@@ -124,6 +125,9 @@ pub fn Crossing.step(edit self) -> List<Noise> {
   // Waiting is free.
   claim @score() == old @score()
 
+  // Only finishing ends a crossing, and waiting doesn't begin one.
+  claim @is_under_way() == (old @has_touched_a_potato and not @is_finished())
+
   proof manifest.walks_only_under_a_potato(@cargo.manifest)
   var noises = List<Noise>()
   @steps += 1
@@ -196,7 +200,7 @@ spec fn differ_only_in(potato: PotatoId, a: Crossing, b: Crossing) -> Bool {
 pub fn Crossing.throw(edit self, potato: PotatoId, aim: Vector) -> Bool {
   claim differ_only_in(potato, self, old self)
   claim if not result { identical(self, old self) }
-  claim if result { @score() == old @score() + 1 }
+  claim if result { @score() == old @score() + 1 and @is_under_way() }
 
   // Only a llama's load can be lobbed, so that's no way around reloading.
   claim if result {
@@ -225,6 +229,7 @@ pub fn Crossing.pick_up(edit self, potato: PotatoId, errand: Errand) {
   claim identical(self, old self)
     or (@hand?.potato == potato and @cargo.manifest.places[potato] == :handled)
   claim identical(self, old self) or @score() == old @score() + cost_of_pickup(old self)
+  claim identical(self, old self) or @is_under_way()
 
   // A potato that's already in the hand is never left hanging in the sky.
   claim if old @hand is not none { identical(self, old self) }
@@ -326,6 +331,14 @@ pub fn Crossing.save(self) -> SavedCrossing {
 // Goes on from the moment of the save, except that a potato that was being held is let go. Returns
 // none if the save breaks the rules.
 pub fn Crossing.resume(take trail: Trail, saved: SavedCrossing) -> Crossing? {
+  // No save can change the trail's rules, or leave a potato hanging in the sky.
+  claim if result is some(resumed) {
+    resumed.is_under_way()
+      and resumed.herd.is_on_the_way_along(old trail)
+      and resumed.cargo.manifest.limits == (old trail).bearers.map(bearer => bearer.limit)
+      and resumed.hand?.errand is not some(:hold_at(_))
+  }
+
   train = try Herd.resume(trail, saved.herd)
   rails = train.rails()
   around = Surroundings {
@@ -352,6 +365,23 @@ pub fn Crossing.resume(take trail: Trail, saved: SavedCrossing) -> Crossing? {
     rails,
     steps: saved.steps,
     next_lob_step: saved.next_lob_step,
+  }
+}
+
+// Leaving and coming back takes back no move, gains no ground, ducks no branch, reloads no spill
+// and moves no potato. Nor does the wind blow on meanwhile.
+pub proof fn comes_back_as_it_was(left: Crossing) {
+  claim if Crossing.resume(left.trail, left.save()) is some(back) {
+    back.score() == left.score()
+      and back.herd.march.distance == left.herd.march.distance
+      and back.herd.march.snags == left.herd.march.snags
+      and back.steps == left.steps
+      and identical(back.arcs, left.arcs)
+      and back.hand?.potato == left.hand?.potato
+      and every id in 0..potato_count {
+        back.cargo.manifest.places[id] == left.cargo.manifest.places[id]
+          and identical(back.cargo.potatoes[id].position, left.cargo.potatoes[id].position)
+      }
   }
 }
 

@@ -90,8 +90,28 @@ pub fn Herd.save(self) -> SavedHerd {
   }
 }
 
+// Each tall llama still has to duck each branch that it hasn't reached.
+pub spec fn Herd.is_on_the_way_along(self, trail: Trail) -> Bool {
+  @march.length == trail.length * hairs_per_unit and every branch, x in trail.branches {
+    every llama, bearer in trail.bearers {
+      at = (x + llama * spacing - forehead) * hairs_per_unit
+      if bearer.character.is_tall and at > @march.distance {
+        any snag in @march.snags {
+          snag.llama == llama and snag.branch == branch and snag.at == at
+        }
+      }
+    }
+  }
+}
+
 // Returns none if no herd on this trail could have been saved like that.
 pub fn Herd.resume(trail: Trail, saved: SavedHerd) -> Herd? {
+  claim if result is some(resumed) {
+    resumed.is_on_the_way_along(trail)
+      and resumed.march.distance == saved.distance
+      and resumed.march.snags == saved.unducked
+  }
+
   var herd = Herd(trail)
   is_possible = 0.0 <= saved.pace < level_pace + 1.0
     and saved.postures.size == herd.llamas.size
