@@ -66,12 +66,13 @@ pub fn Embroidery.knots(edit self, dye: Dye, size: F64, places: [Vector]) {
 }
 
 // The stitches stay where they are as the line grows, since they're measured from its start.
-pub fn Embroidery.running(edit self, dye: Dye, width: F64, line: [Vector], pitch: F64 = 18.0) {
+pub fn running_stitches(line: [Vector], pitch: F64) -> List<Stitch> {
   marks = spaced(line, pitch / 2.0)
-  @sew(dye, width, List.filled_by(marks.size / 2, i => Stitch {
-    from: marks[2 * i],
-    to: marks[2 * i + 1],
-  }))
+  List.filled_by(marks.size / 2, i => Stitch { from: marks[2 * i], to: marks[2 * i + 1] })
+}
+
+pub fn Embroidery.running(edit self, dye: Dye, width: F64, line: [Vector], pitch: F64 = 18.0) {
+  @sew(dye, width, running_stitches(line, pitch))
 }
 
 // Each stitch of a repeat is a pair of points. Along the line, x runs from 0 to 1, and y is across

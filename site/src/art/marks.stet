@@ -6,16 +6,35 @@ import ../rules/tumble { step_seconds }
 import ../rules/vector { Vector, xy }
 import ./curves { bow, closed, oval, spaced }
 import ./dye { Dye, cochineal, cream, marigold, rose, teal }
-import ./embroidery { Embroidery }
+import ./embroidery { Embroidery, Stitch, running_stitches }
 import ./llama_motifs { coat_of }
 
 const chalk_blue = Dye(0x27437f)
 const arc_threads = [cochineal.lighter(0.08), teal, marigold.mixed(cochineal, 0.25), rose]
 
+const arc_width = 3.4
+const arc_pitch = 22.0
+
 pub fn arcs(edit work: Embroidery, flown: [Arc]) {
   for i, arc in flown {
-    work.running(arc_threads[i % arc_threads.size], 3.4, arc.points, pitch: 22.0)
+    work.sew(arc_threads[i % arc_threads.size], arc_width, arc_stitches(arc.points))
   }
+}
+
+// Where a lob comes down over its own way up, more stitches would only fill in the gaps.
+fn arc_stitches(path: [Vector]) -> List<Stitch> {
+  stitches = running_stitches(path, arc_pitch)
+  peak = stitches.find_where(stitch => stitch.to.y > stitch.from.y) else stitches.size
+  way_up = stitches[..peak]
+  way_up + stitches[peak..].filter(stitch => not retraces(stitch, way_up))
+}
+
+fn retraces(stitch: Stitch, way_up: [Stitch]) -> Bool {
+  if way_up.is_empty() { return false }
+  middle = stitch.from.toward(stitch.to, 0.5)
+  level = min(way_up.partition_point(other => other.to.y > middle.y), way_up.size - 1)
+  offset = middle - way_up[level].from.toward(way_up[level].to, 0.5)
+  offset.x.abs() < 2.0 * arc_width and offset.y.abs() < arc_pitch
 }
 
 // Dots mark the first `seconds` of the flight, and a bowl marks where each basket will have got to.
