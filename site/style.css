@@ -20,7 +20,10 @@ main {
   background: var(--twill), var(--binding);
 }
 
+.stage { position: relative }
+
 #cloth {
+  position: absolute;
   width: 100%;
   height: 100%;
   touch-action: none;
@@ -36,6 +39,25 @@ main {
 }
 
 #cloth.gripping { cursor: grab }
+
+.notices {
+  position: absolute;
+  inset: 0.6rem 0.6rem auto;
+  display: grid;
+  justify-items: center;
+  gap: 0.5rem;
+  pointer-events: none;
+}
+
+.notices [role="alert"] {
+  margin: 0;
+  padding: 0.3rem 0.8rem;
+  border-radius: var(--radius);
+  color: var(--wool);
+  background: var(--twill), #a82a36;
+  font-size: 0.85rem;
+  text-align: center;
+}
 
 /* The bars above and below the cloth are its binding, and each is tacked on with gold thread. */
 main > header,

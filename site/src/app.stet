@@ -67,7 +67,10 @@ view Page() {
       <Tally/>
       <Menu/>
     </header>
-    <Cloth/>
+    <div class="stage">
+      <Cloth/>
+      <Notices/>
+    </div>
     if game.attempt.is_finished() { <Finished/> } else { <Workbench/> }
     if @is_choosing_trail { <TrailList on.close={@is_choosing_trail = false}/> }
     if @shows_help { <Help on.close={@shows_help = false}/> }
@@ -103,6 +106,15 @@ view Tally() {
     <b>{game.attempt.moves().with_noun("move", "moves")}</b>
     " · par {game.pass.par}"
   </p>
+}
+
+// These are pinned over the sky, so that the cloth keeps its size and play goes on under them.
+view Notices() {
+  <div class="notices">
+    if shelf.is_unstored(game.pass) {
+      <p role="alert">"The browser won't store this crossing. It will be lost if you close the page."</p>
+    }
+  </div>
 }
 
 view Workbench() {

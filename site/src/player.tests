@@ -164,6 +164,7 @@ pub fn Player.color(self, at: Vector) -> TestColor {
 
 pub fn Player.trail(self) -> Text { @tab.texts(css("hgroup p")).join("") }
 pub fn Player.news(self) -> Text { @tab.texts(css("[role=status] b")).join("") }
+pub fn Player.warnings(self) -> List<Text> { @tab.texts(css("[role=alert]")) }
 pub fn Player.moves(self) -> Text { @tab.texts(css(".moves b")).join("") }
 pub fn Player.roll_call(self) -> Text { @tab.name_of(cloth()) }
 

@@ -23,6 +23,9 @@ fn write_save(pass: Pass, text: Text?) -> Bool {
   is_stored
 }
 
+// Whether the browser has refused the latest save of a crossing that's under way.
+pub fn is_unstored(pass: Pass) -> Bool { @refused.get(pass) is some(some(_)) }
+
 // The crossing that's under way on a trail. A damaged save counts as none.
 pub fn find(pass: Pass) -> Crossing? {
   Crossing.resume(pass.trail(), try json.try_decode<SavedCrossing>(try read_save(pass)))

@@ -290,6 +290,36 @@ test "page: a move that the browser can't store isn't taken back by an earlier s
   expect you.news() == "One potato is left over." and you.marks() == []
 }
 
+test "page: it warns while a crossing can't be stored, and play goes on under the warning" {
+  set_time_limit(5m)
+  warning = "The browser won't store this crossing. It will be lost if you close the page."
+  you = Player()
+  size = you.tab.bounding_box(cloth())
+  you.tab.set_storage_full(true)
+  expect you.warnings() == []
+  you.play_the_opening()
+  expect you.warnings() == [warning] and you.tab.is_focused(cloth())
+  expect you.tab.bounding_box(cloth()) == size
+  you.choose(:gorge)
+  expect you.warnings() == []
+  you.choose(:meadow)
+  expect you.warnings() == [warning]
+
+  you.tab.set_storage_full(false)
+  banner = you.tab.bounding_box(css("[role=alert]"))
+  you.tab.point_at(cloth(), banner.x + 20.0, banner.y + 10.0 - size.y)
+  you.tab.pointer_down()
+  you.tab.pointer_up()
+  expect you.moves() == "1 move" and you.warnings() == []
+
+  you.tab.set_storage_full(true)
+  you.tab.press("t")
+  you.drag(xy(-672.0, -210.0), xy(-448.0, -150.0))
+  expect you.warnings() == [warning]
+  you.start_over()
+  expect you.warnings() == []
+}
+
 // A second tab sees what would be left if the first were killed with no warning.
 test "page: each move and each landing is saved at once" {
   set_time_limit(5m)
