@@ -112,7 +112,9 @@ view Tally() {
 view Notices() {
   <div class="notices">
     if shelf.is_unstored(game.pass) {
-      <p role="alert">"The browser won't store this crossing. It will be lost if you close the page."</p>
+      <p role="alert">
+        "The browser won't store this crossing. It will be lost if you close the page."
+      </p>
     }
   </div>
 }

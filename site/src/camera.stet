@@ -4,7 +4,7 @@ import ./rules/crossing { Crossing, hems_of }
 import ./rules/herd { spacing }
 import ./rules/vector { Vector, xy }
 
-// The room below the path, and above the tallest basket's stakes, which fits the highest lob.
+// The room below the path, and above the tallest load, which fits the highest lob.
 const footroom = 135.0
 const headroom = 610.0
 
@@ -20,7 +20,7 @@ pub data Camera { area: Bounds, scale: F64 }
 pub fn Camera.new(crossing: Crossing, screen: Vector) -> Camera {
   herd = crossing.herd
   train_length = F64(herd.llamas.size * spacing)
-  least_height = footroom + headroom + (herd.llamas.map(llama => llama.stake_height).max() else 0.0)
+  least_height = footroom + headroom + (herd.llamas.map(llama => llama.load_height).max() else 0.0)
   least_width = train_length + lead
   scale = min(screen.x / max(least_width, 860.0), screen.y / least_height)
   size = screen / scale

@@ -57,7 +57,7 @@ pub fn chalk(edit work: Embroidery, ahead: Forecast, seconds: F64) {
 }
 
 fn bowl(edit work: Embroidery, llama: Llama, will_catch: Bool) {
-  middle = llama.rim() - xy(0.0, 52.0)
+  middle = llama.top_of_load() - xy(0.0, 52.0)
   line = bow(middle - xy(42.0, 0.0), middle + xy(0.0, 42.0), middle + xy(42.0, 0.0))
   dye = coat_of(llama.character).blanket
   if will_catch { work.felt(dye.lighter(0.25), line) }

@@ -146,6 +146,11 @@ pub fn Cargo.put(edit self, id: PotatoId, position: Vector) {
   potato.layer = :among_llamas
 }
 
+pub fn Cargo.spill(edit self, id: PotatoId, position: Vector) {
+  @put(id, position)
+  @rest_on(id, :ground)
+}
+
 pub fn Cargo.pick_up(edit self, id: PotatoId) {
   @manifest.record(id, :picked_up)
   @potatoes[id].layer = :in_fingers

@@ -40,11 +40,15 @@ pub type Crossing {
   claim if @steps_settled > 0 {
     @herd.march.has_arrived() and @cargo.manifest.is_all_loaded()
   }
+  // A tied herd has never moved, and its packing has cost nothing.
+  claim if @trail.way == :hand_packed and @arcs.is_empty() {
+    @herd.march.distance == 0 and @pickups == 0
+  }
 
-// Forty potatoes come ready packed, and the other one lies on the path ahead.
 pub fn Crossing.new(take trail: Trail) -> Crossing {
   claim result.score() == 0 and result.herd.is_at_start_of(old trail)
   claim not result.is_under_way()
+  claim result.is_tied() == (old trail.way == :hand_packed)
 
   train = Herd(trail)
   rails = train.rails()
@@ -57,14 +61,18 @@ pub fn Crossing.new(take trail: Trail) -> Crossing {
   }
 
   var packed = Cargo(trail.bearers.map(bearer => bearer.limit))
-  pack(edit packed, train, around)
-  packed.put(herd_limit, packed.lower(herd_limit, xy(190.0, 1000.0), around))
+  match trail.way {
+    :ready_packed => pack(edit packed, train, around)
+    :hand_packed => tip_out(edit packed, around)
+  }
+
   for _ in 0..90 { _ = packed.step(around) }
 
   Crossing { trail, herd: train, cargo: packed, rails }
 }
 
-// Gives each llama with room one potato at a time, and lets them settle in between.
+// Gives each llama with room one potato at a time, and lets them settle in between. The one that's
+// left over lies on the path ahead.
 fn pack(edit packed: Cargo, train: Herd, around: Surroundings) {
   var next = 0
   for round in 0..(packed.manifest.limits.max() else 0) {
@@ -76,6 +84,25 @@ fn pack(edit packed: Cargo, train: Herd, around: Surroundings) {
 
     for _ in 0..20 { _ = packed.step(around) }
   }
+
+  packed.put(herd_limit, packed.lower(herd_limit, xy(190.0, 1000.0), around))
+}
+
+// Lays the potatoes beside the herd, in as many rows as it takes to keep them all in view.
+fn tip_out(edit packed: Cargo, around: Surroundings) {
+  pitch = 44
+  var id = 0, row = 0
+  while id < potato_count {
+    for behind in row * pitch / 2
+        ..around.llamas.size * herd.spacing + 170 - row * pitch / 2 by pitch {
+      if id == potato_count { break }
+      x = F64(250 - behind)
+      packed.spill(id, xy(x, around.terrain.ground_y(x) - 17.0 - 31.0 * F64(row)))
+      id += 1
+    }
+
+    row += 1
+  }
 }
 
 pub fn hems_of(trail: Trail) -> Hems {
@@ -85,6 +112,12 @@ pub fn hems_of(trail: Trail) -> Hems {
 pub fn Crossing.seconds(self) -> F64 { F64(@steps) * step_seconds }
 
 pub fn Crossing.wind(self) -> F64 { @trail.wind.at(@seconds()) }
+
+// A hand-packed herd is tied to its post until the first lob.
+pub fn Crossing.is_tied(self) -> Bool { @trail.way == :hand_packed and @arcs.is_empty() }
+
+// The first lob is refused until all 41 are aboard.
+pub fn Crossing.needs_packing(self) -> Bool { @is_tied() and not @cargo.manifest.is_all_loaded() }
 
 pub fn Crossing.step(edit self) -> List<Noise> {
   spec start = old @herd.march.distance
@@ -107,7 +140,13 @@ pub fn Crossing.step(edit self) -> List<Noise> {
 
   // It never goes backward, and it goes forward whenever it may.
   claim @herd.march.distance >= start
-  claim if old @cargo.manifest.may_walk() and is_way_clear { @herd.march.distance > start }
+  claim if old @cargo.manifest.may_walk() and is_way_clear and not old @is_tied() {
+    @herd.march.distance > start
+  }
+
+  // A tied herd never moves, and waiting neither ties nor unties one.
+  claim if old @is_tied() { @herd.march.distance == start }
+  claim @is_tied() == old @is_tied()
 
   claim herd.ducks_only_by_sitting(old @herd, @herd, old @cargo.manifest)
   claim @herd.has_ducked_wherever_down()
@@ -131,7 +170,7 @@ pub fn Crossing.step(edit self) -> List<Noise> {
   proof manifest.walks_only_under_a_potato(@cargo.manifest)
   var noises = List<Noise>()
   @steps += 1
-  if @herd.step(@cargo.manifest) { noises.push(:bump) }
+  if @herd.step(@cargo.manifest, is_tied: @is_tied()) { noises.push(:bump) }
   @rails = @herd.rails_since(@rails)
   around = Surroundings {
     llamas: @herd.llamas,
@@ -207,7 +246,14 @@ pub fn Crossing.throw(edit self, potato: PotatoId, aim: Vector) -> Bool {
     old @cargo.manifest.places[potato] is :on(_) and @cargo.manifest.places[potato] == :midair
   }
 
+  // Any lob unties the herd, but it's never untied with a potato left behind.
+  claim if result { not @is_tied() }
+  claim if result and old @is_tied() {
+    every place in old @cargo.manifest.places { place is :on(_) }
+  }
+
   if @flick is not none or @steps < @next_lob_step or @is_finished() { return false }
+  if @needs_packing() { return false }
   planned = @plan(potato, aim) else return false
   @has_touched_a_potato = true
   @steps_settled = 0
@@ -237,6 +283,10 @@ pub fn Crossing.pick_up(edit self, potato: PotatoId, errand: Errand) {
   // A potato that rolls off a llama's nose gets the herd walking just as a
   // lob does, so once the herd has left the start, no potato is moved for nothing.
   claim if @herd.march.distance > 0 and @score() == old @score() { identical(self, old self) }
+
+  // It's free while the herd is tied, and never once there has been a lob.
+  claim if old @is_tied() { @score() == 0 }
+  claim if not @arcs.is_empty() and @score() == old @score() { identical(self, old self) }
 
   if @hand is not none or @flick?.potato == potato or @is_finished() { return }
   if not @arcs.is_empty() or @herd.march.distance > 0 { @pickups += 1 }
@@ -339,6 +389,8 @@ pub fn Crossing.resume(take trail: Trail, saved: SavedCrossing) -> Crossing? {
       and resumed.hand?.errand is not some(:hold_at(_))
   }
 
+  is_tied = trail.way == :hand_packed and saved.arcs.is_empty()
+  if is_tied and (saved.herd.distance > 0 or saved.pickups > 0) { return none }
   train = try Herd.resume(trail, saved.herd)
   rails = train.rails()
   around = Surroundings {

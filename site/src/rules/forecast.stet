@@ -63,15 +63,15 @@ fn Flight.step(edit self, crossing: Crossing, herd: Herd, time: F64) -> Happenin
 
 fn catcher_at(herd: Herd, position: Vector) -> Int? {
   herd.llamas.find_where(llama => {
-    rim = llama.rim()
-    (position.x - rim.x).abs() < catching_reach and position.y + potato_radius > rim.y
+    top = llama.top_of_load()
+    (position.x - top.x).abs() < catching_reach and position.y + potato_radius > top.y
   })
 }
 
 fn hits_something(herd: Herd, position: Vector) -> Bool {
   for number, llama in herd.llamas {
     // This runs in every frame while the player aims, so it skips llamas that are out of reach.
-    if llama.rim().distance_to(position) > llama.stake_height + 120.0 { continue }
+    if llama.top_of_load().distance_to(position) > llama.load_height + 120.0 { continue }
     if llama.rails(number).any(rail => rail.gap_to(position, potato_radius) < 0.0) { return true }
   }
 

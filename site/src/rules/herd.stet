@@ -48,7 +48,7 @@ pub spec fn Herd.is_at_start_of(self, trail: Trail) -> Bool {
 pub fn Herd.new(trail: Trail) -> Herd {
   claim result.is_at_start_of(trail)
 
-  llamas = trail.bearers.map(bearer => Llama(bearer.character, bearer.limit))
+  llamas = trail.bearers.map(bearer => Llama(bearer.character, bearer.limit, trail.way))
   var herd = Herd {
     llamas,
     march: March(trail.length * hairs_per_unit, snags_on(trail)),
@@ -174,14 +174,14 @@ pub spec fn Herd.has_ducked_wherever_down(self) -> Bool {
 }
 
 // Returns true if a llama has just hit the ground.
-pub fn Herd.step(edit self, manifest: Manifest) -> Bool {
-  spec is_way_clear = not old @march.has_arrived() and old @march.holdup() is none
+pub fn Herd.step(edit self, manifest: Manifest, is_tied: Bool = false) -> Bool {
+  spec is_way_clear = not is_tied and not old @march.has_arrived() and old @march.holdup() is none
   claim @march.distance >= old @march.distance and @march.length == old @march.length
   claim (@march.distance > old @march.distance) == (manifest.may_walk() and is_way_clear)
   claim ducks_only_by_sitting(old self, self, manifest)
   claim @has_ducked_wherever_down()
 
-  if manifest.may_walk() and not @march.has_arrived() and @march.holdup() is none {
+  if manifest.may_walk() and not is_tied and not @march.has_arrived() and @march.holdup() is none {
     @walk()
   } else {
     @change_pace(0.0)

@@ -1,6 +1,7 @@
 // One llama's body: how it sits, rises and lurches, and where that puts its basket and its head.
 import ./contacts { Rail }
 import ./terrain { Terrain }
+import ./trail { Way }
 import ./tumble { gravity, step_seconds }
 import ./vector { Vector, xy }
 
@@ -35,6 +36,9 @@ pub fn Pose.point(self, x: F64, y: F64) -> Vector { @origin + xy(x, y).rotated(@
 
 pub data Llama {
   character: Character,
+
+  // How far above the basket's floor a full load and the stakes each reach, roughly.
+  load_height: F64,
   stake_height: F64,
   feet: Pose = Pose { origin: Vector {} },
 
@@ -47,9 +51,16 @@ pub data Llama {
   sway: Spring = Spring {},
 }
 
-// The stakes are cut so that the top of a full load stands just clear of them.
-pub fn Llama.new(character: Character, limit: Int) -> Llama {
-  Llama { character, stake_height: F64(limit) * 10.0 + 4.0 }
+// The stakes are cut so that the top of a full load stands just clear of them, or well above them
+// if it's packed by hand.
+pub fn Llama.new(character: Character, limit: Int, way: Way) -> Llama {
+  load_height = F64(limit) * 10.0 + 4.0
+  stake_height = match way {
+    :ready_packed => load_height
+    :hand_packed => F64(limit) * 8.0 - 16.0
+  }
+
+  Llama { character, load_height, stake_height }
 }
 
 // What can change about a llama, other than where it's standing.
@@ -131,6 +142,9 @@ pub fn Llama.basket(self) -> Pose {
 }
 
 pub fn Llama.rim(self) -> Vector { @basket().point(0.0, -@stake_height) }
+
+// Where a lob meets a full load.
+pub fn Llama.top_of_load(self) -> Vector { @basket().point(0.0, -@load_height) }
 
 // Whether a point is in its basket, or straight above it.
 pub fn Llama.has_in_basket(self, point: Vector) -> Bool {

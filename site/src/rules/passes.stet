@@ -1,7 +1,7 @@
 // The seven trails between the farm and the market.
 import ./llama { Character }
 import ./terrain { Bridge, Terrain }
-import ./trail { Bearer, Trail, Wind }
+import ./trail { Bearer, Trail, Way, Wind }
 import ./vector { xy }
 
 // A lob's path is marked out beforehand for its first `chalk_seconds`, so on the later trails a
@@ -17,6 +17,11 @@ pub table Pass | title: Str            | chalk_seconds: F64 | par: Int {
 }
 
 pub fn Pass.next(self) -> Pass? { Pass.all.get(Int(self) + 1) }
+
+// A trail, taken one of the two ways.
+pub data Route { pass: Pass, way: Way = :ready_packed }
+
+pub fn Route.trail(self) -> Trail { Trail { ..@pass.trail(), way: @way } }
 
 pub fn Pass.trail(self) -> Trail {
   match self {

@@ -1,6 +1,7 @@
 // Things that the tests of several modules start from.
 import ./crossing { Crossing }
 import ./manifest { PotatoId }
+import ./passes { Pass, Route }
 import ./terrain { Terrain }
 import ./trail { Bearer, Trail }
 import ./vector { Vector, xy }
@@ -41,4 +42,22 @@ pub fn top_potato(crossing: Crossing, llama: Int) -> PotatoId {
 
 pub fn throw_from(edit crossing: Crossing, llama: Int, aim: Vector) -> Bool {
   crossing.throw(top_potato(crossing, llama), aim)
+}
+
+pub fn by_hand(pass: Pass) -> Trail { Route { pass, way: :hand_packed }.trail() }
+
+// Has the hand put each llama's share in whatever hollows it finds, and leaves the last potato.
+pub fn with_forty_packed(trail: Trail) -> Crossing {
+  var crossing = Crossing(trail)
+  while crossing.cargo.manifest.first_with_room() is some(llama) {
+    crossing.pick_up(first_spill(crossing), :pack_on(llama))
+    while crossing.cargo.manifest.places.has(:handled) { _ = crossing.step() }
+  }
+
+  wait_seconds(edit crossing, 1.0)
+  crossing
+}
+
+pub fn first_spill(crossing: Crossing) -> PotatoId {
+  crossing.cargo.manifest.places.find(:spilled) else panic("nothing has spilled")
 }

@@ -2,6 +2,12 @@
 import ./llama { Character }
 import ./terrain { Terrain }
 
+// A hand-packed crossing starts with empty baskets, lower stakes and a tied herd.
+pub table Way  | title: Str {
+  ready_packed | "Ready-packed"
+  hand_packed  | "Hand-packed"
+}
+
 pub data Bearer { character: Character, limit: Int }
 
 // The wind is an acceleration to the right, which only a potato in midair feels.
@@ -26,4 +32,5 @@ pub data Trail {
   // Where the tip of each low branch hangs.
   branches: List<Size> = [],
   wind: Wind = Wind {},
+  way: Way = :ready_packed,
 }

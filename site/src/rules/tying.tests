@@ -1,0 +1,73 @@
+// The start of a hand-packed crossing, while the herd is tied to its post.
+import ./crossing { Crossing, SavedCrossing }
+import ./herd { SavedHerd }
+import ./inspector { Inspector }
+import ./passes { Pass }
+import ./samples { by_hand, first_spill, loads, throw_from, wait_seconds, with_forty_packed }
+import ./vector { xy }
+
+const straight_up = xy(0.0, -340.0)
+
+test "a hand-packed crossing starts tied, with all 41 lying still on the ground" {
+  var crossing = Crossing(by_hand(each(Pass.all)))
+  expect crossing.cargo.manifest.count(:spilled) == 41 and crossing.cargo.is_at_rest()
+  expect crossing.is_tied() and not crossing.is_under_way() and crossing.moves() == 0
+  var watcher = Inspector()
+  watcher.watch(edit crossing, 2.0)
+  expect crossing.cargo.potatoes.all(potato => potato.velocity.length() < 1.0)
+}
+
+test "every full load stands well above hand-packed stakes" {
+  set_time_limit(2m)
+  crossing = with_forty_packed(by_hand(each(Pass.all)))
+  for number, llama in crossing.herd.llamas {
+    tops = crossing.cargo.pile(number).map(id => crossing.cargo.potatoes[id].top())
+    expect tops.any(top => top < llama.rim().y - 25.0)
+  }
+}
+
+test "a tied llama sits as usual, and no lob is taken until all 41 are aboard" {
+  var crossing = Crossing(by_hand(:meadow))
+  for potato in 0..11 {
+    crossing.pick_up(potato, :pack_on(0))
+    wait_seconds(edit crossing, 1.5)
+  }
+
+  expect loads(crossing) == [11, 0, 0, 0] and crossing.herd.llamas[0].crouch == 1.0
+  expect not throw_from(edit crossing, 0, straight_up)
+  expect crossing.is_tied() and crossing.moves() == 0
+}
+
+test "a tied herd doesn't walk under a potato that rolls off, and the first lob unties it" {
+  var crossing = with_forty_packed(by_hand(:meadow))
+  last = first_spill(crossing)
+  crossing.pick_up(last, :drop_at(crossing.herd.llamas[0].head() + xy(26.0, 0.0)))
+  var steps_in_midair = 0
+  for _ in 0..480 {
+    _ = crossing.step()
+    if crossing.cargo.manifest.may_walk() { steps_in_midair += 1 }
+  }
+
+  expect steps_in_midair > 20 and crossing.cargo.manifest.places[last] == :spilled
+  crossing.pick_up(last, :pack_on(1))
+  expect not throw_from(edit crossing, 0, straight_up)
+  wait_seconds(edit crossing, 3.0)
+  expect crossing.herd.march.distance == 0 and crossing.moves() == 0 and crossing.is_tied()
+
+  expect throw_from(edit crossing, 1, straight_up) and not crossing.is_tied()
+  wait_seconds(edit crossing, 1.0)
+  crossing.pick_up(0, :pack_on(0))
+  expect crossing.herd.leader_x() > 30.0 and crossing.moves() == 2 and not crossing.is_tied()
+}
+
+test "a save in which a tied herd has moved, or has paid for a pickup, isn't resumed" {
+  trail = by_hand(:meadow)
+  saved = Crossing(trail).save()
+  expect Crossing.resume(trail, saved) is some(resumed) and resumed.is_tied()
+  for damaged in [
+    SavedCrossing { ..saved, pickups: 1 },
+    SavedCrossing { ..saved, herd: SavedHerd { ..saved.herd, distance: 1 } },
+  ] {
+    expect Crossing.resume(trail, damaged) is none
+  }
+}
