@@ -94,7 +94,13 @@ main > header hgroup p {
 
 .moves {
   margin: 0;
+  line-height: 1.15;
   white-space: nowrap;
+}
+
+.moves .way {
+  display: block;
+  color: var(--gold);
 }
 
 progress {
@@ -206,19 +212,30 @@ dialog small {
   color: #6b4c45;
 }
 
+.trail-list { width: min(56rem, 100vw - 1rem) }
+
 .trails {
   padding: 0;
   list-style: none;
 }
 
-.trails button {
+.trails li {
   display: grid;
-  grid-template-columns: auto 1fr auto;
+  grid-template-columns: auto 1fr 15rem 15rem;
   align-items: center;
-  gap: 0.8rem;
-  width: 100%;
-  padding: 0.35rem 0.5rem;
+  gap: 0.3rem 0.7rem;
+  margin-block: 0.4rem;
+}
+
+.trails button {
+  display: block;
+  align-self: stretch;
+  padding: 0.2rem 0.5rem;
+  border: 1px dashed #6b4c45;
+  border-radius: var(--radius);
+  line-height: 1.3;
   text-align: start;
+  white-space: normal;
 }
 
 .trails button:hover,
@@ -237,7 +254,12 @@ dialog small {
   font-weight: bold;
 }
 
-.best { text-align: end }
+.best {
+  display: flex;
+  flex-wrap: wrap;
+  align-items: center;
+  gap: 0 0.4rem;
+}
 
 .rosettes {
   display: inline-flex;
@@ -263,11 +285,12 @@ dialog small {
 }
 
 .arrival p { margin-block: -0.3rem }
+.arrival .way { margin-block: 0 }
 
 #sampler {
   display: block;
   max-width: 100%;
-  max-height: max(100dvh - 22rem, 8rem);
+  max-height: max(100dvh - 24rem, 8rem);
   margin-inline: auto;
   box-shadow: 0 2px 6px rgb(40 20 10 / 0.4);
 }
@@ -293,6 +316,17 @@ dialog small {
   grid-template-columns: repeat(3, 1fr);
   gap: 0 1.5rem;
   font-size: 0.9rem;
+}
+
+/* Where there's no room beside a trail, its two ways go under it. */
+@media (width < 760px) {
+  .trails li {
+    grid-template-columns: 60px 1fr calc(50% - 0.35rem);
+    margin-block: 0.7rem;
+  }
+
+  .trails li > span,
+  .trails button:first-of-type { grid-column: span 2 }
 }
 
 @media (width < 820px) and (height >= 480px) {

@@ -41,7 +41,7 @@ action ask_to_start_over() {
   is_wanted = not game.attempt.is_under_way()
     or await dialog.confirm(
       "Start this trail over?",
-      detail: "This crossing will be unpicked. Your records and the other trails stay as they are.",
+      detail: "This crossing will be unpicked. Your records and other crossings stay as they are.",
       accept: "Yes, start over",
       decline: "Keep going",
       is_destructive: true,
@@ -62,7 +62,7 @@ view Page() {
     <header>
       <hgroup>
         <h1>"One Potato Too Many"</h1>
-        <p>{game.pass.title}</p>
+        <p>{game.route.pass.title}</p>
       </hgroup>
       <Tally/>
       <Menu/>
@@ -103,15 +103,16 @@ view Tally() {
 
   <progress aria-label="Distance covered" max="100" value={@percent}></progress>
   <p class="moves">
+    <i class="way">{game.route.way.title}</i>
     <b>{game.attempt.moves().with_noun("move", "moves")}</b>
-    " · par {game.pass.par}"
+    " · par {game.route.par()}"
   </p>
 }
 
 // These are pinned over the sky, so that the cloth keeps its size and play goes on under them.
 view Notices() {
   <div class="notices">
-    if shelf.is_unstored(game.pass) {
+    if shelf.is_unstored(game.route) {
       <p role="alert">
         "The browser won't store this crossing. It will be lost if you close the page."
       </p>

@@ -38,7 +38,7 @@ test "page: a crossing out of order is entered for its own trail, and only once 
   earlier = `{"fewest_moves":{"meadow":99,"salt_flats":99}}`
   you.tab.store(:local, "logbook", earlier)
   you.tab.click("Trails")
-  you.tab.click("The Salt Flats")
+  you.tab.click("The Salt Flats, Ready-packed")
   wait(1s)
   expect you.tab.stored(:local, "logbook") == earlier
   (lobs, reloaded) = you.muddle_across()
@@ -75,7 +75,7 @@ test "page: on every trail and in any window, the arrival is one centered column
       tab.resize(width, height)
       title = tab.bounding_box(css(".arrival h2"))
       var bottom = title.y + title.height
-      for part in ["#sampler", ".rosettes :nth-child(2) svg", ".score", "footer"] {
+      for part in [".way", "#sampler", ".rosettes :nth-child(2) svg", ".score", "footer"] {
         box = tab.bounding_box(css(".arrival {part}"))
         expect middle(box).is_near(middle(title), 1.0) and box.y >= bottom
         bottom = box.y + box.height

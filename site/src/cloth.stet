@@ -35,10 +35,10 @@ fn draw(edit drawing: Picture, pen: CanvasRenderingContext2D) {
 
 fn animate(canvas: HTMLCanvasElement) {
   pen = canvas.get_context("2d", alpha: false) else return
-  var drawing = Picture(game.pass, pixel_ratio())
+  var drawing = Picture(game.route, pixel_ratio())
   var last_frame = await Window.next_frame()
   loop {
-    if drawing.pass != game.pass { drawing = Picture(game.pass, pixel_ratio()) }
+    if drawing.route != game.route { drawing = Picture(game.route, pixel_ratio()) }
     fit(canvas)
     draw(edit drawing, pen)
     now = await Window.next_frame()

@@ -3,7 +3,7 @@ import ./camera { Camera }
 import ./game
 import ./rules/lob { Lob }
 import ./rules/manifest { PotatoId, potato_count }
-import ./rules/passes { Pass }
+import ./rules/passes { Route }
 import ./rules/vector { Vector, xy }
 
 // A press that moves fewer pixels than this is a tap.
@@ -19,7 +19,7 @@ pub table Tool | label: Str {
 // Only the first finger down counts, so a gesture remembers whose it is.
 data Gesture { pointer_id: Int, start: Vector, carried: PotatoId? }
 
-pub var tool = Tool.lob
+pub var tool = first_tool()
 var screen = xy(1280.0, 640.0)
 var pointer: Vector? = none
 var gesture: Gesture? = none
@@ -51,6 +51,10 @@ pub live planned_lob: Lob? = plan_lob()
 
 pub live is_gripping =
   @gesture?.carried is not none or (@gesture is none and potato_to_carry() is not none)
+
+fn first_tool() -> Tool {
+  if game.attempt.is_tied() { :restack } else { :lob }
+}
 
 fn can_fly(potato: PotatoId) -> Bool { game.attempt.plan(potato, Vector {}) is not none }
 
@@ -237,8 +241,8 @@ pub fn use_tool(next: Tool) {
 }
 
 // The crossing is left as it stands, before putting the tool down can put its potato away.
-pub fn set_out(pass: Pass) {
-  game.go_to(pass)
+pub fn set_out(route: Route) {
+  game.go_to(route)
   get_ready()
 }
 
@@ -248,16 +252,16 @@ pub fn start_over() {
 }
 
 fn get_ready() {
-  use_tool(:lob)
+  use_tool(first_tool())
   Window.focus("cloth")
 }
 
 // Choosing the trail that's being crossed goes back to it.
-pub fn choose_trail(pass: Pass) {
-  if pass == game.pass and not game.attempt.is_finished() {
+pub fn choose_trail(route: Route) {
+  if route == game.route and not game.attempt.is_finished() {
     Window.focus("cloth")
   } else {
-    set_out(pass)
+    set_out(route)
   }
 }
 

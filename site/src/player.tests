@@ -5,9 +5,9 @@ import ./camera { Camera }
 import ./keyboard
 import ./rules/crossing { Crossing }
 import ./rules/march { hairs_per_unit }
-import ./rules/passes { Pass }
+import ./rules/passes { Pass, Route }
 import ./rules/terrain { Bridge, Terrain }
-import ./rules/trail { Trail }
+import ./rules/trail { Trail, Way }
 import ./rules/vector { Vector, xy }
 
 // `camera` is where the page's camera is until the herd moves.
@@ -85,9 +85,18 @@ pub fn Player.load_up(self) {
   wait(2s)
 }
 
-pub fn Player.choose(self, pass: Pass) {
+pub fn Player.choose(self, pass: Pass, way: Way = :ready_packed) {
   @tab.click("Trails")
-  @tab.click(pass.title)
+  @tab.click("{pass.title}, {way.title}")
+}
+
+// Stores a crossing as the one that was being played, and opens the page on it.
+pub fn Player.resuming(self, route: Route, crossing: Crossing) -> Player {
+  @choose(route.pass, way: route.way)
+  @tab.store(:local, "crossing/{route.name()}", json.encode(crossing.save()))
+  @reload_page()
+  wait(200ms)
+  @watching(crossing)
 }
 
 pub fn Player.start_over(self) {
@@ -96,17 +105,25 @@ pub fn Player.start_over(self) {
 }
 
 // What Trails says of each crossing that's under way.
-pub fn Player.marks(self) -> List<(Pass, Text)> {
+pub fn Player.marks(self, way: Way = :ready_packed) -> List<(Pass, Text)> {
   @tab.click("Trails")
   var marks = List<(Pass, Text)>()
   for pass in Pass.all {
-    for mark in @tab.texts(css("[aria-label='{pass.title}'] .under-way")) {
+    for mark in @tab.texts(css("[aria-label='{pass.title}, {way.title}'] .under-way")) {
       marks.push((pass, mark))
     }
   }
 
   @tab.click("Close")
   marks
+}
+
+// What Trails says of each best crossing.
+pub fn Player.bests(self, way: Way) -> List<Text> {
+  @tab.click("Trails")
+  bests = @tab.texts(css("[aria-label$='{way.title}'] .best small"))
+  @tab.click("Close")
+  bests
 }
 
 // This loads up, and aims a high lob a little way ahead.
@@ -163,6 +180,7 @@ pub fn Player.color(self, at: Vector) -> TestColor {
 }
 
 pub fn Player.trail(self) -> Text { @tab.texts(css("hgroup p")).join("") }
+pub fn Player.way(self) -> Text { @tab.texts(css("header .way")).join("") }
 pub fn Player.news(self) -> Text { @tab.texts(css("[role=status] b")).join("") }
 pub fn Player.warnings(self) -> List<Text> { @tab.texts(css("[role=alert]")) }
 pub fn Player.moves(self) -> Text { @tab.texts(css(".moves b")).join("") }

@@ -1,5 +1,6 @@
 import test_tabs { css, wait }
 import ./player { Player, cloth, spare_potato }
+import ./rules/passes { Pass }
 import ./rules/vector { xy }
 
 with test_tabs
@@ -18,7 +19,7 @@ fn standing(you: Player) -> (Text, Text, Int) { (you.trail(), you.moves(), you.p
 // Hiding the tab has it save, and stops its clock.
 fn state_of(you: Player, pass: Pass) -> SavedCrossing {
   you.tab.hide()
-  text = you.tab.stored(:local, key_of(pass)) else panic("nothing is saved")
+  text = you.tab.stored(:local, key_of(Route { pass })) else panic("nothing is saved")
   you.tab.show()
   json.decode<SavedCrossing>(text)
 }
@@ -66,7 +67,7 @@ test "page: Next trail resumes a crossing, and a finished one is no longer under
   expect you.marks().map(mark => mark.0) == [:windy_gap]
   you.tab.click("Trails")
   expect you.tab.texts(css(".best small")) == ["Best {lobs + reloaded}, par 8"]
-  you.tab.click("The Home Meadow")
+  you.tab.click("The Home Meadow, Ready-packed")
   expect standing(you) == ("The Home Meadow", "0 moves", 0)
 }
 
@@ -252,7 +253,7 @@ test "page: a damaged crossing starts afresh, and nothing else is harmed" {
     expect you.trail() == "The Windy Gap" and you.marks().map(mark => mark.0) == [:gorge]
     you.tab.click("Trails")
     expect you.tab.texts(css(".best small")) == ["Best 9, par 8"]
-    you.tab.click("The Low Wood")
+    you.tab.click("The Low Wood, Ready-packed")
     expect standing(you) == ("The Low Wood", "0 moves", 0)
       and you.news() == "One potato is left over."
     expect you.tab.stored(:local, "crossing/gorge") == gorge

@@ -1,4 +1,4 @@
-// The dialog for choosing a trail.
+// The dialog for choosing a trail, and a way to pack for it.
 import icons { Icon }
 import widgets/dialog
 import ./art/palette
@@ -7,44 +7,21 @@ import ./controls
 import ./game
 import ./rules/crossing { Crossing }
 import ./rules/logbook
-import ./rules/passes { Pass }
+import ./rules/passes { Pass, Route }
+import ./rules/trail { Way }
 import ./shelf
 
 pub view TrailList(on.close) {
-  <dialog.Dialog aria-label="Trails" on.close={on.close()}>
+  <dialog.Dialog class="trail-list" aria-label="Trails" on.close={on.close()}>
     <h2>"Seven Trails to Market"</h2>
     <ol class="trails">
       for pass in Pass.all {
         <li>
-          <button
-            class="plain"
-            aria-label={pass.title}
-            aria-describedby="under-way-{pass.name}"
-            aria-current={pass == game.pass}
-            autofocus={pass == game.pass}
-            on.click={
-              controls.choose_trail(pass)
-              on.close()
-            }
-          >
-            <Swatch pass={pass}/>
-            <span>
-              <b>{pass.title}</b>
-              <small>{captions.blurb(pass)}</small>
-              <span id="under-way-{pass.name}">
-                if pass == game.pass {
-                  <UnderWay crossing={game.attempt}/>
-                } else {
-                  <Shelved pass={pass}/>
-                }
-              </span>
-            </span>
-            if game.records.best(pass) is some(best) {
-              <span class="best">
-                <Rosettes moves={best} par={pass.par}/><small>"Best {best}, par {pass.par}"</small>
-              </span>
-            }
-          </button>
+          <Swatch pass={pass}/>
+          <span><b>{pass.title}</b><small>{captions.blurb(pass)}</small></span>
+          for way in Way.all {
+            <Choice route={Route { pass, way }} on.choose={on.close()}/>
+          }
         </li>
       }
     </ol>
@@ -52,8 +29,38 @@ pub view TrailList(on.close) {
   </dialog.Dialog>
 }
 
-view Shelved(pass: Pass) {
-  var found = shelf.find(pass)
+view Choice(route: Route, on.choose) {
+  <button
+    class="plain"
+    aria-label="{route.pass.title}, {route.way.title}"
+    aria-describedby="standing-{route.pass.name}-{route.way.name}"
+    aria-current={route == game.route}
+    autofocus={route == game.route}
+    on.click={
+      controls.choose_trail(route)
+      on.choose()
+    }
+  >
+    {route.way.title}
+    <span id="standing-{route.pass.name}-{route.way.name}">
+      if game.records.best(route) is some(best) {
+        <span class="best">
+          <Rosettes moves={best} par={route.par()}/><small>"Best {best}, par {route.par()}"</small>
+        </span>
+      } else {
+        <small>"Par {route.par()}"</small>
+      }
+      if route == game.route {
+        <UnderWay crossing={game.attempt}/>
+      } else {
+        <Shelved route={route}/>
+      }
+    </span>
+  </button>
+}
+
+view Shelved(route: Route) {
+  var found = shelf.find(route)
 
   if @found is some(crossing) { <UnderWay crossing={crossing}/> }
 }

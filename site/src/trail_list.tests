@@ -11,7 +11,7 @@ test "page: the list shows each trail's best, and starts the one that's chosen" 
   you.tab.click("Trails")
   expect you.tab.texts(css(".best small")) == ["Best 13, par 8", "Best 15, par 15"]
   expect [1, 2, 3].map(earned => you.tab.count(role(:img, "{earned} of 3 rosettes"))) == [1, 0, 1]
-  you.tab.click("The Salt Flats")
+  you.tab.click("The Salt Flats, Ready-packed")
   expect you.roll_call().ends_with("Fausto stands with 20 of 20. Agnes stands with 20 of 20.")
 }
 

@@ -5,7 +5,7 @@ import ../rules/crossing { Crossing }
 import ../rules/forecast
 import ../rules/llama { Spring }
 import ../rules/lob { Lob }
-import ../rules/passes { Pass }
+import ../rules/passes { Pass, Route }
 import ../rules/tumble { step_seconds }
 import ../rules/vector { Vector }
 import ./backdrop { Backdrop }
@@ -28,7 +28,7 @@ pub data Scene {
 
 // What's kept from one frame of a trail to the next.
 pub type Picture {
-  pub readonly pass: Pass,
+  pub readonly route: Route,
   backdrop: Backdrop,
   figures: Figures? = none,
 
@@ -37,11 +37,11 @@ pub type Picture {
   seconds: F64 = 0.0,
 }
 
-pub fn Picture.new(pass: Pass, pixel_ratio: F64) -> Picture {
+pub fn Picture.new(route: Route, pixel_ratio: F64) -> Picture {
   Picture {
-    pass,
-    backdrop: Backdrop(pass, pixel_ratio),
-    branches: pass.trail().branches.map(_ => Spring {}),
+    route,
+    backdrop: Backdrop(route.pass, pixel_ratio),
+    branches: route.trail().branches.map(_ => Spring {}),
   }
 }
 
@@ -54,7 +54,7 @@ pub fn Picture.draw(edit self, pen: Pen, scene: Scene, pixel_ratio: F64) {
   needle.paint(pen, @behind_the_herd(crossing), area)
   if @figures?.zoom != zoom { @figures = Figures(crossing, zoom) }
   if edit @figures is some(cast) { cast.draw(pen, crossing, scene.camera) }
-  needle.paint(pen, guides(@pass, scene), area)
+  needle.paint(pen, guides(@route.pass, scene), area)
 }
 
 // A branch follows the llama that's pushing it, and whips back when that one ducks.
@@ -84,7 +84,7 @@ fn Picture.behind_the_herd(self, crossing: Crossing) -> Embroidery {
 
 fn Picture.weather(self, crossing: Crossing, area: Bounds) -> Embroidery {
   var work = Embroidery()
-  colors = palette.of(@pass)
+  colors = palette.of(@route.pass)
   dye = colors.words.mixed(colors.cloth, 0.4)
   obstacles.wind(edit work, dye, crossing.trail.wind, crossing.seconds(), area)
   work

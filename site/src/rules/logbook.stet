@@ -1,27 +1,27 @@
-// The best crossing of each trail so far.
+// The best crossing of each trail so far, each way.
 import json { Json }
-import ./passes { Pass }
+import ./passes { Pass, Route }
 
-// The fewest moves that each trail has taken, by the trail's name.
+// The fewest moves that each route has taken, by the route's name.
 pub data Logbook { fewest_moves: Map<Text, Int> = Map() }
 pub Logbook is Json
 
-pub fn Logbook.best(self, pass: Pass) -> Int? { @fewest_moves.get(pass.name) }
+pub fn Logbook.best(self, route: Route) -> Int? { @fewest_moves.get(route.name()) }
 
-pub fn Logbook.enter(edit self, pass: Pass, moves: Int) {
-  claim @best(pass) == min(moves, old @best(pass) else moves)
-  claim every other: Pass { other == pass or @best(other) == old @best(other) }
+pub fn Logbook.enter(edit self, route: Route, moves: Int) {
+  claim @best(route) == min(moves, old @best(route) else moves)
+  claim every other: Route { other == route or @best(other) == old @best(other) }
 
   // No record is ever lost or made worse.
   claim every name, earlier in old @fewest_moves {
     @fewest_moves.get(name) is some(now) and now <= earlier
   }
 
-  @fewest_moves[pass.name] = min(moves, @best(pass) else moves)
+  @fewest_moves[route.name()] = min(moves, @best(route) else moves)
 }
 
 pub fn Logbook.first_uncrossed(self) -> Pass {
-  Pass.all.first_where(pass => @best(pass) is none) else :meadow
+  Pass.all.first_where(pass => @best(Route { pass }) is none) else :meadow
 }
 
 pub fn rosettes(moves: Int, par: Int) -> Int {

@@ -5,15 +5,15 @@ import ./trail { Bearer, Trail, Way, Wind }
 import ./vector { xy }
 
 // A lob's path is marked out beforehand for its first `chalk_seconds`, so on the later trails a
-// high one comes down blind. `par` is a good number of moves.
-pub table Pass | title: Str            | chalk_seconds: F64 | par: Int {
-  meadow       | "The Home Meadow"     | 4.0                | 8
-  windy_gap    | "The Windy Gap"       | 4.0                | 11
-  low_wood     | "The Low Wood"        | 4.0                | 12
-  gorge        | "The Gorge"           | 2.1                | 15
-  salt_flats   | "The Salt Flats"      | 2.0                | 13
-  summit       | "The Summit by Night" | 1.9                | 19
-  market_road  | "The Market Road"     | 1.8                | 23
+// high one comes down blind. A par is a good number of moves.
+pub table Pass | title: Str            | chalk_seconds: F64 | par: Int | hand_packed_par: Int {
+  meadow       | "The Home Meadow"     | 4.0                | 8        | 10
+  windy_gap    | "The Windy Gap"       | 4.0                | 11       | 14
+  low_wood     | "The Low Wood"        | 4.0                | 12       | 15
+  gorge        | "The Gorge"           | 2.1                | 15       | 18
+  salt_flats   | "The Salt Flats"      | 2.0                | 13       | 16
+  summit       | "The Summit by Night" | 1.9                | 19       | 22
+  market_road  | "The Market Road"     | 1.8                | 23       | 28
 }
 
 pub fn Pass.next(self) -> Pass? { Pass.all.get(Int(self) + 1) }
@@ -22,6 +22,27 @@ pub fn Pass.next(self) -> Pass? { Pass.all.get(Int(self) + 1) }
 pub data Route { pass: Pass, way: Way = :ready_packed }
 
 pub fn Route.trail(self) -> Trail { Trail { ..@pass.trail(), way: @way } }
+
+pub fn Route.par(self) -> Int {
+  match @way {
+    :ready_packed => @pass.par
+    :hand_packed => @pass.hand_packed_par
+  }
+}
+
+// What its crossing and its record are stored under. Those from before there were two ways are
+// under the trail's name alone.
+pub fn Route.name(self) -> Text {
+  match @way {
+    :ready_packed => @pass.name
+    :hand_packed => "{@pass.name}/hand_packed"
+  }
+}
+
+pub fn Route.from_name(name: Str) -> Route? {
+  pass = try Pass.from_name(name.cut('/').0)
+  Way.all.map(way => Route { pass, way }).first_where(route => route.name() == name)
+}
 
 pub fn Pass.trail(self) -> Trail {
   match self {

@@ -1,0 +1,62 @@
+// Ready-packed and hand-packed crossings, side by side.
+import json
+import test_tabs { css, wait }
+import ./player { Player }
+import ./rules/crossing { Crossing, SavedCrossing }
+import ./rules/passes { Pass, Route }
+import ./rules/samples { by_hand }
+import ./rules/trail { Way }
+import ./rules/vector { xy }
+
+with test_tabs
+
+// The page stored this before there were two ways.
+const old_low_wood: [u8] = embed "old_low_wood.json"
+
+test "each route has a name of its own, and reads back from it" {
+  route = Route { pass: each(Pass.all), way: each(Way.all) }
+  expect Route.from_name(route.name()) == route
+  expect Route.from_name("{route.name()}/") is none
+}
+
+test "page: old saves are ready-packed, and a hand-packed crossing leaves them alone" {
+  set_time_limit(5m)
+  you = Player()
+  you.choose(:low_wood)
+  you.tab.store(:local, "logbook", `{"fewest_moves":{"meadow":8}}`)
+  you.tab.store(:local, "crossing/low_wood", old_low_wood.utf8_lossy())
+  you.reload_page()
+  ready: (Pass, Text) = (:low_wood, "Under way: 2 moves, 19% across")
+  expect (you.trail(), you.way(), you.moves()) == ("The Low Wood", "Ready-packed", "2 moves")
+  expect you.marks() == [ready] and you.bests(:ready_packed) == ["Best 8, par 8"]
+  expect you.marks(way: :hand_packed) == [] and you.bests(:hand_packed) == []
+
+  you.choose(:low_wood, way: :hand_packed)
+  left = you.tab.stored(:local, "crossing/low_wood")
+  empty = "Agnes stands with 0 of 10. Derek stands with 0 of 10. Fausto stands with 0 of 10. "
+    + "Eulalia stands with 0 of 10."
+  expect you.roll_call().contains(empty) and you.moves() == "0 moves"
+  expect you.news() == "41 potatoes have spilled."
+  expect you.tab.attribute("Restack", "aria-pressed") == "true"
+  start = Crossing(by_hand(:low_wood))
+  for potato in 38..41 {
+    you.watching(start).drag(start.cargo.potatoes[potato].position, xy(-224.0, -150.0))
+    wait(1s)
+  }
+
+  you.reload_page()
+  expect (you.trail(), you.way(), you.moves()) == ("The Low Wood", "Hand-packed", "0 moves")
+  expect you.roll_call().contains("Derek stands with 3 of 10.")
+  expect you.tab.attribute("Restack", "aria-pressed") == "true"
+  expect you.marks() == [ready]
+  expect you.marks(way: :hand_packed) == [(:low_wood, "Under way: 0 moves, 0% across")]
+
+  you.start_over()
+  expect you.way() == "Hand-packed" and you.roll_call().contains(empty)
+  expect you.marks() == [ready] and you.marks(way: :hand_packed) == []
+  expect you.tab.stored(:local, "crossing/low_wood") == left
+
+  // With that one no longer under way, the page opens as it always has.
+  you.reload_page()
+  expect (you.trail(), you.way()) == ("The Windy Gap", "Ready-packed")
+}
