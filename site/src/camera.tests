@@ -1,4 +1,5 @@
 import ./rules/passes { Pass }
+import ./rules/samples { by_hand }
 
 test "the whole herd and the highest lob are in view, on any screen" {
   attempt = Crossing(Pass.all[each(0..7)].trail())
@@ -9,5 +10,15 @@ test "the whole herd and the highest lob are in view, on any screen" {
         and area.has(llama.feet.origin + xy(-100.0, 50.0))
       expect area.has(llama.rim() - xy(0.0, 470.0)) and area.has(llama.rim() + xy(290.0, 0.0))
     }
+  }
+}
+
+test "a hand-packed crossing starts with every potato in view, and room for the highest lob" {
+  pass = each(Pass.all)
+  attempt = Crossing(by_hand(pass))
+  for screen in [xy(1366.0, 640.0), xy(390.0, 600.0), xy(840.0, 280.0), xy(3400.0, 700.0)] {
+    framing = Camera(attempt, screen)
+    expect framing == Camera(Crossing(pass.trail()), screen)
+    expect attempt.cargo.potatoes.all(potato => framing.pinned(potato.position) == potato.position)
   }
 }

@@ -90,11 +90,11 @@ fn pack(edit packed: Cargo, train: Herd, around: Surroundings) {
 
 // Lays the potatoes beside the herd, in as many rows as it takes to keep them all in view.
 fn tip_out(edit packed: Cargo, around: Surroundings) {
-  pitch = 44
+  (pitch, width) = (44, max(around.llamas.size * herd.spacing + 100, 620))
   var id = 0, row = 0
   while id < potato_count {
-    for behind in row * pitch / 2
-        ..around.llamas.size * herd.spacing + 170 - row * pitch / 2 by pitch {
+    inset = row * pitch / 2
+    for behind in inset..width - inset by pitch {
       if id == potato_count { break }
       x = F64(250 - behind)
       packed.spill(id, xy(x, around.terrain.ground_y(x) - 17.0 - 31.0 * F64(row)))

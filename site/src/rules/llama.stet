@@ -57,7 +57,7 @@ pub fn Llama.new(character: Character, limit: Int, way: Way) -> Llama {
   load_height = F64(limit) * 10.0 + 4.0
   stake_height = match way {
     :ready_packed => load_height
-    :hand_packed => F64(limit) * 8.0 - 16.0
+    :hand_packed => F64(limit) * 9.0 - 20.0
   }
 
   Llama { character, load_height, stake_height }

@@ -7,13 +7,13 @@ import ./vector { xy }
 // A lob's path is marked out beforehand for its first `chalk_seconds`, so on the later trails a
 // high one comes down blind. A par is a good number of moves.
 pub table Pass | title: Str            | chalk_seconds: F64 | par: Int | hand_packed_par: Int {
-  meadow       | "The Home Meadow"     | 4.0                | 8        | 10
-  windy_gap    | "The Windy Gap"       | 4.0                | 11       | 14
-  low_wood     | "The Low Wood"        | 4.0                | 12       | 15
-  gorge        | "The Gorge"           | 2.1                | 15       | 18
-  salt_flats   | "The Salt Flats"      | 2.0                | 13       | 16
+  meadow       | "The Home Meadow"     | 4.0                | 8        | 9
+  windy_gap    | "The Windy Gap"       | 4.0                | 11       | 12
+  low_wood     | "The Low Wood"        | 4.0                | 12       | 14
+  gorge        | "The Gorge"           | 2.1                | 15       | 16
+  salt_flats   | "The Salt Flats"      | 2.0                | 13       | 15
   summit       | "The Summit by Night" | 1.9                | 19       | 22
-  market_road  | "The Market Road"     | 1.8                | 23       | 28
+  market_road  | "The Market Road"     | 1.8                | 23       | 25
 }
 
 pub fn Pass.next(self) -> Pass? { Pass.all.get(Int(self) + 1) }

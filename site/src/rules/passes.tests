@@ -111,8 +111,9 @@ pub fn any_blunder(edit rng: Rng) -> Blunder {
 }
 
 // Blunders come in bursts all the way along, so that some are made on each slope and bridge.
-fn expect_to_muddle_across(pass: Pass, seed: Int) {
-  var crossing = Crossing(pass.trail()), rng = random.new(seed * Pass.all.size + Int(pass))
+pub fn expect_to_muddle_across(pass: Pass, seed: Int, way: Way = :ready_packed) {
+  var crossing = Crossing(Route { pass, way }.trail())
+  var rng = random.new(seed * Pass.all.size + Int(pass))
   height = 280.0 + 120.0 * rng.float()
   for _ in 0..100 {
     var watcher = Inspector()

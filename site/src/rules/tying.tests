@@ -2,6 +2,7 @@
 import ./crossing { Crossing, SavedCrossing }
 import ./herd { SavedHerd }
 import ./inspector { Inspector }
+import ./packer { carefully_packed }
 import ./passes { Pass }
 import ./samples { by_hand, first_spill, loads, throw_from, wait_seconds, with_forty_packed }
 import ./vector { xy }
@@ -39,7 +40,7 @@ test "a tied llama sits as usual, and no lob is taken until all 41 are aboard" {
 }
 
 test "a tied herd doesn't walk under a potato that rolls off, and the first lob unties it" {
-  var crossing = with_forty_packed(by_hand(:meadow))
+  var crossing = carefully_packed(:meadow)
   last = first_spill(crossing)
   crossing.pick_up(last, :drop_at(crossing.herd.llamas[0].head() + xy(26.0, 0.0)))
   var steps_in_midair = 0
