@@ -121,7 +121,7 @@ view Notices() {
 }
 
 view Workbench() {
-  live remark = captions.remark_on(game.attempt)
+  live remark = game.setback.map(captions.about_setback) else captions.remark_on(game.attempt)
   live has_spill = game.attempt.cargo.manifest.places.has(:spilled)
 
   // The button is about to be disabled, and Space would then go nowhere.

@@ -40,8 +40,11 @@ pub fn roll_call(attempt: Crossing) -> Text {
     "{name_of(attempt, llama)} {posture} with {manifest.load(llama)} of {manifest.limits[llama]}."
   })
 
-  lines.join(" ")
+  lines.join(" ") + if attempt.is_tied() { " The herd is tied to a post." } else { "" }
 }
+
+// Something that the player asked for, and didn't get.
+pub type Setback = lob_refused
 
 // What's happening, and what to do about it.
 pub data Remark { news: Text, advice: Text = "" }
@@ -52,6 +55,7 @@ pub fn remark_on(attempt: Crossing) -> Remark {
     return Remark { news: "A potato in the hand fools nobody.", advice: "It has to go on a llama." }
   }
 
+  if attempt.is_tied() { return about_packing(attempt) }
   if manifest.places.has(:spilled) { return about_spills(attempt) }
   if attempt.herd.march.has_arrived() {
     return Remark { news: "The herd has arrived, and is unmoved." }
@@ -62,7 +66,7 @@ pub fn remark_on(attempt: Crossing) -> Remark {
       else Remark { news: "Nobody is carrying it. The herd strolls on." }
   }
 
-  news = "{name_of(attempt, seated)} has counted {manifest.load(seated)}, and has sat down."
+  news = sitting_down(attempt, seated)
   if manifest.places.has(:midair) {
     return Remark { news, advice: "Only a potato off that pile will help." }
   }
@@ -75,6 +79,38 @@ pub fn remark_on(attempt: Crossing) -> Remark {
     news,
     advice: "Drag into the sky to lob. The bowls mark where the baskets will be.",
   }
+}
+
+fn sitting_down(attempt: Crossing, llama: Int) -> Text {
+  "{name_of(attempt, llama)} has counted {attempt.cargo.manifest.load(llama)}, and has sat down."
+}
+
+fn about_packing(attempt: Crossing) -> Remark {
+  manifest = attempt.cargo.manifest
+  if manifest.is_all_loaded() and manifest.first_seated() is some(seated) {
+    return Remark {
+      news: sitting_down(attempt, seated),
+      advice: if manifest.first_with_room() is some(other) {
+        "{name_of(attempt, other)} has room, so fill that basket first."
+      } else {
+        "Drag into the sky to lob, which unties the herd for good."
+      },
+    }
+  }
+
+  spilled = manifest.count(:spilled)
+  Remark {
+    news: if spilled == 0 {
+      "A potato is loose, but the herd is tied."
+    } else {
+      "The herd is tied, with {spilled.with_noun("potato", "potatoes")} to pack."
+    },
+    advice: "There's no lobbing until all 41 are aboard.",
+  }
+}
+
+pub table about_setback(setback: Setback) -> Remark {
+  :lob_refused => Remark { news: "No lob until all 41 are aboard.", advice: "The herd stays tied." }
 }
 
 fn about_spills(attempt: Crossing) -> Remark {

@@ -71,7 +71,7 @@ fn aim() -> Vector? {
 }
 
 fn plan_lob() -> Lob? {
-  if game.attempt.is_finished() { return none }
+  if game.attempt.is_finished() or game.attempt.needs_packing() { return none }
   game.attempt.plan(try @next_to_fly, try aim())
 }
 

@@ -2,8 +2,9 @@
 import test_tabs { wait }
 import ./camera { Camera }
 import ./player { Player, cloth, spare_potato }
-import ./rules/passes { Pass }
-import ./rules/samples { throw_from, wait_seconds, with_extra_on }
+import ./rules/crossing { Crossing }
+import ./rules/passes { Pass, Route }
+import ./rules/samples { by_hand, throw_from, top_potato, wait_seconds, with_extra_on }
 import ./rules/vector { Vector, xy }
 
 with test_tabs
@@ -38,6 +39,33 @@ test "page: a seated llama looks at you, and a standing one doesn't" {
   you.tab.press("a")
   wait(2s)
   expect gazes(you, [agnes, basil + seated, consuelo, derek]) == [:ahead, :at_you, :ahead, :ahead]
+}
+
+test "page: a tied llama sits and looks at you, and her potato can't be lobbed yet" {
+  set_time_limit(5m)
+  var start = Crossing(by_hand(:meadow))
+  for potato in 0..11 {
+    start.pick_up(potato, :pack_on(0))
+    wait_seconds(edit start, 1.5)
+  }
+
+  you = Player().resuming(Route { pass: :meadow, way: :hand_packed }, start)
+  expect you.roll_call().contains("Agnes sits with 11 of 10.")
+  expect gazes(you, [agnes + seated, basil]) == [:at_you, :ahead]
+  expect you.news() == "The herd is tied, with 30 potatoes to pack."
+  you.tab.click("Lob")
+  if each(true, false) {
+    you.drag(start.cargo.potatoes[top_potato(start, 0)].position, xy(0.0, -570.0))
+  } else {
+    you.tab.press_in(cloth(), "space")
+  }
+
+  wait(1s)
+  expect you.news() == "No lob until all 41 are aboard." and you.moves() == "0 moves"
+  expect you.is_tied() and you.roll_call().contains("Agnes sits with 11 of 10.")
+  you.tab.click("Reload")
+  wait(1s)
+  expect you.news() != "No lob until all 41 are aboard."
 }
 
 test "page: nobody looks at you while the herd is walking" {

@@ -1,5 +1,6 @@
 // The crossing that's being played.
 import storage
+import ./captions { Setback }
 import ./rules/crossing { Crossing }
 import ./rules/hand { Errand }
 import ./rules/logbook { Logbook }
@@ -21,20 +22,32 @@ var seconds_owed = 0.0
 
 var is_reloading = false
 
+// It's remarked on until the next move, or until all 41 are aboard.
+pub var setback: Setback? = none
+
 fn crossing_on(next: Route) -> Crossing { shelf.find(next) else Crossing(next.trail()) }
+
+fn take_up(take next: Crossing) {
+  @attempt = next
+  @is_reloading = false
+  @setback = none
+}
+
+fn note_move() {
+  @setback = none
+  shelf.save_move(@route, @attempt)
+}
 
 pub fn go_to(next: Route) {
   shelf.save_progress(@route, @attempt)
   @route = next
-  @attempt = crossing_on(next)
-  @is_reloading = false
+  take_up(crossing_on(next))
   shelf.take_over(next)
 }
 
 pub fn start_over() {
   if @attempt.is_under_way() { shelf.wipe(@route) }
-  @attempt = Crossing(@route.trail())
-  @is_reloading = false
+  take_up(Crossing(@route.trail()))
 }
 
 task save_on_leaving {
@@ -60,6 +73,7 @@ pub fn advance(seconds: F64) {
   sound.walk(start_x, @attempt.herd.leader_x())
   if @attempt.cargo.manifest.places != places { shelf.save_progress(@route, @attempt) }
   if @is_reloading { reload_next() }
+  if @attempt.cargo.manifest.is_all_loaded() { @setback = none }
   if @attempt.is_finished() { log_crossing(@route, @attempt.moves()) }
 }
 
@@ -74,19 +88,19 @@ pub fn reload_all() { @is_reloading = true }
 fn reload_next() {
   held = @attempt.hand?.potato
   @is_reloading = @attempt.reload_next()
-  if @attempt.hand?.potato != held { shelf.save_move(@route, @attempt) }
+  if @attempt.hand?.potato != held { note_move() }
 }
 
 pub fn throw(potato: PotatoId, aim: Vector) -> Bool {
   is_thrown = @attempt.throw(potato, aim)
-  if is_thrown { shelf.save_move(@route, @attempt) }
+  if is_thrown { note_move() } else if @attempt.needs_packing() { @setback = :lob_refused }
   is_thrown
 }
 
 pub fn pick_up(potato: PotatoId, errand: Errand) {
   held = @attempt.hand?.potato
   @attempt.pick_up(potato, errand)
-  if @attempt.hand?.potato != held { shelf.save_move(@route, @attempt) }
+  if @attempt.hand?.potato != held { note_move() }
 }
 
 pub fn guide_hand(errand: Errand) { @attempt.guide_hand(errand) }

@@ -3,7 +3,7 @@ import json
 import test_tabs { BrowserTab, TestColor, css, open_blank_tab, wait }
 import ./camera { Camera }
 import ./keyboard
-import ./rules/crossing { Crossing }
+import ./rules/crossing { Crossing, SavedCrossing }
 import ./rules/march { hairs_per_unit }
 import ./rules/passes { Pass, Route }
 import ./rules/terrain { Bridge, Terrain }
@@ -185,6 +185,16 @@ pub fn Player.news(self) -> Text { @tab.texts(css("[role=status] b")).join("") }
 pub fn Player.warnings(self) -> List<Text> { @tab.texts(css("[role=alert]")) }
 pub fn Player.moves(self) -> Text { @tab.texts(css(".moves b")).join("") }
 pub fn Player.roll_call(self) -> Text { @tab.name_of(cloth()) }
+
+pub fn Player.is_tied(self) -> Bool { @roll_call().ends_with("The herd is tied to a post.") }
+
+// The crossing as the page last stored it. Hiding the tab has it save.
+pub fn Player.crossing(self, route: Route) -> Crossing {
+  @tab.hide()
+  text = @tab.stored(:local, "crossing/{route.name()}") else panic("nothing is saved")
+  @tab.show()
+  Crossing.resume(route.trail(), json.decode<SavedCrossing>(text)) else panic("the save was refused")
+}
 
 pub fn Player.percent(self) -> Int {
   @tab.attribute(css("progress"), "value")?.to_int() else panic("the progress bar has no value")

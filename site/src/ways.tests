@@ -1,14 +1,17 @@
 // Ready-packed and hand-packed crossings, side by side.
 import json
-import test_tabs { css, wait }
-import ./player { Player }
+import test_tabs { becomes_true, css, wait }
+import ./player { Player, cloth }
 import ./rules/crossing { Crossing, SavedCrossing }
+import ./rules/packer { carefully_packed }
 import ./rules/passes { Pass, Route }
 import ./rules/samples { by_hand }
 import ./rules/trail { Way }
 import ./rules/vector { xy }
 
 with test_tabs
+
+const meadow_by_hand = Route { pass: :meadow, way: :hand_packed }
 
 // The page stored this before there were two ways.
 const old_low_wood: [u8] = embed "old_low_wood.json"
@@ -36,7 +39,7 @@ test "page: old saves are ready-packed, and a hand-packed crossing leaves them a
   empty = "Agnes stands with 0 of 10. Derek stands with 0 of 10. Fausto stands with 0 of 10. "
     + "Eulalia stands with 0 of 10."
   expect you.roll_call().contains(empty) and you.moves() == "0 moves"
-  expect you.news() == "41 potatoes have spilled."
+  expect you.news() == "The herd is tied, with 41 potatoes to pack."
   expect you.tab.attribute("Restack", "aria-pressed") == "true"
   start = Crossing(by_hand(:low_wood))
   for potato in 38..41 {
@@ -46,7 +49,7 @@ test "page: old saves are ready-packed, and a hand-packed crossing leaves them a
 
   you.reload_page()
   expect (you.trail(), you.way(), you.moves()) == ("The Low Wood", "Hand-packed", "0 moves")
-  expect you.roll_call().contains("Derek stands with 3 of 10.")
+  expect you.roll_call().contains("Derek stands with 3 of 10.") and you.is_tied()
   expect you.tab.attribute("Restack", "aria-pressed") == "true"
   expect you.marks() == [ready]
   expect you.marks(way: :hand_packed) == [(:low_wood, "Under way: 0 moves, 0% across")]
@@ -59,4 +62,40 @@ test "page: old saves are ready-packed, and a hand-packed crossing leaves them a
   // With that one no longer under way, the page opens as it always has.
   you.reload_page()
   expect (you.trail(), you.way()) == ("The Windy Gap", "Ready-packed")
+}
+
+// Whether there's red rope in the air between the leader's neck and the post.
+fn shows_rope(you: Player) -> Bool {
+  any y in 140..200 {
+    color = you.color(xy(160.0, F64(-y)))
+    color.r > color.g + 70
+  }
+}
+
+test "page: the herd stays tied under a potato that rolls off, until the first lob" {
+  set_time_limit(5m)
+  start = carefully_packed(:meadow)
+  you = Player().resuming(meadow_by_hand, start)
+  nose = start.herd.llamas[0].head() + xy(26.0, 0.0)
+  you.drag(start.cargo.potatoes[40].position, nose)
+  expect becomes_true(3s, () => you.news() == "A potato is loose, but the herd is tied.")
+  wait(3s)
+  spilled = you.crossing(meadow_by_hand)
+  expect spilled.herd.march.distance == 0 and spilled.cargo.manifest.places[40] == :spilled
+  you.drag(spilled.cargo.potatoes[40].position, xy(-224.0, -150.0))
+  wait(3s)
+  expect you.news() == "Basil has counted 11, and has sat down." and you.moves() == "0 moves"
+  expect you.is_tied() and shows_rope(you)
+
+  you.tab.click("Lob")
+  you.tab.press_in(cloth(), "space")
+  wait(100ms)
+  expect not you.is_tied() and not shows_rope(you)
+  wait(4s)
+  expect you.percent() > 10 and you.moves() == "1 move"
+  you.reload_page()
+  expect you.tab.attribute("Lob", "aria-pressed") == "true"
+  for key in ["t", "down", "space"] { you.tab.press(key) }
+
+  expect you.moves() == "2 moves" and not you.is_tied()
 }

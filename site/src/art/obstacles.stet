@@ -1,10 +1,12 @@
-// The things that get in the herd's way, and that move: bridges, branches and the wind.
+// The things that get in the herd's way, and that move: bridges, branches, the wind, and the
+// rope that ties a hand-packed herd.
+import ../rules/llama { Llama }
 import ../rules/march { March, hairs_per_unit }
 import ../rules/terrain { Bridge, Terrain }
 import ../rules/trail { Wind }
 import ../rules/vector { Vector, polar, xy }
-import ./curves { Bounds, bow, divided, graph, placed }
-import ./dye { Dye, bark, cochineal, leaf, straw }
+import ./curves { Bounds, bow, divided, closed, graph, oval, placed }
+import ./dye { Dye, bark, cochineal, cream, leaf, straw }
 import ./embroidery { Embroidery, Stitch }
 
 // A branch hangs from a limb at this height, down to a tall llama's eyes.
@@ -12,6 +14,10 @@ pub const limb_height = 440.0
 const tip_height = 258.0
 
 const handrail_height = 92.0
+
+// The post stands a little way ahead of the leader.
+const post_x = 225.0
+const hitch_height = 150.0
 
 pub fn bridge(edit work: Embroidery, span: Bridge, terrain: Terrain) {
   deck = graph(span.from, span.to, x => terrain.ground_y(x) + 6.0)
@@ -29,6 +35,24 @@ pub fn bridge(edit work: Embroidery, span: Bridge, terrain: Terrain) {
   for foot in [deck[0], deck[deck.size - 1]] {
     work.line(:rope, bark, 7.0, [foot + xy(0.0, 14.0), foot + up * 1.15], pitch: 9.0)
     work.burst(cochineal, 3.4, foot + up * 1.2, 0.0, 9.0, 10)
+  }
+}
+
+// The rope runs to the leader's neck, or else hangs from the post in a coil.
+pub fn post(edit work: Embroidery, terrain: Terrain, tied: Llama?) {
+  foot = terrain.land_at(post_x)
+  hitch = foot - xy(0.0, hitch_height)
+  work.line(:back, bark, 15.0, [foot, hitch - xy(0.0, 22.0)], pitch: 22.0)
+  rope = if tied is some(leader) {
+    collar = leader.head().toward(leader.shoulder(), 52.0 / leader.character.neck().length())
+    bow(hitch, hitch.toward(collar, 0.5) + xy(0.0, 40.0), collar)
+  } else {
+    closed(oval(hitch + xy(0.0, 30.0), 15.0, 30.0))
+  }
+
+  for line in [rope, [hitch - xy(9.0, 0.0), hitch + xy(9.0, 0.0)]] {
+    work.line(:back, cochineal, 7.0, line)
+    work.line(:rope, cream, 1.8, line, pitch: 6.0)
   }
 }
 

@@ -73,6 +73,10 @@ fn Picture.behind_the_herd(self, crossing: Crossing) -> Embroidery {
   terrain = crossing.herd.terrain
   var work = Embroidery()
   marks.arcs(edit work, crossing.arcs)
+  if crossing.trail.way == :hand_packed {
+    obstacles.post(edit work, terrain, if crossing.is_tied() { crossing.herd.llamas[0] } else { none })
+  }
+
   for span in terrain.bridges { obstacles.bridge(edit work, span, terrain) }
 
   for number, x in crossing.trail.branches {
@@ -93,8 +97,11 @@ fn Picture.weather(self, crossing: Crossing, area: Bounds) -> Embroidery {
 fn guides(pass: Pass, scene: Scene) -> Embroidery {
   cargo = scene.crossing.cargo
   var work = Embroidery()
+
+  // The heap that's waiting to be packed is plain to see, and rings would only hide it.
+  is_heaped = scene.crossing.is_tied() and cargo.manifest.count(:spilled) > 8
   for id, place in cargo.manifest.places {
-    if place != :spilled and scene.next_to_fly != id { continue }
+    if (place != :spilled or is_heaped) and scene.next_to_fly != id { continue }
     center = scene.camera.pinned(cargo.potatoes[id].position)
     marks.ring(
       edit work,
