@@ -44,7 +44,7 @@ pub fn roll_call(attempt: Crossing) -> Text {
 }
 
 // Something that the player asked for, and didn't get.
-pub type Setback = lob_refused
+pub type Setback = lob_refused | reload_gave_up
 
 // What's happening, and what to do about it.
 pub data Remark { news: Text, advice: Text = "" }
@@ -110,7 +110,8 @@ fn about_packing(attempt: Crossing) -> Remark {
 }
 
 pub table about_setback(setback: Setback) -> Remark {
-  :lob_refused => Remark { news: "No lob until all 41 are aboard.", advice: "The herd stays tied." }
+  :lob_refused    => Remark { news: "No lob until all 41 are aboard.", advice: "The herd stays tied." }
+  :reload_gave_up => Remark { news: "Reload has given up.", advice: "A pile keeps shedding, so restack it." }
 }
 
 fn about_spills(attempt: Crossing) -> Remark {

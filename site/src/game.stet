@@ -22,19 +22,37 @@ var seconds_owed = 0.0
 
 var is_reloading = false
 
-// It's remarked on until the next move, or until all 41 are aboard.
-pub var setback: Setback? = none
+// What the latest press of Reload has fetched by hand-packed rules, until the player moves again.
+var fetched: List<PotatoId> = []
+
+// This lasts until the next move, or until all 41 are aboard.
+var is_lob_refused = false
+
+pub live setback: Setback? = if @is_lob_refused {
+  :lob_refused
+} else if not @is_reloading and not @fetched.is_empty() and has_only_spills_left() {
+  :reload_gave_up
+} else {
+  none
+}
+
+fn has_only_spills_left() -> Bool {
+  places = @attempt.cargo.manifest.places
+  places.has(:spilled) and not places.has(:handled)
+}
 
 fn crossing_on(next: Route) -> Crossing { shelf.find(next) else Crossing(next.trail()) }
 
 fn take_up(take next: Crossing) {
   @attempt = next
   @is_reloading = false
-  @setback = none
+  @fetched = []
+  @is_lob_refused = false
 }
 
 fn note_move() {
-  @setback = none
+  @is_lob_refused = false
+  if not @is_reloading { @fetched = [] }
   shelf.save_move(@route, @attempt)
 }
 
@@ -73,7 +91,7 @@ pub fn advance(seconds: F64) {
   sound.walk(start_x, @attempt.herd.leader_x())
   if @attempt.cargo.manifest.places != places { shelf.save_progress(@route, @attempt) }
   if @is_reloading { reload_next() }
-  if @attempt.cargo.manifest.is_all_loaded() { @setback = none }
+  if @attempt.cargo.manifest.is_all_loaded() { @is_lob_refused = false }
   if @attempt.is_finished() { log_crossing(@route, @attempt.moves()) }
 }
 
@@ -83,17 +101,20 @@ fn log_crossing(crossed: Route, moves: Int) {
 }
 
 // Has the hand fetch the spilled potatoes, one after another.
-pub fn reload_all() { @is_reloading = true }
+pub fn reload_all() {
+  @is_reloading = true
+  @fetched = []
+}
 
 fn reload_next() {
   held = @attempt.hand?.potato
-  @is_reloading = @attempt.reload_next()
+  @is_reloading = @attempt.reload_next(edit @fetched)
   if @attempt.hand?.potato != held { note_move() }
 }
 
 pub fn throw(potato: PotatoId, aim: Vector) -> Bool {
   is_thrown = @attempt.throw(potato, aim)
-  if is_thrown { note_move() } else if @attempt.needs_packing() { @setback = :lob_refused }
+  if is_thrown { note_move() } else if @attempt.needs_packing() { @is_lob_refused = true }
   is_thrown
 }
 

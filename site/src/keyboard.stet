@@ -50,7 +50,8 @@ pub fn press(event: KeyEvent, is_on_cloth: Bool) {
     :aim_higher => controls.nudge(xy(0.0, -20.0))
     :aim_lower => controls.nudge(xy(0.0, 20.0))
     :lob => if not event.repeat { controls.act_by_key() }
-    :reload => game.reload_all()
+    // A key that's held down is one press.
+    :reload => if not event.repeat or game.route.way == :ready_packed { game.reload_all() }
     :next_pile => controls.choose_next_pile()
     :pass_back => controls.hand_along(1)
     :pass_ahead => controls.hand_along(-1)

@@ -193,7 +193,8 @@ pub fn Player.crossing(self, route: Route) -> Crossing {
   @tab.hide()
   text = @tab.stored(:local, "crossing/{route.name()}") else panic("nothing is saved")
   @tab.show()
-  Crossing.resume(route.trail(), json.decode<SavedCrossing>(text)) else panic("the save was refused")
+  Crossing.resume(route.trail(), json.decode<SavedCrossing>(text))
+    else panic("the save was refused")
 }
 
 pub fn Player.percent(self) -> Int {

@@ -1,11 +1,10 @@
 // Ready-packed and hand-packed crossings, side by side.
-import json
 import test_tabs { becomes_true, css, wait }
 import ./player { Player, cloth }
 import ./rules/crossing { Crossing, SavedCrossing }
-import ./rules/packer { carefully_packed }
+import ./rules/packer { carefully_packed, ready_to_lob }
 import ./rules/passes { Pass, Route }
-import ./rules/samples { by_hand }
+import ./rules/samples { by_hand, throw_from, wait_seconds }
 import ./rules/trail { Way }
 import ./rules/vector { xy }
 
@@ -98,4 +97,41 @@ test "page: the herd stays tied under a potato that rolls off, until the first l
   for key in ["t", "down", "space"] { you.tab.press(key) }
 
   expect you.moves() == "2 moves" and not you.is_tied()
+}
+
+// The first lob has bounced off Basil's mound, which is where Reload will put it again.
+fn with_a_shedding_pile() -> Crossing {
+  var crossing = ready_to_lob(:meadow, second: (:mound, 20))
+  expect throw_from(edit crossing, 0, xy(-40.0, -400.0))
+  wait_seconds(edit crossing, 10.0)
+  crossing
+}
+
+test "page: Reload gives up on a pile that sheds, and a move that can't be stored is warned of" {
+  set_time_limit(5m)
+  you = Player().resuming(meadow_by_hand, with_a_shedding_pile())
+  expect you.news() == "1 potato has spilled." and you.moves() == "1 move"
+  you.tab.key_down("r")
+  for _ in 0..8 {
+    wait(1s)
+    you.tab.key_repeat("r")
+  }
+
+  you.tab.key_up("r")
+  expect you.news() == "Reload has given up." and you.moves() == "2 moves"
+  expect you.crossing(meadow_by_hand).cargo.manifest.count(:spilled) == 1 and you.warnings() == []
+
+  you.tab.set_storage_full(true)
+  you.tab.click("Reload")
+  wait(100ms)
+  expect you.news() == "A potato in the hand fools nobody."
+  wait(6s)
+  expect you.moves() == "3 moves"
+  expect you.warnings()
+    == ["The browser won't store this crossing. It will be lost if you close the page."]
+
+  you.tab.set_storage_full(false)
+  for key in ["s", "space"] { you.tab.press(key) }
+
+  expect you.moves() == "4 moves" and you.warnings() == []
 }

@@ -74,7 +74,11 @@ fn Picture.behind_the_herd(self, crossing: Crossing) -> Embroidery {
   var work = Embroidery()
   marks.arcs(edit work, crossing.arcs)
   if crossing.trail.way == :hand_packed {
-    obstacles.post(edit work, terrain, if crossing.is_tied() { crossing.herd.llamas[0] } else { none })
+    obstacles.post(
+      edit work,
+      terrain,
+      if crossing.is_tied() { crossing.herd.llamas[0] } else { none },
+    )
   }
 
   for span in terrain.bridges { obstacles.bridge(edit work, span, terrain) }

@@ -342,13 +342,44 @@ pub fn Crossing.reload(edit self, potato: PotatoId) {
   @pick_up(potato, :pack_on(@roomiest(potato)))
 }
 
-// Calling this in every frame reloads all of the spills. It returns false once there are none.
-pub fn Crossing.reload_next(edit self) -> Bool {
-  potato = @cargo.manifest.places.find(:spilled) else return false
+// Calling this in every frame reloads all of the spills. It returns false once there are none. A
+// hand-packed pile may shed whatever is put on it, so there `fetched` lists the potatoes that have
+// had their turn, and those are left lying.
+pub fn Crossing.reload_next(edit self, edit fetched: List<PotatoId>) -> Bool {
+  spec is_by_hand = old @trail.way == :hand_packed
+
+  // Whatever it picks up is a spill that isn't on the list, and goes on the list.
+  claim if is_by_hand {
+    (identical(self, old self) and fetched == old fetched)
+      or (@hand is some(hand)
+        and old @cargo.manifest.places[hand.potato] == :spilled
+        and not (old fetched).has(hand.potato)
+        and fetched == old fetched + [hand.potato])
+  }
+
+  // So it can't run up more moves than it has potatoes to show for them.
+  claim if is_by_hand { @score() - old @score() <= fetched.size - old fetched.size }
+
+  // It stops only when every spill has had its turn.
+  claim result == any id in 0..potato_count {
+    old @cargo.manifest.places[id] == :spilled and not (old fetched).has(id)
+  }
+
+  potato = @next_spill(fetched) else return false
 
   // Until the last one has landed, there's no telling who has room.
-  if not @cargo.manifest.places.any(place => place is :handled | :midair) { @reload(potato) }
+  if @cargo.manifest.places.any(place => place is :handled | :midair) { return true }
+  @reload(potato)
+  if @trail.way == :hand_packed and @hand?.potato == potato { fetched.push(potato) }
   true
+}
+
+fn Crossing.next_spill(self, except: [PotatoId]) -> PotatoId? {
+  for id in 0..potato_count {
+    if @cargo.manifest.places[id] == :spilled and not except.has(id) { return id }
+  }
+
+  none
 }
 
 // A crossing that's under way. Whatever follows from its trail is left out.

@@ -77,7 +77,8 @@ test "reloading fills every basket, whatever has spilled, and at any frame rate"
     wait_seconds(edit crossing, 0.7)
   }
 
-  while crossing.reload_next() {
+  var fetched = List<PotatoId>()
+  while crossing.reload_next(edit fetched) {
     for _ in 0..=slowness % 4 { _ = crossing.step() }
   }
 

@@ -6,7 +6,7 @@ import ./crossing { Arc, Crossing, SavedCrossing }
 import ./drover
 import ./hand { Hand }
 import ./lob { Lob }
-import ./manifest { Place }
+import ./manifest { Place, PotatoId }
 import ./passes { Pass, any_blunder, commit }
 import ./samples { level_trail, throw_from, wait_seconds, with_extra_on }
 import ./trail { Trail }
@@ -40,8 +40,9 @@ test "a player who keeps leaving has exactly the game of one who stays" {
   for _ in 0..40 {
     blunder = any_blunder(edit rng)
     is_tidying = stayer.cargo.manifest.places.has(:spilled)
-    if is_tidying { _ = stayer.reload_next() } else { commit(edit stayer, blunder) }
-    if is_tidying { _ = leaver.reload_next() } else { commit(edit leaver, blunder) }
+    var fetched = List<PotatoId>()
+    if is_tidying { _ = stayer.reload_next(edit fetched) } else { commit(edit stayer, blunder) }
+    if is_tidying { _ = leaver.reload_next(edit fetched) } else { commit(edit leaver, blunder) }
     for _ in 0..4 {
       leaver = after_leaving(leaver)
       for _ in 0..=rng.below(80) { expect leaver.step() == stayer.step() }

@@ -2,6 +2,7 @@
 import ./crossing { Crossing, SavedCrossing }
 import ./herd { SavedHerd }
 import ./inspector { Inspector }
+import ./manifest { PotatoId }
 import ./packer { carefully_packed }
 import ./passes { Pass }
 import ./samples { by_hand, first_spill, loads, throw_from, wait_seconds, with_forty_packed }
@@ -71,4 +72,18 @@ test "a save in which a tied herd has moved, or has paid for a pickup, isn't res
   ] {
     expect Crossing.resume(trail, damaged) is none
   }
+}
+
+test "hand-packed, one press of Reload fetches each potato just once, however many are shed" {
+  set_time_limit(2m)
+  var crossing = Crossing(by_hand(each(Pass.all))), fetched = List<PotatoId>()
+  var picked_up = List<PotatoId>()
+  loop {
+    was_busy = crossing.hand is not none
+    if not crossing.reload_next(edit fetched) { break }
+    if not was_busy and crossing.hand is some(hand) { picked_up.push(hand.potato) }
+    _ = crossing.step()
+  }
+
+  expect picked_up.sorted() == List.filled_by(41, id => id) and crossing.moves() == 0
 }
