@@ -49,6 +49,8 @@ main {
   pointer-events: none;
 }
 
+.notices button { pointer-events: auto }
+
 .notices [role="alert"] {
   margin: 0;
   padding: 0.3rem 0.8rem;

@@ -31,6 +31,7 @@ claim before game.start_over() {
 // No move goes around the functions that save it.
 claim never uses Crossing.throw except [game.throw]
 claim never uses Crossing.pick_up except [game.pick_up, game.reload_next]
+claim never uses Crossing.pack_as except [game.pack_as]
 
 var is_choosing_trail = false
 var shows_help = false
@@ -117,11 +118,31 @@ view Notices() {
         "The browser won't store this crossing. It will be lost if you close the page."
       </p>
     }
+    if game.attempt.is_unpacked() { <PackAgain key={game.route.name()}/> }
   </div>
 }
 
+view PackAgain() {
+  var found = shelf.find_packing(game.route)
+
+  fn pack() {
+    // Another tab may have untied this trail's herd since.
+    @found = shelf.find_packing(game.route)
+    if @found is some(packing) { game.pack_as(packing) }
+    Window.focus("cloth")
+  }
+
+  if @found is not none {
+    <div class="tools">
+      <button class="primary" on.click={pack()}>
+        <Icon name={icons.history}/>"Pack as last time"
+      </button>
+    </div>
+  }
+}
+
 view Workbench() {
-  live remark = game.setback.map(captions.about_setback) else captions.remark_on(game.attempt)
+  live remark = game.setback.map(setback => captions.about_setback(game.attempt, setback)) else captions.remark_on(game.attempt)
   live has_spill = game.attempt.cargo.manifest.places.has(:spilled)
 
   // The button is about to be disabled, and Space would then go nowhere.

@@ -1,7 +1,7 @@
 // The crossing that's being played.
 import storage
 import ./captions { Setback }
-import ./rules/crossing { Crossing }
+import ./rules/crossing { Crossing, SavedCrossing }
 import ./rules/hand { Errand }
 import ./rules/logbook { Logbook }
 import ./rules/manifest { PotatoId }
@@ -113,9 +113,15 @@ fn reload_next() {
 }
 
 pub fn throw(potato: PotatoId, aim: Vector) -> Bool {
+  packing = if @attempt.is_tied() { @attempt.save() } else { none }
   is_thrown = @attempt.throw(potato, aim)
   if is_thrown { note_move() } else if @attempt.needs_packing() { @is_lob_refused = true }
+  if is_thrown and packing is some(untied) { shelf.save_packing(@route, untied) }
   is_thrown
+}
+
+pub fn pack_as(packing: SavedCrossing) {
+  if @attempt.pack_as(packing) { note_move() }
 }
 
 pub fn pick_up(potato: PotatoId, errand: Errand) {

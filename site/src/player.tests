@@ -143,12 +143,17 @@ pub fn Player.lob_and_wait(self) {
 // Lobs at the same spot on the screen every time, and reloads whatever spills. It returns how many
 // lobs that took, and how many potatoes it reloaded.
 pub fn Player.muddle_across(self) -> (Int, Int) {
-  var lobs = 0, reloaded = 0
   @load_up()
+  @lob_across()
+}
+
+// The same, once all 41 are aboard.
+pub fn Player.lob_across(self) -> (Int, Int) {
+  var lobs = 0, reloaded = 0
   for _ in 0..40 {
     news = @news()
     if news.ends_with("delivered.") { break }
-    if news.ends_with("spilled.") {
+    if news.ends_with("spilled.") or news.ends_with("given up.") {
       reloaded += news.cut(' ').0.to_int() else panic("the news starts with a count")
       @tab.click("Reload")
     } else if news.ends_with("sat down.") {

@@ -1,8 +1,10 @@
 // Ready-packed and hand-packed crossings, side by side.
+import json
 import test_tabs { becomes_true, css, wait }
 import ./player { Player, cloth }
 import ./rules/crossing { Crossing, SavedCrossing }
-import ./rules/packer { carefully_packed, ready_to_lob }
+import ./rules/drover
+import ./rules/packer { Shape, carefully_packed, ready_to_lob, showpiece }
 import ./rules/passes { Pass, Route }
 import ./rules/samples { by_hand, throw_from, wait_seconds }
 import ./rules/trail { Way }
@@ -118,7 +120,7 @@ test "page: Reload gives up on a pile that sheds, and a move that can't be store
   }
 
   you.tab.key_up("r")
-  expect you.news() == "Reload has given up." and you.moves() == "2 moves"
+  expect you.news() == "1 potato is down, and Reload has given up." and you.moves() == "2 moves"
   expect you.crossing(meadow_by_hand).cargo.manifest.count(:spilled) == 1 and you.warnings() == []
 
   you.tab.set_storage_full(true)
@@ -134,4 +136,91 @@ test "page: Reload gives up on a pile that sheds, and a move that can't be store
   for key in ["s", "space"] { you.tab.press(key) }
 
   expect you.moves() == "4 moves" and you.warnings() == []
+}
+
+fn offers_packing(you: Player) -> Bool { you.tab.is_visible("Pack as last time") }
+
+test "page: a hand-packed crossing has its own best, and can be packed as last time" {
+  set_time_limit(10m)
+  packed = ready_to_lob(:meadow)
+  you = Player()
+  you.tab.store(:local, "logbook", `{"fewest_moves":{"meadow":8}}`)
+  you.choose(:meadow, way: :hand_packed)
+  expect not offers_packing(you)
+  _ = you.resuming(meadow_by_hand, packed)
+  you.tab.click("Lob")
+  before = you.crossing(meadow_by_hand)
+  (lobs, reloaded) = you.lob_across()
+  best = "Best {lobs + reloaded}, par 9"
+  expect you.tab.texts(css(".arrival .way")) == ["Hand-packed"]
+  expect you.tab.has_text(css(".score"), "{lobs + reloaded} moves, against a par of 9:")
+
+  you.tab.click("Cross again")
+  expect you.way() == "Hand-packed" and you.roll_call().contains("Agnes stands with 0 of 10.")
+  expect you.bests(:ready_packed) == ["Best 8, par 8"] and you.bests(:hand_packed) == [best]
+  you.reload_page()
+  for (pass, way) in [(Pass.meadow, Way.ready_packed), (Pass.windy_gap, Way.hand_packed)] {
+    you.choose(pass, way: way)
+    expect not offers_packing(you)
+  }
+
+  you.choose(:meadow, way: :hand_packed)
+  you.tab.click("Pack as last time")
+  after = you.crossing(meadow_by_hand)
+  expect after.cargo == before.cargo and after.herd == before.herd
+  expect you.news() == "Agnes has counted 11, and has sat down." and you.is_tied()
+  expect you.marks(way: :hand_packed) == [(:meadow, "Under way: 0 moves, 0% across")]
+  expect not offers_packing(you)
+
+  you.start_over()
+  expect offers_packing(you)
+  you.tab.click("Reload")
+  wait(100ms)
+  expect not offers_packing(you)
+
+  you.start_over()
+  var damaged = before.save()
+  damaged.cargo.potatoes.truncate(40)
+  expect you.tab.stored(:local, "packing/meadow/hand_packed") is not none
+  you.tab.store(:local, "packing/meadow/hand_packed", json.encode(damaged))
+  you.reload_page()
+  you.choose(:meadow, way: :hand_packed)
+  expect not offers_packing(you) and you.news() == "The herd is tied, with 41 potatoes to pack."
+  expect you.bests(:ready_packed) == ["Best 8, par 8"] and you.bests(:hand_packed) == [best]
+}
+
+test "page: the latest untying is remembered, and never an earlier one in its place" {
+  set_time_limit(5m)
+  you = Player()
+  for second in Shape.all {
+    packed = ready_to_lob(:meadow, second: showpiece(:meadow, second))
+    _ = you.resuming(meadow_by_hand, packed)
+    you.tab.set_storage_full(second == :mound and each(true, false))
+    for key in ["t", "space"] { you.tab.press(key) }
+
+    you.start_over()
+    you.tab.click("Pack as last time")
+    is_stored = you.warnings() == []
+    you.tab.set_storage_full(false)
+    restored = you.crossing(meadow_by_hand).cargo.potatoes
+    expect every id, potato in packed.cargo.potatoes {
+      potato.position.distance_to(restored[id].position) < 0.5
+    }
+
+    you.start_over()
+    you.reload_page()
+    you.choose(:meadow, way: :hand_packed)
+    expect offers_packing(you) == is_stored
+  }
+}
+
+test "page: going on from the finish keeps the way" {
+  set_time_limit(5m)
+  var crossing = ready_to_lob(:meadow)
+  drover.play(edit crossing, 400.0)
+  you = Player().resuming(meadow_by_hand, crossing)
+  wait(2s)
+  you.tab.click("Next trail")
+  expect (you.trail(), you.way()) == ("The Windy Gap", "Hand-packed") and you.is_tied()
+  expect you.bests(:ready_packed) == []
 }

@@ -3,7 +3,7 @@ import ./crossing { Crossing, SavedCrossing }
 import ./herd { SavedHerd }
 import ./inspector { Inspector }
 import ./manifest { PotatoId }
-import ./packer { carefully_packed }
+import ./packer { carefully_packed, ready_to_lob }
 import ./passes { Pass }
 import ./samples { by_hand, first_spill, loads, throw_from, wait_seconds, with_forty_packed }
 import ./vector { xy }
@@ -86,4 +86,24 @@ test "hand-packed, one press of Reload fetches each potato just once, however ma
   }
 
   expect picked_up.sorted() == List.filled_by(41, id => id) and crossing.moves() == 0
+}
+
+test "a packing is restored exactly, but only into a fresh hand-packed crossing" {
+  set_time_limit(2m)
+  packed = ready_to_lob(:meadow)
+  var fresh = Crossing(by_hand(:meadow))
+  wait_seconds(edit fresh, 1.0)
+  var begun = copy fresh, set_off = copy packed, ready = Crossing(Pass.meadow.trail())
+  expect fresh.pack_as(packed.save()) and fresh.cargo == packed.cargo and fresh.herd == packed.herd
+
+  begun.pick_up(0, :pack_on(0))
+  expect throw_from(edit set_off, 0, straight_up)
+  expect not begun.pack_as(packed.save())
+  expect not set_off.pack_as(packed.save())
+  expect not ready.pack_as(packed.save())
+
+  // None of these is a packing, though each is a good save.
+  for other in [Crossing(by_hand(:meadow)), begun, set_off] {
+    expect Crossing.packed_as(by_hand(:meadow), other.save()) is none
+  }
 }
