@@ -20,7 +20,12 @@ main {
   background: var(--twill), var(--binding);
 }
 
-.stage { position: relative }
+.stage {
+  display: grid;
+  grid-template: minmax(0, 1fr) / minmax(0, 1fr) auto;
+}
+
+.picture { position: relative }
 
 #cloth {
   position: absolute;
@@ -176,6 +181,46 @@ main > footer {
 
 /* The answer that wipes a crossing is in red felt. */
 dialog .confirm-buttons button.danger { background: var(--twill), #a82a36 }
+
+/* The close-up's panel goes beside the cloth, or under it in an upright window. */
+.close-up {
+  display: grid;
+  align-content: center;
+  gap: 0.6rem;
+  width: min(22rem, 48vw);
+  padding: 0.5rem 0.7rem;
+  overflow-y: auto;
+  color: var(--wool);
+  font-size: 0.9rem;
+}
+
+.close-up .tools { justify-content: center }
+.close-up .tools.herd { gap: 0.25rem }
+
+/* Turning a potato takes several quick taps, which mustn't zoom the page. */
+.close-up .tools button {
+  height: 2.6rem;
+  touch-action: manipulation;
+}
+
+.close-up .tools button.icon { width: 3.4rem }
+
+.close-up .herd button {
+  display: grid;
+  flex: auto;
+  place-content: center;
+  gap: 0;
+  padding-inline: 0.3rem;
+  font-size: 0.85rem;
+  line-height: 1.1;
+}
+
+.close-up .herd small { color: inherit }
+
+@media (orientation: portrait) {
+  .stage { grid-template: minmax(0, 1fr) auto / minmax(0, 1fr) }
+  .close-up { width: auto }
+}
 
 dialog {
   width: min(34rem, 100vw - 1rem);

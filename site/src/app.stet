@@ -4,6 +4,7 @@ import widgets/dialog
 import widgets/tooltips
 import ./arrival { Arrival, Onward }
 import ./captions
+import ./close_up { CloseUp }
 import ./cloth { Cloth }
 import ./controls { Tool }
 import ./game
@@ -69,8 +70,11 @@ view Page() {
       <Menu/>
     </header>
     <div class="stage">
-      <Cloth/>
-      <Notices/>
+      <div class="picture">
+        <Cloth/>
+        <Notices/>
+      </div>
+      if controls.close_llama is some(llama) { <CloseUp llama={llama}/> }
     </div>
     if game.attempt.is_finished() { <Finished/> } else { <Workbench/> }
     if @is_choosing_trail { <TrailList on.close={@is_choosing_trail = false}/> }
@@ -142,7 +146,8 @@ view PackAgain() {
 }
 
 view Workbench() {
-  live remark = game.setback.map(setback => captions.about_setback(game.attempt, setback)) else captions.remark_on(game.attempt)
+  live remark = game.setback.map(setback => captions.about_setback(game.attempt, setback))
+    else captions.remark_on(game.attempt)
   live has_spill = game.attempt.cargo.manifest.places.has(:spilled)
 
   // The button is about to be disabled, and Space would then go nowhere.
@@ -155,7 +160,9 @@ view Workbench() {
     <p role="status">
       <b>{@remark.news}</b>
       " "
-      if controls.tool == :restack {
+      if controls.close_llama is not none {
+        "Drag a potato, or tap to lift it and tap again to set it down."
+      } else if controls.tool == :restack {
         "Drag any potato, or use the arrows and Space. Choose Lob when you're done."
       } else {
         {@remark.advice}
@@ -164,6 +171,9 @@ view Workbench() {
     <div class="tools">
       <button class.primary={@has_spill} disabled={not @has_spill} on.click={reload()}>
         <Icon name={icons.shopping_basket}/>"Reload"
+      </button>
+      <button aria-pressed={controls.close_llama is not none} on.click={controls.toggle_close_up()}>
+        "Close-up"
       </button>
       <div class="segmented" role="group" aria-label="What dragging does">
         for tool in Tool.all {

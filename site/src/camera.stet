@@ -13,8 +13,17 @@ const lead = 190.0
 
 const hem_width = 64.0
 
+// A close-up is wide enough for a basket and a head, and has room over the pile to hold a potato.
+const close_width = 260.0
+const close_headroom = 55.0
+const close_footroom = 16.0
+
+// It shows this much more of the llama, if that leaves the potatoes at `ample_scale`.
+const llama_height = 120.0
+const ample_scale = 1.3
+
 // `scale` is screen pixels to each unit of cloth.
-pub data Camera { area: Bounds, scale: F64 }
+pub data Camera { area: Bounds, scale: F64, is_close: Bool = false }
 
 // Frames the herd on a screen of this size.
 pub fn Camera.new(crossing: Crossing, screen: Vector) -> Camera {
@@ -39,6 +48,32 @@ pub fn Camera.new(crossing: Crossing, screen: Vector) -> Camera {
   Camera { area: Bounds { left, top: bottom - size.y, right: left + size.x, bottom }, scale }
 }
 
+// Frames one llama's basket and its whole pile.
+pub fn Camera.close_up(crossing: Crossing, number: Int, screen: Vector) -> Camera {
+  llama = crossing.herd.llamas[number]
+
+  // Everything is stitched afresh when the scale changes, so only a towering pile changes it.
+  usual = (crossing.herd.llamas.map(each => each.load_height).max() else 0.0) + 36.0
+  towering = (crossing.cargo.height_of_pile(number, llama) / 20.0).ceil() * 20.0
+  least_height = close_footroom + max(max(usual, 180.0), towering) + close_headroom
+  fitting = screen.y / least_height
+  scale = min(
+    screen.x / close_width,
+    max(min(fitting, ample_scale), screen.y / (least_height + llama_height)),
+  )
+  size = screen / scale
+
+  floor = llama.basket().origin
+  spare = size.y - least_height
+  bottom = floor.y + close_footroom + max(min(spare, llama_height), spare * 0.5)
+  left = floor.x + 15.0 - size.x / 2.0
+  Camera {
+    area: Bounds { left, top: bottom - size.y, right: left + size.x, bottom },
+    scale,
+    is_close: true,
+  }
+}
+
 pub fn Camera.whole_cloth(crossing: Crossing) -> Camera {
   hems = hems_of(crossing.trail)
   path = Bounds.around(crossing.trail.terrain.waypoints)
@@ -56,7 +91,12 @@ pub fn Camera.cloth_point(self, on_screen: Vector) -> Vector {
   xy(@area.left, @area.top) + on_screen / @scale
 }
 
-// A potato that's out of view is shown at the nearest edge, so that it's never out of reach.
+// A potato that's out of view is shown at the nearest edge, so that it's never out of reach. A
+// close-up leaves most of them out of view, and has a button to fetch a spill.
+pub fn Camera.shown_at(self, potato: Vector) -> Vector {
+  if @is_close { potato } else { @pinned(potato) }
+}
+
 pub fn Camera.pinned(self, point: Vector) -> Vector {
   inside = @area.padded(-30.0)
   xy(point.x.clamp(inside.left, inside.right), point.y.clamp(inside.top, inside.bottom))

@@ -112,7 +112,10 @@ fn about_packing(attempt: Crossing) -> Remark {
 pub fn about_setback(attempt: Crossing, setback: Setback) -> Remark {
   spilled = attempt.cargo.manifest.count(:spilled)
   match setback {
-    :lob_refused => Remark { news: "No lob until all 41 are aboard.", advice: "The herd stays tied." }
+    :lob_refused => Remark {
+      news: "No lob until all 41 are aboard.",
+      advice: "The herd stays tied.",
+    }
     :reload_gave_up => Remark {
       news: "{spilled.with_noun("potato is", "potatoes are")} down, and Reload has given up.",
       advice: "Restack the pile that sheds.",

@@ -42,7 +42,7 @@ fn animate(canvas: HTMLCanvasElement) {
     fit(canvas)
     draw(edit drawing, pen)
     now = await Window.next_frame()
-    game.advance(min(now - last_frame, longest_frame_ms) / 1000.0)
+    controls.advance(min(now - last_frame, longest_frame_ms) / 1000.0)
     last_frame = now
   }
 }

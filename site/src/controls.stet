@@ -11,13 +11,16 @@ const tap_pixels = 8.0
 
 const straight_up = xy(0.0, -340.0)
 
+// How far one press of a key or a button turns a potato.
+pub const turn_angle = 1.0 / 3.0
+
 pub table Tool | label: Str {
   lob          | "Lob"
   restack      | "Restack"
 }
 
 // Only the first finger down counts, so a gesture remembers whose it is.
-data Gesture { pointer_id: Int, start: Vector, carried: PotatoId? }
+data Gesture { pointer_id: Int, start: Vector, carried: PotatoId?, was_hand_empty: Bool }
 
 pub var tool = first_tool()
 var screen = xy(1280.0, 640.0)
@@ -32,7 +35,15 @@ var chosen: PotatoId? = none
 var key_aim: Vector? = none
 pub var key_mark: Vector? = none
 
-pub live framing = Camera(game.attempt, @screen)
+// The llama that's in close-up. The finish is always seen whole.
+var looked_at: Int? = none
+pub live close_llama: Int? = if game.attempt.is_finished() { none } else { @looked_at }
+
+pub live framing = if @close_llama is some(llama) {
+  Camera.close_up(game.attempt, llama, @screen)
+} else {
+  Camera(game.attempt, @screen)
+}
 
 live pointed_at = if @key_mark is none {
   @pointer.map(point => @framing.cloth_point(point))
@@ -48,6 +59,8 @@ pub live next_to_fly: PotatoId? = if @chosen is some(potato) and can_fly(potato)
 }
 
 pub live planned_lob: Lob? = plan_lob()
+
+pub live is_holding = game.attempt.hand?.errand is some(:hold_at(_))
 
 pub live is_gripping =
   @gesture?.carried is not none or (@gesture is none and potato_to_carry() is not none)
@@ -79,7 +92,7 @@ fn nearest_potato(is_wanted: fn(PotatoId) -> Bool) -> PotatoId? {
   point = try @pointed_at
   var nearest: PotatoId? = none, reach = max(36.0, 26.0 / @framing.scale)
   for id in 0..potato_count {
-    distance = @framing.pinned(game.attempt.cargo.potatoes[id].position).distance_to(point)
+    distance = @framing.shown_at(game.attempt.cargo.potatoes[id].position).distance_to(point)
     if distance < reach and is_wanted(id) {
       nearest = id
       reach = distance
@@ -92,7 +105,7 @@ fn nearest_potato(is_wanted: fn(PotatoId) -> Bool) -> PotatoId? {
 // A potato that the keys are holding can be taken over by the pointer.
 fn potato_to_carry() -> PotatoId? {
   if game.attempt.hand is some(hand) {
-    return if hand.errand is :hold_at(_) { hand.potato } else { none }
+    return if @is_holding { hand.potato } else { none }
   }
 
   nearest_potato(id => match game.attempt.cargo.manifest.places[id] {
@@ -113,7 +126,13 @@ pub fn press(event: PointerEvent) {
   start = xy(event.x, event.y)
   point_to(start)
   carried = potato_to_carry()
-  @gesture = Gesture { pointer_id: event.id, start, carried }
+  @gesture = Gesture {
+    pointer_id: event.id,
+    start,
+    carried,
+    was_hand_empty: game.attempt.hand is none,
+  }
+
   if carried is some(potato) {
     game.pick_up(potato, :hold_at(@framing.cloth_point(start)))
   } else if nearest_potato(can_fly) is some(potato) {
@@ -133,10 +152,14 @@ pub fn release(event: PointerEvent) {
   if ending.pointer_id != event.id { return }
   point = xy(event.x, event.y)
   point_to(point)
+  is_tap = point.distance_to(ending.start) < tap_pixels
   if ending.carried is none {
     throw()
-  } else if point.distance_to(ending.start) < tap_pixels {
+  } else if is_tap and @close_llama is none {
     put_away()
+  } else if is_tap and ending.was_hand_empty {
+    // In a close-up, one tap lifts a potato and another sets it down, so it can be turned between.
+    hold_over_basket()
   } else {
     game.guide_hand(:drop_at(@framing.cloth_point(point)))
   }
@@ -145,7 +168,11 @@ pub fn release(event: PointerEvent) {
 }
 
 pub fn leave() {
-  if @gesture is none { @pointer = none }
+  if @gesture is not none { return }
+  @pointer = none
+
+  // The pointer may be on its way to the close-up's buttons.
+  if @is_holding and @key_mark is none { hold_over_basket() }
 }
 
 // A gesture that's cut short throws nothing and drops nothing.
@@ -180,12 +207,14 @@ fn throw() {
 pub fn nudge(by: Vector) {
   match @tool {
     :lob => @key_aim = lob.within_reach((aim() else straight_up) + by)
-    :restack => game.guide_hand(:hold_at(move_mark(by)))
+    :restack =>
+      game.guide_hand(:hold_at(move_mark(if @close_llama is none { by } else { by / 2.0 })))
   }
 }
 
 fn move_mark(by: Vector) -> Vector {
-  mark = @framing.pinned((@pointed_at else game.attempt.herd.llamas[0].rim()) + by)
+  mark =
+    @framing.pinned((@pointed_at else game.attempt.herd.llamas[@close_llama else 0].rim()) + by)
   @key_mark = mark
   mark
 }
@@ -238,6 +267,60 @@ pub fn hand_along(places_back: Int) {
 pub fn use_tool(next: Tool) {
   interrupt()
   @tool = next
+  if next == :lob { @looked_at = none }
+}
+
+// The close-up is part of Restack. It opens on a llama that's short of a load, or else the sitter.
+pub fn toggle_close_up() {
+  if @looked_at is not none {
+    @looked_at = none
+    return
+  }
+
+  @tool = :restack
+  @key_aim = none
+  manifest = game.attempt.cargo.manifest
+  look_at(manifest.first_with_room() else manifest.first_seated() else 0)
+}
+
+// The mark comes along, and so does a potato that's being held.
+pub fn look_at(llama: Int) {
+  if not (0 <= llama < game.attempt.herd.llamas.size) { return }
+  @looked_at = llama
+  if @is_holding or @key_mark is not none { hold_over_basket() }
+}
+
+pub fn look_along(places_back: Int) { look_at((@close_llama else return) + places_back) }
+
+fn over_basket() -> Vector? {
+  number = try @close_llama
+  llama = game.attempt.herd.llamas[number]
+  height = max(game.attempt.cargo.height_of_pile(number, llama), llama.stake_height)
+  llama.basket().origin - xy(0.0, height + 30.0)
+}
+
+fn hold_over_basket() {
+  point = over_basket() else return
+  @key_mark = point
+  game.guide_hand(:hold_at(point))
+}
+
+// Brings the nearest spill into the close-up, and holds it there.
+pub fn fetch_spill() {
+  point = over_basket() else return
+  if game.attempt.hand is not none { return }
+  game.pick_up(game.attempt.cargo.spill_nearest(point) else return, :hold_at(point))
+  @key_mark = point
+}
+
+// A close-up rides with its basket as the llama sits or walks, and the hand and the mark keep up.
+pub fn advance(seconds: F64) {
+  llama = @close_llama else return game.advance(seconds)
+  start = game.attempt.herd.llamas[llama].basket().origin
+  game.advance(seconds)
+  shift = game.attempt.herd.llamas[llama].basket().origin - start
+  @key_mark = @key_mark.map(mark => mark + shift)
+  if game.attempt.hand?.errand is some(:hold_at(point)) { game.guide_hand(:hold_at(point + shift)) }
 }
 
 // The crossing is left as it stands, before putting the tool down can put its potato away.
@@ -252,6 +335,7 @@ pub fn start_over() {
 }
 
 fn get_ready() {
+  @looked_at = none
   use_tool(first_tool())
   Window.focus("cloth")
 }

@@ -18,6 +18,10 @@ pub type Move =
   | other_tool
   | turn_left
   | turn_right
+  | close_up
+  | look_back
+  | look_ahead
+  | fetch
 
 pub const commands: List<Command<Move>> = [
   Command { id: :aim_back, label: "Aim back", keys: "left" },
@@ -33,6 +37,10 @@ pub const commands: List<Command<Move>> = [
   Command { id: :other_tool, label: "Restack, or stop", keys: "t" },
   Command { id: :turn_left, label: "Turn it left", keys: "q" },
   Command { id: :turn_right, label: "Turn it right", keys: "e" },
+  Command { id: :close_up, label: "Close-up, or stop", keys: "c" },
+  Command { id: :look_back, label: "Close-up: go back", keys: "z" },
+  Command { id: :look_ahead, label: "Close-up: go ahead", keys: "x" },
+  Command { id: :fetch, label: "Close-up: fetch a spill", keys: "f" },
 ]
 
 var listener = shortcuts.Listener()
@@ -57,7 +65,11 @@ pub fn press(event: KeyEvent, is_on_cloth: Bool) {
     :pass_ahead => controls.hand_along(-1)
     :next_potato => controls.choose_next_potato()
     :other_tool => controls.use_tool(if controls.tool == :lob { :restack } else { :lob })
-    :turn_left => game.turn_hand(-1.0 / 3.0)
-    :turn_right => game.turn_hand(1.0 / 3.0)
+    :turn_left => game.turn_hand(-controls.turn_angle)
+    :turn_right => game.turn_hand(controls.turn_angle)
+    :close_up => controls.toggle_close_up()
+    :look_back => controls.look_along(1)
+    :look_ahead => controls.look_along(-1)
+    :fetch => controls.fetch_spill()
   }
 }

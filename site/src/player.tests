@@ -62,6 +62,17 @@ pub fn Player.watching(self, crossing: Crossing) -> Player {
   Player { tab: @tab, camera: Camera(crossing, xy(box.width, box.height)) }
 }
 
+// The same, in a close-up.
+pub fn Player.looking_at(self, crossing: Crossing, llama: Int) -> Player {
+  box = @tab.bounding_box(cloth())
+  Player { tab: @tab, camera: Camera.close_up(crossing, llama, xy(box.width, box.height)) }
+}
+
+pub fn Player.touch(self, at: Vector) {
+  @tab.finger_down(cloth(), @on_screen(at).x, @on_screen(at).y)
+  @tab.finger_up()
+}
+
 pub fn Player.on_screen(self, point: Vector) -> Vector {
   (point - xy(@camera.area.left, @camera.area.top)) * @camera.scale
 }
@@ -193,11 +204,11 @@ pub fn Player.roll_call(self) -> Text { @tab.name_of(cloth()) }
 
 pub fn Player.is_tied(self) -> Bool { @roll_call().ends_with("The herd is tied to a post.") }
 
-// The crossing as the page last stored it. Hiding the tab has it save.
+// The crossing as it stands. The event has the page save, and unlike hiding the tab, it doesn't
+// interrupt the hand.
 pub fn Player.crossing(self, route: Route) -> Crossing {
-  @tab.hide()
+  @tab.fire_event(cloth(), "visibilitychange")
   text = @tab.stored(:local, "crossing/{route.name()}") else panic("nothing is saved")
-  @tab.show()
   Crossing.resume(route.trail(), json.decode<SavedCrossing>(text))
     else panic("the save was refused")
 }

@@ -44,7 +44,7 @@ pub fn Figures.draw(edit self, pen: Pen, crossing: Crossing, camera: Camera) {
   }
 
   for id, potato in crossing.cargo.potatoes {
-    @potatoes[id].draw(pen, camera.pinned(potato.position), angle: potato.angle)
+    @potatoes[id].draw(pen, camera.shown_at(potato.position), angle: potato.angle)
   }
 
   for number, llama in herd.llamas { @puppets[number].draw_frame(pen, llama) }

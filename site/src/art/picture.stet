@@ -106,7 +106,7 @@ fn guides(pass: Pass, scene: Scene) -> Embroidery {
   is_heaped = scene.crossing.is_tied() and cargo.manifest.count(:spilled) > 8
   for id, place in cargo.manifest.places {
     if (place != :spilled or is_heaped) and scene.next_to_fly != id { continue }
-    center = scene.camera.pinned(cargo.potatoes[id].position)
+    center = scene.camera.shown_at(cargo.potatoes[id].position)
     marks.ring(
       edit work,
       if place == :spilled { cochineal } else { cream },

@@ -260,6 +260,19 @@ pub fn Cargo.top_of_pile(self, llama: Int) -> PotatoId? {
   @pile(llama).min_by(id => @potatoes[id].position.y.ordered_bits())
 }
 
+pub fn Cargo.spill_nearest(self, point: Vector) -> PotatoId? {
+  ids: List<PotatoId> = List.filled_by(potato_count, id => id)
+  ids
+    .filter(id => @manifest.places[id] == :spilled)
+    .min_by(id => @potatoes[id].position.distance_to(point).ordered_bits())
+}
+
+// How far a llama's pile rises above the floor of its basket.
+pub fn Cargo.height_of_pile(self, number: Int, llama: Llama) -> F64 {
+  floor = llama.basket().origin.y
+  floor - (@pile(number).map(id => @potatoes[id].top()).min() else floor)
+}
+
 // Where a potato that's being held ends up if it's lowered from the sky to `wanted`. It stops short
 // if anything is in the way.
 pub fn Cargo.lower(self, id: PotatoId, wanted: Vector, around: Surroundings) -> Vector {

@@ -482,7 +482,7 @@ pub fn Crossing.pack_as(edit self, packing: SavedCrossing) -> Bool {
   claim if result { @is_tied() and @is_under_way() and @score() == 0 }
 
   if not @is_unpacked() { return false }
-  self = Crossing.packed_as(@trail, packing) else return false
+  self = Crossing.packed_as(copy @trail, packing) else return false
   true
 }
 

@@ -1,0 +1,174 @@
+import test_tabs { css, role, wait }
+import ./player { Player, cloth }
+import ./rules/crossing { Crossing }
+import ./rules/packer { Lie, carefully_packed, set_down }
+import ./rules/passes { Pass, Route }
+import ./rules/potato { Potato }
+import ./rules/samples { loads, top_potato, wait_seconds }
+import ./rules/trail { Way }
+import ./rules/vector { xy }
+
+with test_tabs
+
+const meadow = Route { pass: :meadow }
+
+// Whose basket is in close-up, if anyone's is.
+fn shown(you: Player) -> List<Text> { you.tab.texts(css(".herd [aria-pressed=true]")) }
+
+fn length_of(potato: Potato) -> F64 {
+  (first, last) = (potato.lumps[0], potato.lumps[2])
+  first.center.distance_to(last.center) + first.radius + last.radius
+}
+
+// Both llamas have twenty, and the other potato is on the ground, before any lob or after one.
+fn salt_flats_with_a_spill(way: Way, has_lobbed: Bool) -> Crossing {
+  var crossing = if way == :hand_packed {
+    carefully_packed(:salt_flats)
+  } else {
+    Crossing(Pass.salt_flats.trail())
+  }
+
+  if has_lobbed {
+    set_down(edit crossing, 40, 0, Lie { across: 0.0, angle: 0.0 })
+    wait_seconds(edit crossing, 4.0)
+    expect crossing.throw(40, xy(250.0, -100.0))
+    wait_seconds(edit crossing, 6.0)
+  }
+
+  expect loads(crossing) == [20, 20]
+  crossing
+}
+
+test "page: on a phone, touch alone can fetch a spill, turn it, and stack it in the close-up" {
+  set_time_limit(10m)
+  route = Route { pass: :salt_flats, way: each(Way.all) }
+  has_lobbed = each(false, true)
+  start = salt_flats_with_a_spill(route.way, has_lobbed)
+  player = Player()
+  for (width, height) in [(390, 800), (800, 390)] {
+    player.tab.resize(width, height)
+    tab = player.resuming(route, start).tab
+    for button in ["Restack", "Close-up", "Fausto"] { tab.tap(button) }
+
+    wait(200ms)
+    you = player.looking_at(start, 0)
+    expect not tab.overflows_horizontally(css("html"))
+    expect you.camera.area.has(start.herd.llamas[0].basket().origin)
+    for id in start.cargo.pile(0) {
+      potato = start.cargo.potatoes[id]
+      expect you.camera.area.padded(-8.0).has(xy(potato.position.x, potato.top()))
+      expect length_of(potato) * you.camera.scale >= 30.0
+    }
+
+    tab.tap("Fetch a spill")
+    wait(500ms)
+    for button in ["Turn it right", "Turn it right", "Turn it left", "Turn it right"] {
+      tab.tap(button)
+    }
+
+    held = you.crossing(route).cargo.potatoes[40]
+    expect held.angle.is_near(start.cargo.potatoes[40].angle + 2.0 / 3.0, 0.01)
+    expect you.camera.area.padded(-15.0).has(held.position) and is_potato_at(you, held)
+    wait(1s)
+    expect you.news() == "A potato in the hand fools nobody."
+    you.touch(start.herd.llamas[0].top_of_load() + xy(5.0, 30.0))
+    wait(3s)
+    tab.tap("Agnes")
+    expect shown(you) == ["Agnes 20/20"] and you.roll_call().contains("Fausto sits with 21 of 20.")
+    expect you.moves() == if has_lobbed { "2 moves" } else { "0 moves" }
+  }
+}
+
+// The flats' sky is pale, and no potato is.
+fn is_potato_at(you: Player, potato: Potato) -> Bool {
+  potato.lumps.all(lump => you.color(lump.center).b < 160)
+}
+
+test "page: in the close-up, one tap lifts a potato, and it comes along to another llama" {
+  set_time_limit(5m)
+  start = Crossing(meadow.trail())
+  you = Player()
+  for button in ["Close-up", "Derek"] { you.tab.tap(button) }
+
+  wait(200ms)
+  expect you.tab.is_disabled("Turn it left")
+  buried = start.cargo.pile(3)[0]
+  you.looking_at(start, 3).touch(start.cargo.potatoes[buried].position)
+  wait(2s)
+  expect you.crossing(meadow).hand?.potato == buried and you.tab.is_disabled("Fetch a spill")
+  you.tab.tap("Basil")
+  wait(500ms)
+  expect you.crossing(meadow).cargo.potatoes[buried].position.x.is_near(-224.0, 1.0)
+  you.looking_at(start, 1).touch(xy(-224.0, -200.0))
+  wait(2s)
+  expect you.crossing(meadow).cargo.manifest.places[buried] == :on(1)
+  expect shown(you) == ["Basil 11/10"] and you.moves() == "0 moves"
+}
+
+test "page: the mouse drags and turns a potato in the close-up, and Lob closes it" {
+  set_time_limit(5m)
+  start = Crossing(meadow.trail())
+  player = Player()
+  player.tab.click("Close-up")
+  wait(200ms)
+  you = player.looking_at(start, 0)
+  expect you.tab.attribute("Restack", "aria-pressed") == "true"
+
+  // Derek's potatoes are out of view, and mustn't be taken from the edge of it.
+  edge = xy(you.camera.area.left + 30.0, you.camera.area.top + 30.0)
+  you.drag(edge, edge)
+  expect you.marks() == []
+
+  potato = top_potato(start, 0)
+  you.hold(start.cargo.potatoes[potato].position, xy(-20.0, -280.0))
+  you.tab.scroll_by(cloth(), 0.0, 300.0)
+  you.point(xy(-20.0, -280.0))
+  wait(500ms)
+  held = you.crossing(meadow).cargo.potatoes[potato]
+  expect held.position.distance_to(xy(-20.0, -280.0)) < 1.0
+  expect held.angle.is_near(start.cargo.potatoes[potato].angle + 1.0, 0.05)
+  you.tab.pointer_up()
+  wait(2s)
+  expect shown(you) == ["Agnes 10/10"]
+  you.tab.click("Lob")
+  expect shown(you) == [] and not you.tab.is_visible(role(:region, "Close-up"))
+}
+
+test "page: the keys alone can open the close-up, fetch, turn, go along the train and drop" {
+  set_time_limit(5m)
+  you = Player()
+  for key in ["c", "x", "f", "e", "z", "z", "z", "z", "x", "left"] { you.tab.press(key) }
+
+  wait(1s)
+  held = you.crossing(meadow).cargo.potatoes[40]
+  expect shown(you) == ["Consuelo 10/10"] and held.position.x.is_near(-454.0, 1.0)
+  expect held.angle.is_near(Crossing(meadow.trail()).cargo.potatoes[40].angle + 1.0 / 3.0, 0.01)
+  you.tab.press("space")
+  wait(2s)
+  expect you.news() == "Consuelo has counted 11, and has sat down." and you.moves() == "0 moves"
+
+  // The mark has gone down with her, so it's still just over her pile.
+  for key in ["down", "space"] { you.tab.press(key) }
+
+  expect you.news() == "A potato in the hand fools nobody."
+  you.tab.press("t")
+  expect shown(you) == []
+}
+
+test "page: play goes on in the close-up, which ends with the crossing" {
+  set_time_limit(5m)
+  you = Player()
+  you.load_up()
+  for key in ["space", "c"] { you.tab.press(key) }
+
+  wait(3s)
+  expect shown(you) == ["Agnes 10/10"] and you.percent() == 15 and you.moves() == "1 move"
+  you.start_over()
+  expect shown(you) == []
+
+  finisher = Player.about_to_finish(:meadow)
+  finisher.tab.press("c")
+  expect shown(finisher).size == 1
+  wait(3s)
+  expect shown(finisher) == [] and finisher.tab.is_visible("The Home Meadow, Crossed")
+}
