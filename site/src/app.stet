@@ -12,6 +12,7 @@ import ./help { Help }
 import ./keyboard
 import ./rules/crossing { Crossing }
 import ./rules/forecast
+import ./rules/hollows
 import ./rules/march { March }
 import ./shelf
 import ./sound
@@ -29,9 +30,9 @@ claim before game.start_over() {
   dialog.confirm returned true or Crossing.is_under_way returned false
 }
 
-// No move goes around the functions that save it.
+// No move goes around the functions that save it. A survey's drops are made on a copy.
 claim never uses Crossing.throw except [game.throw]
-claim never uses Crossing.pick_up except [game.pick_up, game.reload_next]
+claim never uses Crossing.pick_up except [game.pick_up, game.reload_next, hollows.begin_drop]
 claim never uses Crossing.pack_as except [game.pack_as]
 
 var is_choosing_trail = false

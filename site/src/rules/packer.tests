@@ -108,7 +108,7 @@ pub fn ready_to_lob(pass: Pass, second: (Shape, Int)? = none) -> Crossing {
 
 // A pile for the second llama that catches well, or badly, in the meadow and on the summit.
 pub table showpiece(pass: Pass, shape: Shape) -> (Shape, Int) {
-  :meadow | :cup   => (:cup, 8)
+  :meadow | :cup   => (:cup, 13)
   :meadow | :mound => (:mound, 0)
   _       | :cup   => (:cup, 1)
   _       | :mound => (:mound, 22)
