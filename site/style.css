@@ -217,6 +217,15 @@ dialog .confirm-buttons button.danger { background: var(--twill), #a82a36 }
 
 .close-up .herd small { color: inherit }
 
+/* Like the remark, the marks' words have a fixed height. */
+.close-up .hollows {
+  height: 3lh;
+  margin: 0;
+  color: inherit;
+  line-height: 1.2;
+  text-align: center;
+}
+
 @media (orientation: portrait) {
   .stage { grid-template: minmax(0, 1fr) auto / minmax(0, 1fr) }
   .close-up { width: auto }

@@ -1,5 +1,6 @@
 // The sampler's remarks.
 import ./rules/crossing { Crossing }
+import ./rules/hollows { Hollows }
 import ./rules/passes { Pass }
 
 // These are stitched into the sky, from the start of the trail to its end.
@@ -41,6 +42,18 @@ pub fn roll_call(attempt: Crossing) -> Text {
   })
 
   lines.join(" ") + if attempt.is_tied() { " The herd is tied to a post." } else { "" }
+}
+
+// The close-up's marks, in words.
+pub fn about_hollows(attempt: Crossing, marks: Hollows?) -> Text {
+  if not attempt.cargo.manifest.is_all_loaded() {
+    return "Seven marks will show the hollows once all 41 are aboard and at rest."
+  }
+
+  found = marks else return "Waiting for the load to settle, and trying its hollows…"
+  words = found.stays.map(stays => if stays { "holds" } else { "sheds" }).join(", ")
+  "{name_of(attempt, found.llama)} would keep the next potato at {found.stays.count(stays => stays)} "
+    + "of 7 marks (●). From tail to head: {words}."
 }
 
 // Something that the player asked for, and didn't get.

@@ -1,7 +1,55 @@
-// The panel that goes with a close-up of one llama's basket.
+// The panel that goes with a close-up of one llama's basket, and the search for its hollows.
 import icons { Icon }
+import ./captions
 import ./controls
 import ./game
+import ./rules/hollows { Hollows, Survey }
+
+// A survey gets this much of each frame, and no more steps than a second of the game has.
+const survey_time = 5ms
+const survey_steps = 120
+
+var finished_survey: Survey? = none
+
+// These go at once if the load changes, without waiting for the next frame.
+pub live marks: Hollows? = marks_now()
+
+fn marks_now() -> Hollows? {
+  survey = try @finished_survey
+  if is_current(survey) { survey.hollows() } else { none }
+}
+
+fn is_current(survey: Survey) -> Bool {
+  llama = controls.close_llama else return false
+  survey.describes(game.attempt, llama, controls.next_to_fly else return false)
+}
+
+fn new_survey() -> Survey? {
+  Survey(game.attempt, try controls.close_llama, try controls.next_to_fly)
+}
+
+fn work_on(edit survey: Survey) {
+  start = Clock.monotonic()
+  for _ in 0..survey_steps {
+    survey.step()
+    if Clock.monotonic() - start >= survey_time { return }
+  }
+}
+
+task look_for_hollows {
+  run while controls.close_llama is not none
+
+  @finished_survey = none
+  var survey: Survey? = none
+  loop {
+    _ = await Window.next_frame()
+    if @marks is not none { continue }
+    if @finished_survey is not none { @finished_survey = none }
+    if not (survey is some(begun) and is_current(begun)) { survey = new_survey() }
+    if edit survey is some(begun) { work_on(edit begun) }
+    if survey?.hollows() is not none { @finished_survey = survey.take() }
+  }
+}
 
 pub view CloseUp(llama: Int) {
   live llamas = game.attempt.herd.llamas
@@ -36,6 +84,7 @@ pub view CloseUp(llama: Int) {
       <Turn label="Turn it left" angle={-controls.turn_angle}><Icon name={icons.undo}/></Turn>
       <Turn label="Turn it right" angle={controls.turn_angle}><Icon name={icons.redo}/></Turn>
     </div>
+    <p class="hollows" aria-live="polite">{captions.about_hollows(game.attempt, @marks)}</p>
   </section>
 }
 

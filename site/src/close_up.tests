@@ -1,7 +1,9 @@
-import test_tabs { css, role, wait }
+import json
+import test_tabs { becomes_true, css, role, wait }
 import ./player { Player, cloth }
 import ./rules/crossing { Crossing }
-import ./rules/packer { Lie, carefully_packed, set_down }
+import ./rules/hollows { marks_of }
+import ./rules/packer { Lie, Shape, carefully_packed, ready_to_lob, set_down, showpiece }
 import ./rules/passes { Pass, Route }
 import ./rules/potato { Potato }
 import ./rules/samples { loads, top_potato, wait_seconds }
@@ -171,4 +173,91 @@ test "page: play goes on in the close-up, which ends with the crossing" {
   expect shown(finisher).size == 1
   wait(3s)
   expect shown(finisher) == [] and finisher.tab.is_visible("The Home Meadow, Crossed")
+}
+
+fn words(you: Player) -> Text { you.tab.texts(css(".hollows")).join("") }
+
+fn has_marks(you: Player) -> Bool { words(you).contains("of 7 marks") }
+
+// What's stitched at each mark over the second llama. A knot is solid green, and a cross is red,
+// with bare tape above its middle.
+fn stitched(you: Player, crossing: Crossing) -> List<Text> {
+  top = crossing.cargo.pile(1).map(id => crossing.cargo.potatoes[id].top()).min() else 0.0
+  List.filled_by(7, mark => {
+    center = xy(-266.0 + 14.0 * F64(mark), top - 32.0)
+    (middle, above) = (you.color(center), you.color(center - xy(0.0, 4.0)))
+    if middle.g > middle.r + 40 and above.r < 150 {
+      "holds"
+    } else if middle.r > middle.g + 70 and above.g > 170 {
+      "sheds"
+    } else {
+      "none"
+    }
+  })
+}
+
+test "page: the marks are stitched and put into words, and go while a potato is off the pile" {
+  set_time_limit(10m)
+  route = Route { pass: each(Pass.meadow, Pass.summit), way: :hand_packed }
+  start = ready_to_lob(route.pass, second: showpiece(route.pass, each(Shape.all)))
+  name = start.herd.llamas[1].character.title
+  expected: List<Text> = marks_of(start, 1).map(stays => if stays { "holds" } else { "sheds" })
+  player = Player().resuming(route, start)
+  for button in ["Close-up", name] { player.tab.click(button) }
+
+  expect becomes_true(5s, () => has_marks(player))
+  wait(200ms)
+  you = player.looking_at(start, 1)
+  expect words(you)
+    == "{name} would keep the next potato at {expected.count(word => word == "holds")} of 7 marks (●). "
+      + "From tail to head: {expected.join(", ")}."
+  expect stitched(you, start) == expected
+
+  // This moves the leader's top potato, which isn't even in the pile that's shown.
+  you.tab.press("a")
+  expect words(you) == "Seven marks will show the hollows once all 41 are aboard and at rest."
+  wait(100ms)
+  expect stitched(you, start).all(word => word == "none")
+}
+
+test "page: the marks come back once all is at rest again, and are for the llama that's shown" {
+  set_time_limit(5m)
+  you = Player()
+  you.tab.press("c")
+  wait(4s)
+  expect not has_marks(you)
+  you.tab.press("r")
+  expect becomes_true(2s, () => you.news() == "Agnes has counted 11, and has sat down.")
+  wait(1s)
+  expect not has_marks(you)
+  expect becomes_true(10s, () => has_marks(you)) and words(you).starts_with("Agnes")
+  you.tab.press("z")
+  expect not has_marks(you)
+  expect becomes_true(5s, () => has_marks(you)) and words(you).starts_with("Basil")
+  you.tab.press("s")
+  expect not has_marks(you)
+}
+
+test "page: looking at every llama leaves the crossing just as waiting does" {
+  set_time_limit(10m)
+  route = Route { pass: :meadow, way: :hand_packed }
+  var start = ready_to_lob(:meadow)
+  expect start.throw(40, xy(108.0, -400.0))
+  (looker, waiter) = (Player(browser: "looker"), Player(browser: "waiter"))
+  for you in [looker, waiter] {
+    you.choose(route.pass, way: route.way)
+    you.tab.store(:local, "crossing/{route.name()}", json.encode(start.save()))
+  }
+
+  for you in [looker, waiter] { you.reload_page() }
+
+  looker.tab.click("Close-up")
+  for llama in start.herd.llamas {
+    looker.tab.click(llama.character.title)
+    expect becomes_true(15s, () => has_marks(looker))
+  }
+
+  (looked, waited) = (looker.crossing(route), waiter.crossing(route))
+  expect looked.herd.leader_x() > 150.0 and looked.moves() == 1
+  expect looked == waited
 }

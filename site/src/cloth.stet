@@ -2,6 +2,7 @@
 import browser
 import ./art/picture { Picture, Scene }
 import ./captions
+import ./close_up
 import ./controls
 import ./game
 import ./keyboard
@@ -28,6 +29,7 @@ fn draw(edit drawing: Picture, pen: CanvasRenderingContext2D) {
     next_to_fly: controls.next_to_fly,
     planned_lob: controls.planned_lob,
     key_mark: controls.key_mark,
+    hollows: close_up.marks,
   }
 
   drawing.draw(pen, scene, pixel_ratio())

@@ -1,15 +1,17 @@
 // What play adds to the cloth: the arcs of past lobs, and the tailor's chalk for the next one.
-import ../rules/crossing { Arc }
+import ../rules/crossing { Arc, Crossing }
 import ../rules/forecast { Forecast }
+import ../rules/hollows { Hollows, mark_x }
 import ../rules/llama { Llama }
 import ../rules/tumble { step_seconds }
 import ../rules/vector { Vector, xy }
-import ./curves { bow, closed, oval, spaced }
+import ./curves { bow, closed, oval, placed, points, spaced }
 import ./dye { Dye, cochineal, cream, marigold, rose, teal }
 import ./embroidery { Embroidery, Stitch, running_stitches }
 import ./llama_motifs { coat_of }
 
 const chalk_blue = Dye(0x27437f)
+const hollow_green = Dye(0x1c7a45)
 const arc_threads = [cochineal.lighter(0.08), teal, marigold.mixed(cochineal, 0.25), rose]
 
 const arc_width = 3.4
@@ -63,6 +65,24 @@ fn bowl(edit work: Embroidery, llama: Llama, will_catch: Bool) {
   if will_catch { work.felt(dye.lighter(0.25), line) }
   work.line(:back, cream, 8.0, line)
   work.line(:back, dye, 4.5, line)
+}
+
+// A tape over the pile has a green knot wherever a potato would stay, and a red cross elsewhere.
+pub fn tape(edit work: Embroidery, crossing: Crossing, found: Hollows) {
+  llama = crossing.herd.llamas[found.llama]
+  height = max(crossing.cargo.height_of_pile(found.llama, llama), llama.stake_height)
+  middle = xy(llama.top_of_load().x, llama.basket().origin.y - height - 32.0)
+  work.felt(cream.lighter(0.5), placed(points("-53,-11 53,-11 53,11 -53,11"), middle))
+  for mark, stays in found.stays {
+    center = xy(mark_x(crossing, found.llama, mark), middle.y)
+    if stays {
+      work.knots(hollow_green, 10.5, [center])
+    } else {
+      for arm in [xy(3.8, 5.0), xy(3.8, -5.0)] {
+        work.straight(cochineal, 2.4, center - arm, center + arm)
+      }
+    }
+  }
 }
 
 // A slowly turning ring, which picks out a potato that's waiting for the player.

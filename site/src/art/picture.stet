@@ -3,6 +3,7 @@ import browser
 import ../camera { Camera }
 import ../rules/crossing { Crossing }
 import ../rules/forecast
+import ../rules/hollows { Hollows }
 import ../rules/llama { Spring }
 import ../rules/lob { Lob }
 import ../rules/passes { Pass, Route }
@@ -24,6 +25,7 @@ pub data Scene {
   next_to_fly: Int? = none,
   planned_lob: Lob? = none,
   key_mark: Vector? = none,
+  hollows: Hollows? = none,
 }
 
 // What's kept from one frame of a trail to the next.
@@ -116,6 +118,7 @@ fn guides(pass: Pass, scene: Scene) -> Embroidery {
   }
 
   if scene.key_mark is some(mark) and scene.crossing.hand is none { marks.pin(edit work, mark) }
+  if scene.hollows is some(found) { marks.tape(edit work, scene.crossing, found) }
   if scene.planned_lob is some(lob) {
     marks.chalk(edit work, forecast.of(scene.crossing, lob), pass.chalk_seconds)
   }

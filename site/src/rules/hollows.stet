@@ -23,6 +23,9 @@ pub fn mark_x(crossing: Crossing, llama: Int, mark: Int) -> F64 {
   crossing.herd.llamas[llama].top_of_load().x + F64(mark - mark_count / 2) * mark_spacing
 }
 
+// Whether the potato would stay on that llama with nothing spilled, at each mark.
+pub data Hollows { llama: Int, stays: List<Bool> }
+
 data Drop { crossing: Crossing, steps: Int = 0, steps_settled: Int = 0 }
 
 // The drops take too long for one frame, so a survey is made a step at a time.
@@ -67,9 +70,9 @@ pub fn Survey.describes(self, crossing: Crossing, llama: Int, potato: PotatoId) 
     }
 }
 
-// Whether the potato stays at each mark, with nothing spilled. It's none until all have been tried.
-pub fn Survey.marks(self) -> List<Bool>? {
-  if @findings.size == mark_count { @findings } else { none }
+// It's none until every mark has been tried.
+pub fn Survey.hollows(self) -> Hollows? {
+  if @findings.size == mark_count { Hollows { llama: @llama, stays: @findings } } else { none }
 }
 
 // Does no more work than one step of the game.

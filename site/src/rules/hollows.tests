@@ -11,7 +11,7 @@ fn survey_of(crossing: Crossing, llama: Int) -> Survey {
 pub fn marks_of(crossing: Crossing, llama: Int) -> List<Bool> {
   var survey = survey_of(crossing, llama)
   loop {
-    if survey.marks() is some(marks) { return marks }
+    if survey.hollows() is some(found) { return found.stays }
     survey.step()
   }
 }
