@@ -79,3 +79,12 @@ test "page: clicking and typing at random breaks nothing" {
   set_time_limit(5m)
   Player().tab.run_random_steps(30)
 }
+
+test "page: How to Play explains the close-up and hand-packing, and lists the close-up's keys" {
+  set_time_limit(120s)
+  tab = Player().tab
+  tab.click("How to play")
+  headings = tab.texts(css(".help li b"))
+  expect headings.has("Close-up.") and headings.has("Hand-packed.")
+  expect tab.has_text(css(".help .shortcuts"), "Close-up: fetch a spill")
+}

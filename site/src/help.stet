@@ -22,6 +22,18 @@ pub view Help(on.close) {
         <b>"Restack. "</b>"Move any potato, to make a hollow that will catch. The wheel turns it."
       </li>
       <li>
+        <b>"Close-up. "</b>
+        "Restack one basket at a time. Tap a potato or fetch a spill, turn it, and tap to set it down. "
+        "Once all 41 are aboard and at rest, seven marks show where the next potato would stay if it "
+        "were dropped from a high lob's peak (●), and where it wouldn't (×). Looking is free."
+      </li>
+      <li>
+        <b>"Hand-packed. "</b>
+        "Trails offers each trail ready-packed, or with empty baskets and low stakes, where the shape "
+        "of a pile decides the catch. Pack for free while the herd is tied. With all 41 aboard, the "
+        "first lob unties it for good, and next time you can Pack as last time."
+      </li>
+      <li>
         <b>"Choose who sits. "</b>
         "A tall llama has to sit to duck a branch. One that sits near the start of a bridge makes the "
         "climb off it easy."
