@@ -21,6 +21,8 @@ main {
 }
 
 .stage {
+  --panel-width: min(22rem, 48vw);
+  position: relative;
   display: grid;
   grid-template: minmax(0, 1fr) / minmax(0, 1fr) auto;
 }
@@ -47,7 +49,7 @@ main {
 
 .notices {
   position: absolute;
-  inset: 0.6rem 0.6rem auto;
+  inset: 0.3rem 0.6rem auto;
   display: grid;
   justify-items: center;
   gap: 0.5rem;
@@ -187,7 +189,7 @@ dialog .confirm-buttons button.danger { background: var(--twill), #a82a36 }
   display: grid;
   align-content: center;
   gap: 0.6rem;
-  width: min(22rem, 48vw);
+  width: var(--panel-width);
   padding: 0.5rem 0.7rem;
   overflow-y: auto;
   color: var(--wool);
@@ -224,6 +226,11 @@ dialog .confirm-buttons button.danger { background: var(--twill), #a82a36 }
   color: inherit;
   line-height: 1.2;
   text-align: center;
+}
+
+/* A notice would cover the marks in a low window, so it goes over the panel. */
+@media (orientation: landscape) {
+  .close-up + .notices { left: calc(100% - var(--panel-width) + 0.6rem) }
 }
 
 @media (orientation: portrait) {
@@ -374,6 +381,10 @@ dialog small {
   font-size: 0.9rem;
 }
 
+@media (820px <= width < 1000px) and (height >= 480px) {
+  [role="status"] { font-size: 0.9rem }
+}
+
 /* Where there's no room beside a trail, its two ways go under it. */
 @media (width < 760px) {
   .trails li {
@@ -439,10 +450,19 @@ dialog small {
   main > header { padding-block: 0.15rem 0.5rem }
   main > footer { padding-block: 0.5rem 0.15rem }
   h1 { font-size: 0.9rem }
+  .close-up { align-content: safe end }
 
   .tools button {
     height: 1.8rem;
     min-height: 0;
     padding-block: 0;
+  }
+}
+
+@media (height < 480px) and (width < 700px) {
+  [role="status"] {
+    height: 3lh;
+    font-size: 0.7rem;
+    line-height: 1.05;
   }
 }

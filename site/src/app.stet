@@ -71,11 +71,9 @@ view Page() {
       <Menu/>
     </header>
     <div class="stage">
-      <div class="picture">
-        <Cloth/>
-        <Notices/>
-      </div>
+      <div class="picture"><Cloth/></div>
       if controls.close_llama is some(llama) { <CloseUp llama={llama}/> }
+      <Notices/>
     </div>
     if game.attempt.is_finished() { <Finished/> } else { <Workbench/> }
     if @is_choosing_trail { <TrailList on.close={@is_choosing_trail = false}/> }
