@@ -1,6 +1,7 @@
 // Turns what the pointer and the keys do into lobs and restacking.
 import ./camera { Camera }
 import ./game
+import ./rules/crossing { Crossing }
 import ./rules/lob { Lob }
 import ./rules/manifest { PotatoId, potato_count }
 import ./rules/passes { Route }
@@ -272,6 +273,10 @@ pub fn use_tool(next: Tool) {
 
 // The close-up is part of Restack. It opens on a llama that's short of a load, or else the sitter.
 pub fn toggle_close_up() {
+  claim never uses Crossing.pick_up
+  claim never uses Crossing.throw
+  claim never uses Crossing.step
+
   if @looked_at is not none {
     @looked_at = none
     return
@@ -285,6 +290,10 @@ pub fn toggle_close_up() {
 
 // The mark comes along, and so does a potato that's being held.
 pub fn look_at(llama: Int) {
+  claim never uses Crossing.pick_up
+  claim never uses Crossing.throw
+  claim never uses Crossing.step
+
   if not (0 <= llama < game.attempt.herd.llamas.size) { return }
   @looked_at = llama
   if @is_holding or @key_mark is not none { hold_over_basket() }

@@ -16,6 +16,13 @@ fn key_of(route: Route) -> Text { "crossing/{route.name()}" }
 
 fn packing_key_of(route: Route) -> Text { "packing/{route.name()}" }
 
+// Neither way's crossing or packing can land on the other's, or on another trail's.
+pub proof fn keys_never_clash(one: Route, other: Route) {
+  claim one == other
+    or (key_of(one) != key_of(other) and packing_key_of(one) != packing_key_of(other))
+  claim key_of(one) != packing_key_of(other)
+}
+
 fn read_text(key: Str) -> Text? { @refused.get(key) else Storage.get(:local, key) }
 
 // Returns false if the browser refused.

@@ -285,6 +285,7 @@ pub fn Crossing.pick_up(edit self, potato: PotatoId, errand: Errand) {
   claim if @herd.march.distance > 0 and @score() == old @score() { identical(self, old self) }
 
   // It's free while the herd is tied, and never once there has been a lob.
+  claim @is_tied() == old @is_tied()
   claim if old @is_tied() { @score() == 0 }
   claim if not @arcs.is_empty() and @score() == old @score() { identical(self, old self) }
 
@@ -300,12 +301,14 @@ pub fn Crossing.pick_up(edit self, potato: PotatoId, errand: Errand) {
 pub fn Crossing.guide_hand(edit self, errand: Errand) {
   claim identical(@herd, old @herd) and identical(@cargo, old @cargo)
   claim @hand?.potato == old @hand?.potato and @score() == old @score()
+  claim @is_tied() == old @is_tied()
 
   if edit @hand is some(hand) and hand.errand is :hold_at(_) { hand.errand = errand }
 }
 
 pub fn Crossing.turn_hand(edit self, angle: F64) {
   claim identical(@cargo.manifest, old @cargo.manifest) and @score() == old @score()
+  claim @is_tied() == old @is_tied()
   claim if old @hand is some(held) {
     differ_only_in(held.potato, self, old self)
   } else {
@@ -331,6 +334,7 @@ pub fn Crossing.reload(edit self, potato: PotatoId) {
   claim differ_only_in(potato, self, old self)
   claim identical(self, old self) or @cargo.manifest.places[potato] == :handled
   claim identical(self, old self) or @score() == old @score() + cost_of_pickup(old self)
+  claim @is_tied() == old @is_tied()
 
   // Reloading a spill is refused only while the player is busy with another potato.
   claim if old @cargo.manifest.places[potato] == :spilled
@@ -493,6 +497,7 @@ pub proof fn comes_back_as_it_was(left: Crossing) {
     back.score() == left.score()
       and back.herd.march.distance == left.herd.march.distance
       and back.herd.march.snags == left.herd.march.snags
+      and back.is_tied() == left.is_tied()
       and back.steps == left.steps
       and identical(back.arcs, left.arcs)
       and back.hand?.potato == left.hand?.potato
