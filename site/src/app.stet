@@ -12,7 +12,7 @@ import ./help { Help }
 import ./keyboard
 import ./rules/crossing { Crossing }
 import ./rules/forecast
-import ./rules/hollows
+import ./rules/hollows { Survey }
 import ./rules/march { March }
 import ./shelf
 import ./sound
@@ -32,7 +32,8 @@ claim before game.start_over() {
 
 // No move goes around the functions that save it. A survey's drops are made on a copy.
 claim never uses Crossing.throw except [game.throw]
-claim never uses Crossing.pick_up except [game.pick_up, game.reload_next, hollows.begin_drop]
+claim never uses Crossing.pick_up except [game.pick_up, game.reload_next, Survey.new]
+claim never uses Crossing.rehearsal except [Survey.step]
 claim never uses Crossing.pack_as except [game.pack_as]
 
 var is_choosing_trail = false

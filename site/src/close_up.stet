@@ -5,9 +5,9 @@ import ./controls
 import ./game
 import ./rules/hollows { Hollows, Survey }
 
-// A survey gets this much of each frame, and no more steps than a second of the game has.
-const survey_time = 5ms
-const survey_steps = 120
+// A survey gets this much of each frame, but no more steps than this, in case the clock is coarse.
+const survey_time = 7ms
+const survey_steps = 100
 
 var finished_survey: Survey? = none
 

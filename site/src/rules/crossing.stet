@@ -386,6 +386,20 @@ fn Crossing.next_spill(self, except: [PotatoId]) -> PotatoId? {
   none
 }
 
+// A copy to try a drop on, in which a falling potato has been moved across to `x`. The piles that
+// are out of that llama's reach are lifted out, since they're most of the work of a step.
+pub fn Crossing.rehearsal(self, llama: Int, potato: PotatoId, x: F64) -> Crossing {
+  var load = @cargo
+  middle = @herd.llamas[llama].feet.origin.x
+  for id in 0..potato_count {
+    is_far = (@cargo.potatoes[id].position.x - middle).abs() > 150.0
+    if is_far and @cargo.manifest.places[id] != :on(llama) { load.pick_up(id) }
+  }
+
+  load.put(potato, xy(x, @cargo.potatoes[potato].position.y))
+  Crossing { ..self, cargo: load, steps_settled: 0 }
+}
+
 // A crossing that's under way. Whatever follows from its trail is left out.
 pub data SavedCrossing {
   herd: SavedHerd,

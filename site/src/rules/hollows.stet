@@ -13,10 +13,10 @@ const mark_spacing = 14.0
 const most_shift = 1.5
 const most_turn = 0.08
 
-// A drop is over once nothing has moved faster than this for a third of a second.
+// A landing is over once nothing has moved faster than this for a third of a second.
 const stirring_speed = 10.0
 const steps_to_settle = 40
-const longest_drop = 1200
+const longest_landing = 1200
 
 // Where a mark is along the trail. They're numbered from the llama's tail to its head.
 pub fn mark_x(crossing: Crossing, llama: Int, mark: Int) -> F64 {
@@ -26,21 +26,27 @@ pub fn mark_x(crossing: Crossing, llama: Int, mark: Int) -> F64 {
 // Whether the potato would stay on that llama with nothing spilled, at each mark.
 pub data Hollows { llama: Int, stays: List<Bool> }
 
-data Drop { crossing: Crossing, steps: Int = 0, steps_settled: Int = 0 }
+data Landing { crossing: Crossing, steps: Int = 0, steps_settled: Int = 0 }
 
 // The drops take too long for one frame, so a survey is made a step at a time.
 pub type Survey {
   start: Crossing,
   llama: Int,
   potato: PotatoId,
-  drop: Drop? = none,
+
+  // The seven drops share one fall, and each has a landing of its own.
+  falling: Crossing,
+  landing: Landing? = none,
   findings: List<Bool> = [],
 }
 
 // Returns none unless all 41 are aboard and at rest, and that potato could be lobbed.
 pub fn Survey.new(crossing: Crossing, llama: Int, potato: PotatoId) -> Survey? {
-  if not is_settled(crossing) or crossing.plan(potato, Vector {}) is none { return none }
-  Survey { start: crossing, llama, potato }
+  if not is_settled(crossing) { return none }
+  peak = (try crossing.plan(potato, Vector {})).from.y - highest_peak
+  var falling = crossing
+  falling.pick_up(potato, :drop_at(xy(crossing.herd.llamas[llama].top_of_load().x, peak)))
+  Survey { start: crossing, llama, potato, falling }
 }
 
 fn is_settled(crossing: Crossing) -> Bool {
@@ -78,31 +84,37 @@ pub fn Survey.hollows(self) -> Hollows? {
 // Does no more work than one step of the game.
 pub fn Survey.step(edit self) {
   if @findings.size == mark_count { return }
-  if edit @drop is some(drop) {
-    stays = drop.step(@potato, @llama) else return
+  if @falling.cargo.manifest.places.has(:spilled) {
+    @findings.push(false)
+  } else if not is_about_to_land(@falling, @llama, @potato) {
+    _ = @falling.step()
+  } else if edit @landing is some(landing) {
+    stays = landing.step(@potato, @llama) else return
     @findings.push(stays)
-    @drop = none
+    @landing = none
   } else {
-    @drop = begin_drop(@start, @potato, mark_x(@start, @llama, @findings.size))
+    x = mark_x(@start, @llama, @findings.size)
+    @landing = Landing { crossing: @falling.rehearsal(@llama, @potato, x) }
   }
 }
 
-fn begin_drop(start: Crossing, potato: PotatoId, x: F64) -> Drop {
-  lob = start.plan(potato, Vector {}) else panic("a survey is of a potato that can be lobbed")
-  var crossing = start
-  crossing.pick_up(potato, :drop_at(xy(x, lob.from.y - highest_peak)))
-  Drop { crossing }
+// The potato has been let go, and is just above the llama's pile and its head.
+fn is_about_to_land(crossing: Crossing, number: Int, potato: PotatoId) -> Bool {
+  llama = crossing.herd.llamas[number]
+  top = min(llama.basket().origin.y - crossing.cargo.height_of_pile(number, llama), llama.head().y)
+  is_low = crossing.cargo.potatoes[potato].position.y > min(top, llama.rim().y) - 70.0
+  crossing.hand is none and (is_low or crossing.cargo.manifest.places[potato] != :handled)
 }
 
 // Returns whether the potato has stayed, once that's clear.
-fn Drop.step(edit self, potato: PotatoId, llama: Int) -> Bool? {
+fn Landing.step(edit self, potato: PotatoId, llama: Int) -> Bool? {
   _ = @crossing.step()
   cargo = @crossing.cargo
   if cargo.manifest.places.has(:spilled) { return false }
-  is_still = cargo.manifest.is_all_loaded()
-    and cargo.potatoes.all(each => each.velocity.length() < stirring_speed)
+  is_still =
+    cargo.potatoes.all(each => each.layer == :in_fingers or each.velocity.length() < stirring_speed)
   @steps += 1
   @steps_settled = if is_still { @steps_settled + 1 } else { 0 }
-  if @steps_settled < steps_to_settle and @steps < longest_drop { return none }
+  if @steps_settled < steps_to_settle and @steps < longest_landing { return none }
   cargo.manifest.places[potato] == :on(llama)
 }

@@ -88,3 +88,19 @@ test "a survey lasts while the load lies still, and is only for its own llama an
   expect crossing.cargo.manifest.places == survey.start.cargo.manifest.places
   expect not survey.describes(crossing, 1, potato)
 }
+
+test "real drops agree with nine marks in ten, over every llama of every trail" {
+  set_time_limit(10m)
+  var agreeing = 0, total = 0
+  for pass in Pass.all {
+    crossing = ready_to_lob(pass)
+    for llama in 0..crossing.herd.llamas.size {
+      for mark, stays in marks_of(crossing, llama) {
+        if stays == stays_if_dropped(crossing, llama, places_across[mark]) { agreeing += 1 }
+        total += 1
+      }
+    }
+  }
+
+  expect agreeing * 10 >= total * 9
+}
