@@ -224,3 +224,24 @@ test "page: going on from the finish keeps the way" {
   expect (you.trail(), you.way()) == ("The Windy Gap", "Hand-packed") and you.is_tied()
   expect you.bests(:ready_packed) == []
 }
+
+test "page: two tabs can play one trail both ways at once, and each keeps its own crossing" {
+  set_time_limit(5m)
+  (ready, packer) = (Player(), Player())
+  _ = packer.resuming(meadow_by_hand, ready_to_lob(:meadow))
+  packer.tab.click("Lob")
+  ready.load_up()
+  for you in [ready, packer, ready] {
+    you.tab.press_in(cloth(), "space")
+    wait(1500ms)
+  }
+
+  wait(4s)
+  left =
+    [ready, packer].map(you => [(Pass.meadow, "Under way: {you.moves()}, {you.percent()}% across")])
+  expect (ready.moves(), packer.moves()) == ("2 moves", "1 move")
+  for you in [packer, ready] { you.tab.close() }
+
+  later = Player()
+  expect later.marks() == left[0] and later.marks(way: :hand_packed) == left[1]
+}

@@ -7,6 +7,7 @@ import ./drover
 import ./hand { Hand }
 import ./lob { Lob }
 import ./manifest { Place, PotatoId }
+import ./packer { ready_to_lob }
 import ./passes { Pass, any_blunder, commit }
 import ./samples { level_trail, throw_from, wait_seconds, with_extra_on }
 import ./trail { Trail }
@@ -49,6 +50,21 @@ test "a player who keeps leaving has exactly the game of one who stays" {
 
       expect leaver == stayer
     }
+  }
+}
+
+test "hand-packed too, a player who keeps leaving has exactly the game of one who stays" {
+  set_time_limit(5m)
+  var stayer = ready_to_lob(:gorge), rng = random.new(each(0..3))
+  var leaver = copy stayer
+  for _ in 0..30 {
+    blunder = any_blunder(edit rng)
+    leaver = after_leaving(leaver)
+    commit(edit stayer, blunder)
+    commit(edit leaver, blunder)
+    for _ in 0..=rng.below(200) { expect leaver.step() == stayer.step() }
+
+    expect leaver == stayer
   }
 }
 
