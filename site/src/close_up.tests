@@ -168,6 +168,13 @@ test "page: play goes on in the close-up, which ends with the crossing" {
   you.start_over()
   expect shown(you) == []
 
+  // The flats have no fourth llama to go on looking at.
+  for button in ["Close-up", "Derek"] { you.tab.click(button) }
+
+  you.choose(:salt_flats, way: :hand_packed)
+  wait(200ms)
+  expect shown(you) == [] and you.is_tied()
+
   finisher = Player.about_to_finish(:meadow)
   finisher.tab.press("c")
   expect shown(finisher).size == 1

@@ -498,6 +498,13 @@ pub fn Crossing.pack_as(edit self, packing: SavedCrossing) -> Bool {
   // It never ties a herd again, or undoes a pickup, or packs a ready-packed crossing.
   claim if result { old @is_tied() and not old @has_touched_a_potato }
   claim if result { @is_tied() and @is_under_way() and @score() == 0 }
+  claim if result {
+    every id, each in packing.cargo.potatoes {
+      each.place is :on(_)
+        and @cargo.manifest.places[id] == each.place
+        and identical(@cargo.potatoes[id].position, each.position)
+    }
+  }
 
   if not @is_unpacked() { return false }
   self = Crossing.packed_as(copy @trail, packing) else return false
