@@ -348,7 +348,13 @@ dialog small {
 }
 
 .arrival p { margin-block: -0.3rem }
-.arrival .way { margin-block: 0 }
+.arrival h2 { margin-bottom: 0 }
+
+.arrival .way {
+  margin-block: 0 0.7rem;
+  color: inherit;
+  font-style: italic;
+}
 
 #sampler {
   display: block;
