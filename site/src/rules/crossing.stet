@@ -386,6 +386,28 @@ fn Crossing.next_spill(self, except: [PotatoId]) -> PotatoId? {
   none
 }
 
+// Undo reaches back no further than the latest lob, or the herd's latest step. Nor does it go back
+// into a lob's flight or a walk, where a potato that has since landed would get to fly again.
+pub fn Crossing.can_go_back_to(self, earlier: Crossing) -> Bool {
+  not @is_finished()
+    and earlier.arcs.size == @arcs.size
+    and earlier.herd.march.distance == @herd.march.distance
+    and earlier.arcs.all(arc => arc.is_complete)
+    and (earlier.is_tied() or not earlier.cargo.manifest.may_walk())
+}
+
+// `earlier` is this crossing just before a pickup. The llamas go back too, since a pile stays at
+// rest only if its basket is where it was. The moves and the wind's clock don't.
+pub fn Crossing.go_back_to(edit self, earlier: Crossing) {
+  require @can_go_back_to(earlier)
+
+  @steps_settled = 0
+  @herd = earlier.herd
+  @rails = earlier.rails
+  @cargo = earlier.cargo
+  @hand = none
+}
+
 // A copy to try a drop on, in which a falling potato has been moved across to `x`. The piles that
 // are out of that llama's reach are lifted out, since they're most of the work of a step.
 pub fn Crossing.rehearsal(self, llama: Int, potato: PotatoId, x: F64) -> Crossing {
