@@ -129,6 +129,9 @@ main > footer {
   background-position: 0 4px;
 }
 
+/* Going back several pickups takes several quick taps, which mustn't zoom the page. */
+main > footer button { touch-action: manipulation }
+
 /* The remark has a fixed height, so that the cloth doesn't jump when it changes. */
 [role="status"] {
   flex: 1;
@@ -443,6 +446,12 @@ dialog small {
 
   dialog { padding-inline: 1.2rem }
   .help .shortcuts { grid-template-columns: 1fr 1fr }
+}
+
+/* The five buttons under the cloth keep to one row on the narrowest phone. */
+@media (width < 380px) {
+  main > footer .tools button { padding-inline: 0.5rem }
+  main > footer .tools svg { display: none }
 }
 
 /* A phone on its side needs all the height it can get for the sky. */

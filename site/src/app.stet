@@ -156,6 +156,12 @@ view Workbench() {
     Window.focus("cloth")
   }
 
+  // This one keeps the focus for as long as it can be pressed again.
+  fn undo() {
+    controls.undo()
+    if not game.can_undo { Window.focus("cloth") }
+  }
+
   <footer>
     <p role="status">
       <b>{@remark.news}</b>
@@ -169,6 +175,7 @@ view Workbench() {
       }
     </p>
     <div class="tools">
+      <button disabled={not game.can_undo} on.click={undo()}>"Undo"</button>
       <button class.primary={@has_spill} disabled={not @has_spill} on.click={reload()}>
         <Icon name={icons.shopping_basket}/>"Reload"
       </button>

@@ -15,9 +15,9 @@ with test_tabs
 const meadow = Route { pass: :meadow }
 
 // Whose basket is in close-up, if anyone's is.
-fn shown(you: Player) -> List<Text> { you.tab.texts(css(".herd [aria-pressed=true]")) }
+pub fn shown(you: Player) -> List<Text> { you.tab.texts(css(".herd [aria-pressed=true]")) }
 
-fn length_of(potato: Potato) -> F64 {
+pub fn length_of(potato: Potato) -> F64 {
   (first, last) = (potato.lumps[0], potato.lumps[2])
   first.center.distance_to(last.center) + first.radius + last.radius
 }

@@ -322,11 +322,15 @@ pub fn fetch_spill() {
   @key_mark = point
 }
 
+pub fn advance(seconds: F64) { ride_along(() => game.advance(seconds)) }
+
+pub fn undo() { ride_along(() => game.undo()) }
+
 // A close-up rides with its basket as the llama sits or walks, and the hand and the mark keep up.
-pub fn advance(seconds: F64) {
-  llama = @close_llama else return game.advance(seconds)
+fn ride_along(play: fn()) {
+  llama = @close_llama else return play()
   start = game.attempt.herd.llamas[llama].basket().origin
-  game.advance(seconds)
+  play()
   shift = game.attempt.herd.llamas[llama].basket().origin - start
   @key_mark = @key_mark.map(mark => mark + shift)
   if game.attempt.hand?.errand is some(:hold_at(point)) { game.guide_hand(:hold_at(point + shift)) }

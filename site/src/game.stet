@@ -3,6 +3,7 @@ import storage
 import ./captions { Setback }
 import ./rules/crossing { Crossing, SavedCrossing }
 import ./rules/hand { Errand }
+import ./rules/history { History }
 import ./rules/logbook { Logbook }
 import ./rules/manifest { PotatoId }
 import ./rules/passes { Route }
@@ -20,7 +21,14 @@ pub var attempt = crossing_on(@route)
 // The rules move in steps of one size, so the rest of a frame's time waits for the next frame.
 var seconds_owed = 0.0
 
+var history = History()
+pub live can_undo = @history.can_undo(@attempt)
+
 var is_reloading = false
+
+// All that one press of Reload fetches is undone together, so only its first pickup is noted.
+type ReloadPress = fresh | noted | undone
+var reload_press = ReloadPress.fresh
 
 // What the latest press of Reload has fetched by hand-packed rules, until the player moves again.
 var fetched: List<PotatoId> = []
@@ -45,7 +53,9 @@ fn crossing_on(next: Route) -> Crossing { shelf.find(next) else Crossing(next.tr
 
 fn take_up(take next: Crossing) {
   @attempt = next
+  @history = History()
   @is_reloading = false
+  @reload_press = :fresh
   @fetched = []
   @is_lob_refused = false
 }
@@ -103,13 +113,25 @@ fn log_crossing(crossed: Route, moves: Int) {
 // Has the hand fetch the spilled potatoes, one after another.
 pub fn reload_all() {
   @is_reloading = true
+  @reload_press = :fresh
   @fetched = []
+}
+
+// A key that's held down is one press. Ready-packed, it goes on fetching whatever else spills.
+pub fn hold_reload() {
+  if @route.way == :ready_packed and @reload_press != :undone { @is_reloading = true }
 }
 
 fn reload_next() {
   held = @attempt.hand?.potato
+
+  // What it fetches after a lob can't be undone along with what it fetched before.
+  before = if @reload_press == :fresh or not @can_undo { @attempt } else { none }
   @is_reloading = @attempt.reload_next(edit @fetched)
-  if @attempt.hand?.potato != held { note_move() }
+  if @attempt.hand?.potato == held { return }
+  if before is some(earlier) { @history.note_pickup(earlier) }
+  @reload_press = :noted
+  note_move()
 }
 
 pub fn throw(potato: PotatoId, aim: Vector) -> Bool {
@@ -125,9 +147,18 @@ pub fn pack_as(packing: SavedCrossing) {
 }
 
 pub fn pick_up(potato: PotatoId, errand: Errand) {
-  held = @attempt.hand?.potato
+  before = copy @attempt
   @attempt.pick_up(potato, errand)
-  if @attempt.hand?.potato != held { note_move() }
+  if @attempt.hand?.potato == before.hand?.potato { return }
+  @history.note_pickup(before)
+  note_move()
+}
+
+pub fn undo() {
+  if not @history.undo(edit @attempt) { return }
+  @is_reloading = false
+  @reload_press = :undone
+  note_move()
 }
 
 pub fn guide_hand(errand: Errand) { @attempt.guide_hand(errand) }

@@ -28,6 +28,12 @@ pub view Help(on.close) {
         "were dropped from a high lob's peak (●), and where it wouldn't (×). Looking is free."
       </li>
       <li>
+        <b>"Undo. "</b>
+        "Put every potato back as it was just before your last pickup, or your last Reload. Press "
+        "again to go further back, as far as the last lob or the herd's last step. It costs no move, "
+        "and gives none back. A pickup that's made in the middle of a lob or a walk can't be undone."
+      </li>
+      <li>
         <b>"Hand-packed. "</b>
         "Trails offers each trail ready-packed, or with empty baskets and low stakes, where the shape "
         "of a pile decides the catch. Pack for free while the herd is tied. With all 41 aboard, the "

@@ -11,6 +11,7 @@ pub type Move =
   | aim_lower
   | lob
   | reload
+  | undo
   | next_pile
   | pass_back
   | pass_ahead
@@ -30,6 +31,7 @@ pub const commands: List<Command<Move>> = [
   Command { id: :aim_lower, label: "Aim lower", keys: "down" },
   Command { id: :lob, label: "Lob, lift or drop", keys: "space" },
   Command { id: :reload, label: "Reload", keys: "r" },
+  Command { id: :undo, label: "Undo", keys: "u" },
   Command { id: :pass_back, label: "Hand it back", keys: "a" },
   Command { id: :pass_ahead, label: "Hand it ahead", keys: "d" },
   Command { id: :next_pile, label: "Use the next pile", keys: "s" },
@@ -46,10 +48,19 @@ pub const commands: List<Command<Move>> = [
 var listener = shortcuts.Listener()
 
 // Space lobs only while the cloth has the focus, so that it can still press a button. The other
-// keys work anywhere, and bring the focus to the cloth.
+// keys work anywhere.
+fn applies(move: Move, is_on_cloth: Bool) -> Bool {
+  match move {
+    :lob => is_on_cloth
+    :undo => game.can_undo
+    else => true
+  }
+}
+
+// Any key that applies brings the focus to the cloth.
 pub fn press(event: KeyEvent, is_on_cloth: Bool) {
-  move = @listener.press(event, commands.filter(command => is_on_cloth or command.id != :lob))
-    else return
+  move =
+    @listener.press(event, commands.filter(command => applies(command.id, is_on_cloth))) else return
   event.stop_propagation()
   Window.focus("cloth")
   match move {
@@ -58,8 +69,8 @@ pub fn press(event: KeyEvent, is_on_cloth: Bool) {
     :aim_higher => controls.nudge(xy(0.0, -20.0))
     :aim_lower => controls.nudge(xy(0.0, 20.0))
     :lob => if not event.repeat { controls.act_by_key() }
-    // A key that's held down is one press.
-    :reload => if not event.repeat or game.route.way == :ready_packed { game.reload_all() }
+    :reload => if event.repeat { game.hold_reload() } else { game.reload_all() }
+    :undo => if not event.repeat { controls.undo() }
     :next_pile => controls.choose_next_pile()
     :pass_back => controls.hand_along(1)
     :pass_ahead => controls.hand_along(-1)

@@ -208,6 +208,10 @@ pub fn Player.is_tied(self) -> Bool { @roll_call().ends_with("The herd is tied t
 // interrupt the hand.
 pub fn Player.crossing(self, route: Route) -> Crossing {
   @tab.fire_event(cloth(), "visibilitychange")
+  @last_save(route)
+}
+
+pub fn Player.last_save(self, route: Route) -> Crossing {
   text = @tab.stored(:local, "crossing/{route.name()}") else panic("nothing is saved")
   Crossing.resume(route.trail(), json.decode<SavedCrossing>(text))
     else panic("the save was refused")
