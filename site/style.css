@@ -56,8 +56,6 @@ main {
   pointer-events: none;
 }
 
-.notices button { pointer-events: auto }
-
 .notices [role="alert"] {
   margin: 0;
   padding: 0.3rem 0.8rem;
@@ -390,6 +388,11 @@ dialog small {
   font-size: 0.9rem;
 }
 
+/* Pack as last time takes its room from the remark, so that the cloth doesn't jump when it goes. */
+@media (width < 1200px) {
+  footer:has(.pack-again) .advice { display: none }
+}
+
 @media (820px <= width < 1000px) and (height >= 480px) {
   [role="status"] { font-size: 0.9rem }
 }
@@ -444,12 +447,14 @@ dialog small {
     height: 3lh;
   }
 
+  footer:has(.pack-again) [role="status"] { flex-basis: calc(100% - 12rem) }
+
   dialog { padding-inline: 1.2rem }
   .help .shortcuts { grid-template-columns: 1fr 1fr }
 }
 
-/* The five buttons under the cloth keep to one row on the narrowest phone. */
-@media (width < 380px) {
+/* Where the row under the cloth is short of room, its buttons give way before the remark does. */
+@media (width < 380px), (820px <= width < 920px) and (height >= 480px), (width < 760px) and (height < 480px) {
   main > footer .tools button { padding-inline: 0.5rem }
   main > footer .tools svg { display: none }
 }

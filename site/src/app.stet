@@ -114,7 +114,7 @@ view Tally() {
   </p>
 }
 
-// These are pinned over the sky, so that the cloth keeps its size and play goes on under them.
+// A notice is pinned over the sky, so that the cloth keeps its size and play goes on under it.
 view Notices() {
   <div class="notices">
     if shelf.is_unstored(game.route) {
@@ -122,7 +122,6 @@ view Notices() {
         "The browser won't store this crossing. It will be lost if you close the page."
       </p>
     }
-    if game.attempt.is_unpacked() { <PackAgain key={game.route.name()}/> }
   </div>
 }
 
@@ -137,7 +136,7 @@ view PackAgain() {
   }
 
   if @found is not none {
-    <div class="tools">
+    <div class="tools pack-again">
       <button class="primary" on.click={pack()}>
         <Icon name={icons.history}/>"Pack as last time"
       </button>
@@ -166,14 +165,17 @@ view Workbench() {
     <p role="status">
       <b>{@remark.news}</b>
       " "
-      if controls.close_llama is not none {
-        "Drag a potato, or tap to lift it and tap again to set it down."
-      } else if controls.tool == :restack {
-        "Drag any potato, or use the arrows and Space. Choose Lob when you're done."
-      } else {
-        {@remark.advice}
-      }
+      <span class="advice">
+        if controls.close_llama is not none {
+          "Drag a potato, or tap to lift it and tap again to set it down."
+        } else if controls.tool == :restack {
+          "Drag any potato, or use the arrows and Space. Choose Lob when you're done."
+        } else {
+          {@remark.advice}
+        }
+      </span>
     </p>
+    if game.attempt.is_unpacked() { <PackAgain key={game.route.name()}/> }
     <div class="tools">
       <button disabled={not game.can_undo} on.click={undo()}>"Undo"</button>
       <button class.primary={@has_spill} disabled={not @has_spill} on.click={reload()}>

@@ -1,10 +1,12 @@
 // Undo, by its button and its key.
+import json
 import test_tabs { becomes_true, css, wait }
 import ./close_up { length_of, shown }
 import ./player { Player, cloth }
 import ./rules/crossing { Crossing }
 import ./rules/history { has_shifted }
 import ./rules/manifest { PotatoId }
+import ./rules/packer { ready_to_lob }
 import ./rules/passes { Pass, Route }
 import ./rules/samples { loads, wait_seconds }
 import ./rules/vector { xy }
@@ -289,4 +291,33 @@ test "page: Undo leaves the records, the packing and another tab's crossing alon
   expect loads(you.last_save(meadow_by_hand)) == [0, 0, 0, 0]
   other.tab.press("u")
   expect loads(you.last_save(meadow)) == [10, 10, 10, 10]
+}
+
+test "page: Pack as last time hides none of the cloth, and isn't a pickup to undo" {
+  set_time_limit(10m)
+  packed = ready_to_lob(:meadow)
+  player = Player()
+  tab = player.tab
+  tab.store(:local, "packing/meadow/hand_packed", json.encode(packed.save()))
+  for (width, height) in [(320, 568), (568, 320), (390, 800), (800, 390), (1280, 720)] {
+    tab.resize(width, height)
+    player.choose(:meadow)
+    picture = tab.bounding_box(cloth())
+    player.choose(:meadow, way: :hand_packed)
+    offer = tab.bounding_box("Pack as last time")
+    expect tab.bounding_box(cloth()) == picture and not tab.overflows_horizontally(css("html"))
+    expect offer.y >= picture.y + picture.height and offer.y + offer.height <= F64(height)
+    news = tab.bounding_box(css("[role=status] b"))
+    expect not offer.overlaps(news) and news.y + news.height <= F64(height)
+  }
+
+  tab.click("Pack as last time")
+  expect tab.is_disabled("Undo")
+  wait(200ms)
+  before = player.crossing(meadow_by_hand)
+  put_on(player.watching(before), before, 40, 2)
+  expect loads_of(player, meadow_by_hand) == [10, 10, 11, 10]
+  tab.click("Undo")
+  expect player.last_save(meadow_by_hand).cargo == before.cargo and tab.is_disabled("Undo")
+  expect not tab.is_visible("Pack as last time")
 }
