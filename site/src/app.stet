@@ -35,6 +35,7 @@ claim never uses Crossing.throw except [game.throw]
 claim never uses Crossing.pick_up except [game.pick_up, game.reload_next, Survey.new]
 claim never uses Crossing.rehearsal except [Survey.step]
 claim never uses Crossing.pack_as except [game.pack_as]
+claim never uses Crossing.go_back_to except [game.undo]
 
 var is_choosing_trail = false
 var shows_help = false

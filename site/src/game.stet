@@ -155,6 +155,10 @@ pub fn pick_up(potato: PotatoId, errand: Errand) {
 }
 
 pub fn undo() {
+  claim never uses shelf.wipe
+  claim never uses shelf.save_packing
+  claim never uses Logbook.enter
+
   if not @history.undo(edit @attempt) { return }
   @is_reloading = false
   @reload_press = :undone

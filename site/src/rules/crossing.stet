@@ -389,17 +389,32 @@ fn Crossing.next_spill(self, except: [PotatoId]) -> PotatoId? {
 // Undo reaches back no further than the latest lob, or the herd's latest step. Nor does it go back
 // into a lob's flight or a walk, where a potato that has since landed would get to fly again.
 pub fn Crossing.can_go_back_to(self, earlier: Crossing) -> Bool {
+  // Nothing that happens while the herd is tied puts a pickup out of reach.
+  claim if @is_under_way() and @is_tied() and earlier.is_tied() { result }
+
   not @is_finished()
     and earlier.arcs.size == @arcs.size
     and earlier.herd.march.distance == @herd.march.distance
     and earlier.arcs.all(arc => arc.is_complete)
-    and (earlier.is_tied() or not earlier.cargo.manifest.may_walk())
+    and (@is_tied() or not earlier.cargo.manifest.may_walk())
 }
 
 // `earlier` is this crossing just before a pickup. The llamas go back too, since a pile stays at
 // rest only if its basket is where it was. The moves and the wind's clock don't.
 pub fn Crossing.go_back_to(edit self, earlier: Crossing) {
-  require @can_go_back_to(earlier)
+  proved require @can_go_back_to(earlier)
+  claim identical(@cargo, earlier.cargo) and identical(@herd, earlier.herd) and @hand is none
+  claim identical(@rails, earlier.rails)
+
+  // It costs no move, takes back none, and neither ties the herd nor moves it along the trail.
+  claim @score() == old @score() and identical(@arcs, old @arcs) and @steps == old @steps
+  claim @is_tied() == old @is_tied() and @herd.march.distance == old @herd.march.distance
+
+  // It never leaves the herd free to walk, so it can't turn a spill into a flight.
+  claim @is_tied() or not @cargo.manifest.may_walk()
+
+  // It neither ends a crossing nor reopens one.
+  claim @is_under_way() == old @is_under_way() and not @is_finished() and not old @is_finished()
 
   @steps_settled = 0
   @herd = earlier.herd
