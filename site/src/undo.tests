@@ -321,3 +321,19 @@ test "page: Pack as last time hides none of the cloth, and isn't a pickup to und
   expect player.last_save(meadow_by_hand).cargo == before.cargo and tab.is_disabled("Undo")
   expect not tab.is_visible("Pack as last time")
 }
+
+test "page: the close-up's mark goes back with its basket" {
+  set_time_limit(5m)
+  you = Player()
+  you.load_up()
+  wait(2s)
+
+  // Agnes gets up while her extra potato is held, and Undo sits her down again.
+  for key in ["c", "down", "down", "space"] { you.tab.press(key) }
+
+  potato = you.crossing(meadow).hand?.potato else panic("nothing was lifted")
+  wait(2s)
+  for key in ["u", "space"] { you.tab.press(key) }
+
+  expect you.crossing(meadow).hand?.potato == potato
+}
