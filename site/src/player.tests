@@ -29,6 +29,21 @@ pub fn Player.new(browser: Str = "tab") -> Player {
   Player { tab, camera: Camera(Crossing(Pass.meadow.trail()), xy(box.width, box.height)) }
 }
 
+// A player with a window of this size, and a real screen's 60 frames a second.
+pub fn Player.at_full_rate(width: Int = 1280, height: Int = 720) -> Player {
+  you = Player()
+  you.tab.resize(width, height)
+  you.tab.set_frame_rate(60)
+  wait(200ms)
+  you.watching(Crossing(Pass.meadow.trail()))
+}
+
+// The point of the cloth that's at these pixels of the window.
+pub fn Player.pixel(self, x: Int, y: Int) -> Vector {
+  box = @tab.bounding_box(cloth())
+  @camera.cloth_point(xy(F64(x) - box.x, F64(y) - box.y))
+}
+
 // The herd is at the trail's end, and the hand is about to put the last potato aboard.
 pub fn Player.about_to_finish(pass: Pass) -> Player {
   trail = pass.trail()
