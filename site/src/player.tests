@@ -88,6 +88,12 @@ pub fn Player.touch(self, at: Vector) {
   @tab.finger_up()
 }
 
+pub fn Player.swipe(self, from: Vector, to: Vector) {
+  @tab.finger_down(cloth(), @on_screen(from).x, @on_screen(from).y)
+  @tab.finger_move(cloth(), @on_screen(to).x, @on_screen(to).y)
+  @tab.finger_up()
+}
+
 pub fn Player.on_screen(self, point: Vector) -> Vector {
   (point - xy(@camera.area.left, @camera.area.top)) * @camera.scale
 }

@@ -1,8 +1,11 @@
 // A press that starts on a spill, whatever the hand is doing.
 import test_tabs { wait }
+import ./controls { Tool }
 import ./player { Player }
+import ./rules/crossing { Crossing }
 import ./rules/passes { Route }
-import ./rules/samples { loads }
+import ./rules/samples { loads, wait_seconds }
+import ./rules/vector { xy }
 
 with test_tabs
 
@@ -52,4 +55,57 @@ test "page: dragging a spill just after tapping another does nothing, until the 
   drag_a_spill_to_basil(you)
   wait(2s)
   expect you.crossing(meadow).cargo.manifest.places[spill] == :on(1) and you.moves() == "0 moves"
+}
+
+// Agnes sits, so there's a potato to lob. Derek's 35 and 39 lie in view, and his 31 is out of it.
+fn with_three_spills() -> Crossing {
+  var crossing = Crossing(meadow.trail())
+  crossing.reload(40)
+  for (potato, x) in [(39, 340.0), (35, 240.0), (31, 1200.0)] {
+    wait_seconds(edit crossing, 2.0)
+    crossing.pick_up(potato, :drop_at(xy(x, 0.0)))
+  }
+
+  wait_seconds(edit crossing, 2.0)
+  expect loads(crossing) == [11, 10, 10, 7]
+  crossing
+}
+
+type Chore = nothing | reloading | fetching_a_tap | handing_along | dropping
+
+fn begin(you: Player, start: Crossing, chore: Chore) {
+  spill = start.cargo.potatoes[35].position
+  match chore {
+    :nothing => return
+    :reloading => {
+      you.tab.press("r")
+      wait(200ms)
+    }
+    :fetching_a_tap => you.drag(spill, spill)
+    :handing_along => you.tab.press("a")
+    :dropping => you.drag(spill, xy(-672.0, -400.0))
+  }
+}
+
+test "page: a press on any spill carries it if the hand is empty, and otherwise does nothing" {
+  set_time_limit(10m)
+  (chore, tool) = (each(Chore.all), each(Tool.all))
+  start = with_three_spills()
+  player = Player()
+  for (potato, is_finger) in [(39, true), (35, false), (31, false)] {
+    you = player.resuming(meadow, start)
+    you.tab.click(tool.label)
+    wait(1s)
+    begin(you, start, chore)
+    before = you.crossing(meadow)
+    expect (before.hand is none) == (chore == :nothing)
+
+    // This may be the very spill that the hand has just gone for.
+    spill = you.camera.shown_at(before.cargo.potatoes[potato].position)
+    sky = xy(-224.0, -500.0)
+    if is_finger { you.swipe(spill, sky) } else { you.drag(spill, sky) }
+    after = you.crossing(meadow)
+    expect after.arcs.is_empty() and after.moves() == 0
+    expect if before.hand is none { after.hand?.potato == potato } else { after == before }
+  }
 }
