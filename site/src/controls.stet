@@ -20,8 +20,11 @@ pub table Tool | label: Str {
   restack      | "Restack"
 }
 
+// What a press is for is settled as it starts, and only one that's for aiming can lob.
+type Purpose = aiming | carrying | nothing
+
 // Only the first finger down counts, so a gesture remembers whose it is.
-data Gesture { pointer_id: Int, start: Vector, carried: PotatoId?, was_hand_empty: Bool }
+data Gesture { pointer_id: Int, start: Vector, purpose: Purpose, was_hand_empty: Bool }
 
 pub var tool = first_tool()
 var screen = xy(1280.0, 640.0)
@@ -64,7 +67,7 @@ pub live planned_lob: Lob? = plan_lob()
 pub live is_holding = game.attempt.hand?.errand is some(:hold_at(_))
 
 pub live is_gripping =
-  @gesture?.carried is not none or (@gesture is none and potato_to_carry() is not none)
+  @gesture?.purpose == :carrying or (@gesture is none and potato_to_carry() is not none)
 
 fn first_tool() -> Tool {
   if game.attempt.is_tied() { :restack } else { :lob }
@@ -79,7 +82,7 @@ fn top_of_seated_pile() -> PotatoId? {
 // The pointer marks the top of the arc. Bringing it back down to the piles calls the lob off.
 fn aim() -> Vector? {
   if @key_aim is not none { return @key_aim }
-  if @tool != :lob or @is_gripping { return none }
+  if @tool != :lob or @is_gripping or @gesture?.purpose == :nothing { return none }
   offset = (try @pointed_at) - (try game.attempt.plan(try @next_to_fly, Vector {})).from
   if offset.y < -20.0 { offset } else { none }
 }
@@ -116,6 +119,11 @@ fn potato_to_carry() -> PotatoId? {
   })
 }
 
+// A spill that the hand has just gone for is already listed as handled.
+fn is_off_the_llamas(potato: PotatoId) -> Bool {
+  game.attempt.cargo.manifest.places[potato] is :spilled | :handled
+}
+
 fn point_to(point: Vector) {
   @pointer = point
   @key_aim = none
@@ -127,16 +135,24 @@ pub fn press(event: PointerEvent) {
   start = xy(event.x, event.y)
   point_to(start)
   carried = potato_to_carry()
+  purpose: Purpose = if carried is not none {
+    :carrying
+  } else if nearest_potato(is_off_the_llamas) is not none {
+    :nothing
+  } else {
+    :aiming
+  }
+
   @gesture = Gesture {
     pointer_id: event.id,
     start,
-    carried,
+    purpose,
     was_hand_empty: game.attempt.hand is none,
   }
 
   if carried is some(potato) {
     game.pick_up(potato, :hold_at(@framing.cloth_point(start)))
-  } else if nearest_potato(can_fly) is some(potato) {
+  } else if purpose == :aiming and nearest_potato(can_fly) is some(potato) {
     @chosen = potato
   }
 }
@@ -153,10 +169,14 @@ pub fn release(event: PointerEvent) {
   if ending.pointer_id != event.id { return }
   point = xy(event.x, event.y)
   point_to(point)
+  if ending.purpose == :aiming { throw() }
+  if ending.purpose == :carrying { end_carry(ending, point) }
+  @gesture = none
+}
+
+fn end_carry(ending: Gesture, point: Vector) {
   is_tap = point.distance_to(ending.start) < tap_pixels
-  if ending.carried is none {
-    throw()
-  } else if is_tap and @close_llama is none {
+  if is_tap and @close_llama is none {
     put_away()
   } else if is_tap and ending.was_hand_empty {
     // In a close-up, one tap lifts a potato and another sets it down, so it can be turned between.
@@ -164,8 +184,6 @@ pub fn release(event: PointerEvent) {
   } else {
     game.guide_hand(:drop_at(@framing.cloth_point(point)))
   }
-
-  @gesture = none
 }
 
 pub fn leave() {

@@ -95,7 +95,6 @@ test "page: a press on any spill carries it if the hand is empty, and otherwise 
   for (potato, is_finger) in [(39, true), (35, false), (31, false)] {
     you = player.resuming(meadow, start)
     you.tab.click(tool.label)
-    wait(1s)
     begin(you, start, chore)
     before = you.crossing(meadow)
     expect (before.hand is none) == (chore == :nothing)
