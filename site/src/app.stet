@@ -1,4 +1,5 @@
 // One Potato Too Many: a game in which the llamas walk only while the extra potato is in the air.
+import browser
 import icons { Icon }
 import widgets/dialog
 import widgets/tooltips
@@ -14,6 +15,7 @@ import ./rules/crossing { Crossing }
 import ./rules/forecast
 import ./rules/hollows { Survey }
 import ./rules/march { March }
+import ./second_click
 import ./shelf
 import ./sound
 import ./trail_list { TrailList }
@@ -63,7 +65,13 @@ task withdraw_question {
 }
 
 view Page() {
-  <main class="light" on.keydown={keyboard.press(event, false)}>
+  <main
+    class="light"
+    on.keydown={keyboard.press(event, false)}
+    on.mount={second_click.shield_buttons(element)}
+    on.pointerdown={second_click.note_press(event)}
+    on.pointerup={second_click.note_release(event)}
+  >
     <header>
       <hgroup>
         <h1>"One Potato Too Many"</h1>

@@ -6,6 +6,7 @@ import ./rules/lob { Lob }
 import ./rules/manifest { PotatoId, potato_count }
 import ./rules/passes { Route }
 import ./rules/vector { Vector, xy }
+import ./second_click
 
 // A press that moves fewer pixels than this is a tap.
 const tap_pixels = 8.0
@@ -131,7 +132,7 @@ fn point_to(point: Vector) {
 }
 
 pub fn press(event: PointerEvent) {
-  if event.button != 0 or @gesture is not none { return }
+  if event.button != 0 or @gesture is not none or second_click.is_second_half(event) { return }
   start = xy(event.x, event.y)
   point_to(start)
   carried = potato_to_carry()
