@@ -337,3 +337,42 @@ test "page: the close-up's mark goes back with its basket" {
 
   expect you.crossing(meadow).hand?.potato == potato
 }
+
+fn with_agnes_long_seated() -> Player {
+  you = Player.at_full_rate()
+  you.tab.press("r")
+  wait(7s)
+  you
+}
+
+test "page: putting a potato back in its basket ends neither Undo nor free packing" {
+  set_time_limit(10m)
+  you = with_agnes_long_seated()
+  before = you.crossing(meadow)
+  for key in ["c", "down", "down", "down", "space"] { you.tab.press(key) }
+
+  wait(2s)
+  you.tab.press("space")
+  wait(4s)
+  expect you.roll_call().contains("Agnes sits with 11 of 10.")
+  expect you.crossing(meadow).herd.march.distance == 0 and you.tab.is_enabled("Undo")
+  you.tab.press("u")
+  expect you.last_save(meadow).cargo == before.cargo
+  you.tab.press("a")
+  wait(2s)
+  expect you.roll_call().contains("Basil sits with 11 of 10.") and you.moves() == "0 moves"
+}
+
+test "page: a potato that rolls off a nose still moves the herd, and ends Undo and free packing" {
+  set_time_limit(10m)
+  you = with_agnes_long_seated()
+  you.tab.press("t")
+  you.hold(you.pixel(698, 436), you.pixel(805, 420))
+  wait(2s)
+  you.tab.pointer_up()
+  expect becomes_true(5s, () => you.news() == "One potato is left over.")
+  expect you.crossing(meadow).herd.march.distance > 0 and you.tab.is_disabled("Undo")
+  you.tab.press("r")
+  wait(2s)
+  expect you.moves() == "1 move"
+}
