@@ -56,6 +56,30 @@ test "whichever potato is lifted from the flats' towers, they come back exactly,
   expect spills > 0 and crossing.is_tied() and crossing.moves() == 0
 }
 
+test "putting any potato back moves no herd and ends no undoing, if every llama keeps its load" {
+  set_time_limit(5m)
+  (pass, has_lobbed) = (each(Pass.all), each(false, true))
+  var start = with_extra_on(0, trail: pass.trail()), kept = 0
+  if has_lobbed { drover.play(edit start, 340.0, turns: 1) }
+  wait_seconds(edit start, 7.0)
+  expect start.cargo.manifest.is_all_loaded() and start.arcs.is_empty() != has_lobbed
+  for potato in 0..potato_count {
+    var crossing = copy start, past = History()
+    spot = start.cargo.potatoes[potato].position
+    _ = lift(edit crossing, edit past, potato, :hold_at(spot - xy(0.0, 250.0)))
+    wait_seconds(edit crossing, 1.0)
+    crossing.guide_hand(:drop_at(spot))
+    wait_seconds(edit crossing, 2.5)
+    if crossing.cargo.manifest.places != start.cargo.manifest.places { continue }
+    kept += 1
+    expect crossing.herd.march.distance == start.herd.march.distance and past.can_undo(crossing)
+    crossing.pick_up(potato, :pack_on(0))
+    expect crossing.moves() == if has_lobbed { 3 } else { 0 }
+  }
+
+  expect kept >= 30
+}
+
 test "each press goes back one more pickup, as far as the latest hundred" {
   set_time_limit(2m)
   var crossing = Crossing(by_hand(:meadow)), past = History(), befores = List<Crossing>()

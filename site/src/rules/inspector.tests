@@ -3,7 +3,7 @@
 // things are and how they move, and shares no code with the way that the game finds its contacts.
 import ./contacts { Rail }
 import ./crossing { Crossing, hems_of }
-import ./llama { Llama }
+import ./llama { Llama, floor_half_width, rim_half_width }
 import ./manifest { Place, PotatoId, potato_count }
 import ./potato { Potato }
 import ./terrain { Terrain }
@@ -15,6 +15,9 @@ const whisker = 2.0
 
 // They're the floor, the two stakes, the neck and the head.
 const rails_per_llama = 5
+
+// A basket has a potato that's up to three potatoes' lengths above a full load.
+const headroom = 3.0 * 36.0
 
 // For how many steps in a row a potato may seem to be somewhere other than where it's listed. A
 // load may be jolted loose for a fifth of a second, which the game counts from the step after it
@@ -54,6 +57,7 @@ pub fn Inspector.watch(edit self, edit crossing: Crossing, seconds: F64) {
     _ = crossing.step()
     expect_all_on_the_cloth(crossing)
     @expect_all_where_listed(crossing, earlier)
+    expect_none_fallen_off_within_its_basket(crossing, earlier)
     expect_none_let_go_inside_anything(crossing, earlier)
     expect_none_shot_out(crossing.cargo.potatoes, earlier)
     expect_none_through_a_rail(crossing, earlier, earlier_rails)
@@ -93,6 +97,7 @@ fn Inspector.expect_all_where_listed(edit self, crossing: Crossing, earlier: [Si
             and not is_airborne
             and lies_on_pile(crossing, id, owner) => false
         :on(llama) => props.any(rail => rail.llama == llama)
+          or (is_airborne and is_over_basket(crossing, llama, id, spread: 2.0 * rim_half_width))
         :spilled => is_down or is_airborne
         :midair => is_airborne
           or are_falling(fliers, potatoes, earlier)
@@ -121,6 +126,23 @@ fn lies_on_pile(crossing: Crossing, id: PotatoId, llama: Int) -> Bool {
     .filter(other => floor_under(potatoes[other].position, rails) == llama)
   pile.any(other => touch(potatoes[id], potatoes[other]))
     or rails.any(rail => rail.llama == llama and touches_rail(potatoes[id], rail))
+}
+
+// The stakes lean outward, so a basket's `spread` is least at its floor and most at its rim.
+fn is_over_basket(crossing: Crossing, number: Int, id: PotatoId, spread: F64) -> Bool {
+  llama = crossing.herd.llamas[number]
+  floor = llama.rails(number)[0]
+  offset = (seen_from(floor, crossing.cargo.potatoes[id].position) - xy(0.5, 0.0))
+    * floor.from.distance_to(floor.to)
+  offset.x.abs() < spread / 2.0 and 0.0 < -offset.y < llama.load_height + headroom
+}
+
+fn expect_none_fallen_off_within_its_basket(crossing: Crossing, earlier: [Sighting]) {
+  for id in 0..potato_count {
+    :on(llama) = earlier[id].place else continue
+    if crossing.cargo.manifest.places[id] != :midair { continue }
+    expect not is_over_basket(crossing, llama, id, spread: 2.0 * floor_half_width)
+  }
 }
 
 fn floor_under(point: Vector, rails: [Rail]) -> Int? {
