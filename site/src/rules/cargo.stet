@@ -8,7 +8,8 @@ import ./terrain { Terrain }
 import ./tumble { Solver, fastest_fall, highest_drop, most_steps, step_seconds }
 import ./vector { Vector, xy }
 
-// A potato that's jolted off its pile for less than a fifth of a second is still part of the load.
+// A potato that's jolted loose is still part of the load for a fifth of a second, and after that
+// for as long as it stays within its own basket.
 const longest_jolt = 24
 
 // The cloth has a hem at each end, which no potato gets past.
@@ -224,7 +225,9 @@ pub fn Cargo.step(edit self, around: Surroundings) -> Bool {
       @rest_on(id, holder)
     } else {
       @steps_adrift[id] += 1
-      if @steps_adrift[id] > longest_jolt { @manifest.record(id, :fell) }
+      is_tumbling = @manifest.places[id] is :on(llama)
+        and around.llamas[llama].still_has(@potatoes[id].position)
+      if @steps_adrift[id] > longest_jolt and not is_tumbling { @manifest.record(id, :fell) }
     }
   }
 

@@ -2,7 +2,7 @@ import random
 import ./crossing { Crossing }
 import ./drover
 import ./hand { Errand }
-import ./inspector { Inspector }
+import ./inspector { Inspector, widest_load }
 import ./manifest { PotatoId, potato_count }
 import ./packer { ready_to_lob }
 import ./passes { Pass, Route, any_blunder, commit }
@@ -56,7 +56,16 @@ test "whichever potato is lifted from the flats' towers, they come back exactly,
   expect spills > 0 and crossing.is_tied() and crossing.moves() == 0
 }
 
-test "putting any potato back moves no herd and ends no undoing, if every llama keeps its load" {
+// Whether a potato is now wholly to one side of the basket that it started in.
+fn has_any_strayed(crossing: Crossing, start: Crossing) -> Bool {
+  any id, place in start.cargo.manifest.places {
+    place is :on(llama)
+      and (crossing.cargo.potatoes[id].position.x - crossing.herd.llamas[llama].rim().x).abs()
+        > widest_load / 2.0
+  }
+}
+
+test "putting any potato back moves no herd and ends no undoing, if none leaves its basket" {
   set_time_limit(5m)
   (pass, has_lobbed) = (each(Pass.all), each(false, true))
   var start = with_extra_on(0, trail: pass.trail()), kept = 0
@@ -69,8 +78,11 @@ test "putting any potato back moves no herd and ends no undoing, if every llama 
     _ = lift(edit crossing, edit past, potato, :hold_at(spot - xy(0.0, 250.0)))
     wait_seconds(edit crossing, 1.0)
     crossing.guide_hand(:drop_at(spot))
-    wait_seconds(edit crossing, 2.5)
-    if crossing.cargo.manifest.places != start.cargo.manifest.places { continue }
+    for _ in 0..300 {
+      if not has_any_strayed(crossing, start) { _ = crossing.step() }
+    }
+
+    if has_any_strayed(crossing, start) { continue }
     kept += 1
     expect crossing.herd.march.distance == start.herd.march.distance and past.can_undo(crossing)
     crossing.pick_up(potato, :pack_on(0))

@@ -16,7 +16,8 @@ const whisker = 2.0
 // They're the floor, the two stakes, the neck and the head.
 const rails_per_llama = 5
 
-// A basket has a potato that's up to three potatoes' lengths above a full load.
+// A basket still has a potato that overhangs its rim, or is up to three lengths above a full load.
+pub const widest_load = 2.0 * rim_half_width + 36.0
 const headroom = 3.0 * 36.0
 
 // For how many steps in a row a potato may seem to be somewhere other than where it's listed. A
@@ -97,7 +98,7 @@ fn Inspector.expect_all_where_listed(edit self, crossing: Crossing, earlier: [Si
             and not is_airborne
             and lies_on_pile(crossing, id, owner) => false
         :on(llama) => props.any(rail => rail.llama == llama)
-          or (is_airborne and is_over_basket(crossing, llama, id, spread: 2.0 * rim_half_width))
+          or (is_airborne and is_over_basket(crossing, llama, id, spread: widest_load))
         :spilled => is_down or is_airborne
         :midair => is_airborne
           or are_falling(fliers, potatoes, earlier)

@@ -22,6 +22,8 @@ pub const half_stance = 44.0
 pub const floor_half_width = 51.0
 pub const rim_half_width = 63.0
 
+const potato_length = 36.0
+
 // A damped spring, which rests at zero.
 pub data Spring { offset: F64 = 0.0, speed: F64 = 0.0 }
 
@@ -154,6 +156,16 @@ pub fn Llama.has_in_basket(self, point: Vector) -> Bool {
   inside = (point - basket.origin).rotated(-basket.angle)
   flare = (rim_half_width - floor_half_width) * min(-inside.y / @stake_height, 1.0)
   inside.y < 0.0 and inside.x.abs() < floor_half_width + flare
+}
+
+// Whether a loose potato with its middle at this point is still within the basket. Above the rim it
+// may overhang a stake, and it may hop, but not so high that a glancing lob would count.
+pub fn Llama.still_has(self, point: Vector) -> Bool {
+  basket = @basket()
+  inside = (point - basket.origin).rotated(-basket.angle)
+  if -inside.y < @stake_height { return @has_in_basket(point) }
+  inside.x.abs() < rim_half_width + potato_length / 2.0
+    and -inside.y < @load_height + 3.0 * potato_length
 }
 
 pub fn Llama.shoulder(self) -> Vector { @body().point(70.0, -4.0) }

@@ -62,7 +62,7 @@ test "careful packing makes par on every trail" {
   set_time_limit(5m)
   route = Route { pass: each(Pass.all), way: :hand_packed }
   start = ready_to_lob(route.pass)
-  expect [400.0, 320.0, 360.0].any(height => {
+  expect [400.0, 320.0, 360.0, 350.0].any(height => {
     var crossing = copy start
     drover.play(edit crossing, height)
     crossing.is_finished() and crossing.moves() <= route.par()
