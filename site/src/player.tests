@@ -4,6 +4,7 @@ import test_tabs { BrowserTab, TestColor, css, open_blank_tab, wait }
 import ./camera { Camera }
 import ./keyboard
 import ./rules/crossing { Crossing, SavedCrossing }
+import ./rules/hand { Errand }
 import ./rules/march { hairs_per_unit }
 import ./rules/passes { Pass, Route }
 import ./rules/terrain { Bridge, Terrain }
@@ -230,6 +231,12 @@ pub fn Player.is_tied(self) -> Bool { @roll_call().ends_with("The herd is tied t
 pub fn Player.crossing(self, route: Route) -> Crossing {
   @tab.fire_event(cloth(), "visibilitychange")
   @last_save(route)
+}
+
+// What the hand is doing. A crossing that's read back from a save has always let go.
+pub fn Player.errand(self, route: Route) -> Errand? {
+  @tab.fire_event(cloth(), "visibilitychange")
+  json.decode<SavedCrossing>(try @tab.stored(:local, "crossing/{route.name()}")).hand?.errand
 }
 
 pub fn Player.last_save(self, route: Route) -> Crossing {

@@ -1,12 +1,15 @@
 // Where a potato goes when it's let go.
+import random
 import test_tabs { wait }
 import ./player { Player, cloth }
+import ./rules/crossing { Crossing }
 import ./rules/passes { Route }
 import ./rules/samples { loads, top_potato }
-import ./rules/vector { xy }
+import ./rules/vector { Vector, xy }
 
 with test_tabs
 
+const meadow = Route { pass: :meadow }
 const meadow_by_hand = Route { pass: :meadow, way: :hand_packed }
 
 // This leaves the page in Agnes's close-up.
@@ -63,4 +66,90 @@ test "page: in the close-up, a potato that's dragged up and brought back leaves 
   you.point(top)
   you.tab.pointer_up()
   expect loads_after_settling(you) == [3, 0, 0, 0]
+}
+
+// The keys that lead up to a press. In Lob it's on the spill, and otherwise on Agnes's top potato.
+table Setting   | keys: List<Str> {
+  lob           | []
+  restack       | ["t"]
+  close_up      | ["c"]
+  lifted_by_key | ["t", "space"]
+}
+
+// What may happen between a press and its release. A tremble and a sideways scroll are nothing.
+type Stroke = tremble | scroll_sideways | stray | wheel | turn_left | turn_right
+
+// Returns how far that turns the potato.
+fn make(you: Player, stroke: Stroke, start: Vector) -> F64 {
+  match stroke {
+    :tremble => you.point(start + xy(4.0, -4.0) / you.camera.scale)
+    :scroll_sideways => you.tab.scroll_by(cloth(), 100.0, 0.0)
+    :stray => you.point(start + xy(0.0, -10.0) / you.camera.scale)
+    :wheel => you.tab.scroll_by(cloth(), 0.0, 100.0)
+    :turn_left => you.tab.press("q")
+    :turn_right => you.tab.press("e")
+  }
+
+  match stroke {
+    :wheel | :turn_right => 1.0 / 3.0
+    :turn_left => -1.0 / 3.0
+    else => 0.0
+  }
+}
+
+test "page: a potato is set down where it's let go, unless it was neither dragged nor turned" {
+  set_time_limit(10m)
+  setting = each(Setting.all)
+  start = Crossing(meadow.trail())
+  player = Player()
+  potato = if setting == :lob { 40 } else { top_potato(start, 0) }
+  spot = start.cargo.potatoes[potato].position
+  var rng = random.new(Int(setting)), taps = 0
+  for _ in 0..16 {
+    player.tab.click("Lob")
+    player.point(spot)
+    for key in setting.keys { player.tab.press_in(cloth(), key) }
+
+    wait(100ms)
+    you = if setting == :close_up { player.looking_at(start, 0) } else { player }
+    strokes = List.filled_by(rng.below(4), _ => Stroke.all[rng.below(Stroke.all.size)])
+    you.hold(spot, spot)
+    var angle = start.cargo.potatoes[potato].angle
+    for stroke in strokes { angle += make(you, stroke, spot) }
+
+    you.point(spot)
+    you.tab.pointer_up()
+    errand = you.errand(meadow)
+    if strokes.all(stroke => stroke is :tremble | :scroll_sideways) {
+      taps += 1
+      expect if setting == :close_up {
+        errand is some(:hold_at(_))
+      } else {
+        errand is some(:pack_on(_))
+      }
+    } else {
+      expect errand is some(:drop_at(point)) and point.distance_to(spot) < 1.0
+    }
+
+    expect you.crossing(meadow).cargo.potatoes[potato].angle.is_near(angle, 0.05)
+    you.tab.press("u")
+  }
+
+  expect 0 < taps < 12
+}
+
+test "page: a click sets down a potato that the keys lifted and turned, and the next is a plain tap" {
+  set_time_limit(5m)
+  start = Crossing(meadow.trail())
+  you = Player()
+  spot = start.cargo.potatoes[top_potato(start, 0)].position
+  you.tab.press("t")
+  for keys in [["space", "e"], ["space"]] {
+    you.point(spot)
+    for key in keys { you.tab.press(key) }
+
+    you.drag(spot, spot)
+    expect (you.errand(meadow) is some(:drop_at(_))) == keys.has("e")
+    you.tab.press("u")
+  }
 }
