@@ -39,6 +39,9 @@ claim never uses Crossing.rehearsal except [Survey.step]
 claim never uses Crossing.pack_as except [game.pack_as]
 claim never uses Crossing.go_back_to except [game.undo]
 
+// No control turns a potato without the pointer's release knowing of it.
+claim never uses Crossing.turn_hand except [controls.turn]
+
 var is_choosing_trail = false
 var shows_help = false
 

@@ -94,7 +94,7 @@ view Turn(label: Str, angle: F64, children: view()) {
     aria-label={label}
     data-tip={label}
     disabled={not controls.is_holding}
-    on.click={game.turn_hand(angle)}
+    on.click={controls.turn(angle)}
   >
     children()
   </button>

@@ -64,6 +64,6 @@ pub view Cloth() {
     on.pointerup={controls.release(event)}
     on.pointercancel={controls.interrupt()}
     on.pointerleave={controls.leave()}
-    on.wheel={game.turn_hand(event.dy / 300.0)}
+    on.wheel={controls.turn(event.dy / 300.0)}
   ></canvas>
 }

@@ -8,7 +8,7 @@ import ./rules/passes { Route }
 import ./rules/vector { Vector, xy }
 import ./second_click
 
-// A press that moves fewer pixels than this is a tap.
+// A press that never strays this many pixels from its start hasn't dragged anything.
 const tap_pixels = 8.0
 
 const straight_up = xy(0.0, -340.0)
@@ -31,6 +31,9 @@ pub var tool = first_tool()
 var screen = xy(1280.0, 640.0)
 var pointer: Vector? = none
 var gesture: Gesture? = none
+
+// Whether the potato in the hand has been dragged or turned since it was lifted.
+var is_being_placed = false
 
 // A potato that was picked out to be lobbed, in place of the usual one.
 var chosen: PotatoId? = none
@@ -129,6 +132,19 @@ fn point_to(point: Vector) {
   @pointer = point
   @key_aim = none
   @key_mark = none
+  if @gesture is some(gesture) and point.distance_to(gesture.start) >= tap_pixels {
+    @is_being_placed = true
+  }
+}
+
+fn lift(potato: PotatoId, to: Vector) {
+  if game.attempt.hand is none { @is_being_placed = false }
+  game.pick_up(potato, :hold_at(to))
+}
+
+pub fn turn(angle: F64) {
+  game.turn_hand(angle)
+  if angle != 0.0 { @is_being_placed = true }
 }
 
 pub fn press(event: PointerEvent) {
@@ -152,7 +168,7 @@ pub fn press(event: PointerEvent) {
   }
 
   if carried is some(potato) {
-    game.pick_up(potato, :hold_at(@framing.cloth_point(start)))
+    lift(potato, @framing.cloth_point(start))
   } else if purpose == :aiming and nearest_potato(can_fly) is some(potato) {
     @chosen = potato
   }
@@ -176,7 +192,7 @@ pub fn release(event: PointerEvent) {
 }
 
 fn end_carry(ending: Gesture, point: Vector) {
-  is_tap = point.distance_to(ending.start) < tap_pixels
+  is_tap = not @is_being_placed
   if is_tap and @close_llama is none {
     put_away()
   } else if is_tap and ending.was_hand_empty {
@@ -250,7 +266,7 @@ pub fn act_by_key() {
   if game.attempt.hand is not none {
     game.guide_hand(:drop_at(mark))
   } else if potato_to_carry() is some(potato) {
-    game.pick_up(potato, :hold_at(mark))
+    lift(potato, mark)
   }
 }
 
@@ -337,7 +353,7 @@ fn hold_over_basket() {
 pub fn fetch_spill() {
   point = over_basket() else return
   if game.attempt.hand is not none { return }
-  game.pick_up(game.attempt.cargo.spill_nearest(point) else return, :hold_at(point))
+  lift(game.attempt.cargo.spill_nearest(point) else return, point)
   @key_mark = point
 }
 

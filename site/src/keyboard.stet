@@ -76,8 +76,8 @@ pub fn press(event: KeyEvent, is_on_cloth: Bool) {
     :pass_ahead => controls.hand_along(-1)
     :next_potato => controls.choose_next_potato()
     :other_tool => controls.use_tool(if controls.tool == :lob { :restack } else { :lob })
-    :turn_left => game.turn_hand(-controls.turn_angle)
-    :turn_right => game.turn_hand(controls.turn_angle)
+    :turn_left => controls.turn(-controls.turn_angle)
+    :turn_right => controls.turn(controls.turn_angle)
     :close_up => controls.toggle_close_up()
     :look_back => controls.look_along(1)
     :look_ahead => controls.look_along(-1)

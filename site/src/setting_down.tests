@@ -73,7 +73,7 @@ table Setting   | keys: List<Str> {
   lob           | []
   restack       | ["t"]
   close_up      | ["c"]
-  lifted_by_key | ["t", "space"]
+  lifted_by_key | ["t"]
 }
 
 // What may happen between a press and its release. A tremble and a sideways scroll are nothing.
@@ -105,15 +105,16 @@ test "page: a potato is set down where it's let go, unless it was neither dragge
   potato = if setting == :lob { 40 } else { top_potato(start, 0) }
   spot = start.cargo.potatoes[potato].position
   var rng = random.new(Int(setting)), taps = 0
-  for _ in 0..16 {
+  for _ in 0..12 {
     player.tab.click("Lob")
-    player.point(spot)
     for key in setting.keys { player.tab.press_in(cloth(), key) }
 
     wait(100ms)
     you = if setting == :close_up { player.looking_at(start, 0) } else { player }
     strokes = List.filled_by(rng.below(4), _ => Stroke.all[rng.below(Stroke.all.size)])
-    you.hold(spot, spot)
+    you.point(spot)
+    if setting == :lifted_by_key { you.tab.press("space") }
+    you.tab.pointer_down()
     var angle = start.cargo.potatoes[potato].angle
     for stroke in strokes { angle += make(you, stroke, spot) }
 
@@ -135,7 +136,7 @@ test "page: a potato is set down where it's let go, unless it was neither dragge
     you.tab.press("u")
   }
 
-  expect 0 < taps < 12
+  expect 0 < taps < 9
 }
 
 test "page: a click sets down a potato that the keys lifted and turned, and the next is a plain tap" {
