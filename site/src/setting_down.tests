@@ -13,7 +13,7 @@ const meadow = Route { pass: :meadow }
 const meadow_by_hand = Route { pass: :meadow, way: :hand_packed }
 
 // This leaves the page in Agnes's close-up.
-fn with_agnes_carrying(count: Int) -> Player {
+pub fn with_agnes_carrying(count: Int) -> Player {
   you = Player.at_full_rate()
   you.choose(:meadow, way: :hand_packed)
   you.tab.press("c")
