@@ -62,7 +62,7 @@ pub view Cloth() {
     on.pointerdown={controls.press(event)}
     on.pointermove={controls.move(event)}
     on.pointerup={controls.release(event)}
-    on.pointercancel={controls.interrupt()}
+    on.pointercancel={controls.cancel()}
     on.pointerleave={controls.leave()}
     on.wheel={controls.turn(event.dy / 300.0)}
   ></canvas>

@@ -25,7 +25,13 @@ pub table Tool | label: Str {
 type Purpose = aiming | carrying | nothing
 
 // Only the first finger down counts, so a gesture remembers whose it is.
-data Gesture { pointer_id: Int, start: Vector, purpose: Purpose, was_hand_empty: Bool }
+data Gesture {
+  pointer_id: Int,
+  start: Vector,
+  purpose: Purpose,
+  was_hand_empty: Bool,
+  is_canceled: Bool = false,
+}
 
 pub var tool = first_tool()
 var screen = xy(1280.0, 640.0)
@@ -212,8 +218,12 @@ pub fn leave() {
 }
 
 // A gesture that's cut short throws nothing and drops nothing.
-pub fn interrupt() {
+fn interrupt() {
   put_away()
+  forget_gesture()
+}
+
+fn forget_gesture() {
   @gesture = none
   @pointer = none
   @chosen = none
@@ -221,11 +231,43 @@ pub fn interrupt() {
   @key_mark = none
 }
 
-// A button that's let go in another window may never be reported.
+// A phone cancels a touch just before it switches apps, so a potato waits to see if that's why.
+pub fn cancel() {
+  if edit @gesture is some(gesture) and gesture.purpose == :carrying {
+    gesture.is_canceled = true
+  } else {
+    interrupt()
+  }
+}
+
+task end_canceled_carry {
+  run while @gesture is some(gesture) and gesture.is_canceled
+
+  await sleep(500ms)
+  interrupt()
+}
+
+// A held potato is let go where it is, as it would be if the page were closed. A button that's let
+// go in another window may never be reported.
+fn switch_away() {
+  claim never uses Crossing.roomiest
+
+  if game.attempt.hand is some(hand) { game.guide_hand(hand.letting_go().errand) }
+  forget_gesture()
+}
+
 task watch_for_blur {
   loop {
     await Window.wait_for(["blur"])
-    interrupt()
+    switch_away()
+  }
+}
+
+// A phone may hide the page without taking its focus.
+task watch_for_hiding {
+  loop {
+    await Window.wait_for(["visibilitychange"])
+    if not Window.is_visible() { switch_away() }
   }
 }
 
