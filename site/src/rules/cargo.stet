@@ -186,6 +186,20 @@ pub fn Cargo.release(edit self, id: PotatoId, velocity: Vector, spin: F64, rails
   true
 }
 
+// A load goes into midair by itself only from outside its own basket.
+pub spec fn falls_only_from_outside(
+  before: Place,
+  after: Place,
+  at: Vector,
+  llamas: [Llama],
+) -> Bool {
+  if before is :on(llama) and after == :midair {
+    llamas.get(llama) is some(bearer) and not bearer.still_has(at)
+  } else {
+    true
+  }
+}
+
 // Returns true if a potato has just landed.
 pub fn Cargo.step(edit self, around: Surroundings) -> Bool {
   spec places = old @manifest.places
@@ -196,6 +210,10 @@ pub fn Cargo.step(edit self, around: Surroundings) -> Bool {
 
   claim every id in 0..potato_count {
     if places[id] is :spilled | :handled { @manifest.places[id] != :midair }
+  }
+
+  claim every id in 0..potato_count {
+    falls_only_from_outside(places[id], @manifest.places[id], @potatoes[id].position, around.llamas)
   }
 
   for id, place in @manifest.places {
@@ -218,6 +236,15 @@ pub fn Cargo.step(edit self, around: Surroundings) -> Bool {
       } else if places[other] == :handled {
         @manifest.places[other] != :midair
       }
+    }
+
+    invariant every done in 0..potato_count {
+      falls_only_from_outside(
+        places[done],
+        @manifest.places[done],
+        @potatoes[done].position,
+        around.llamas,
+      )
     }
 
     if found is some(holder) {

@@ -156,6 +156,17 @@ pub fn Crossing.step(edit self) -> List<Noise> {
     if places[id] is :spilled | :handled { @cargo.manifest.places[id] != :midair }
   }
 
+  // A potato that tumbles within its own basket is never in midair, so the herd can't walk under
+  // it.
+  claim every id in 0..potato_count {
+    cargo.falls_only_from_outside(
+      places[id],
+      @cargo.manifest.places[id],
+      @cargo.potatoes[id].position,
+      @herd.llamas,
+    )
+  }
+
   // No spill gets back aboard by itself.
   claim every id in 0..potato_count {
     if places[id] == :spilled { @cargo.manifest.places[id] == :spilled }
