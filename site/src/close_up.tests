@@ -249,7 +249,7 @@ test "page: looking at every llama leaves the crossing just as waiting does" {
   set_time_limit(10m)
   route = Route { pass: :meadow, way: :hand_packed }
   var start = ready_to_lob(:meadow)
-  expect start.throw(40, xy(108.0, -400.0))
+  expect start.throw(40, xy(112.0, -400.0))
   (looker, waiter) = (Player(browser: "looker"), Player(browser: "waiter"))
   for you in [looker, waiter] {
     you.choose(route.pass, way: route.way)

@@ -94,7 +94,7 @@ fn outline(you: Player, center: Vector) -> List<Bool> {
 
 test "page: the keys restack just as the pointer does" {
   set_time_limit(5m)
-  (from, lefts, notches) = each((xy(-30.0, -215.0), 14, 4), (xy(-672.0, -155.0), 0, -4))
+  (from, lefts, notches) = each((xy(-30.0, -215.0), 16, 4), (xy(-672.0, -155.0), 0, -4))
   to = from + xy(-12.0 * F64(lefts), -300.0)
   you = Player()
   you.tab.click("Restack")
