@@ -2,7 +2,7 @@ import test_tabs { css, wait }
 import ./controls { Tool }
 import ./player { Player }
 import ./rules/packer { ready_to_lob }
-import ./rules/passes { Pass, Route }
+import ./rules/passes { Route }
 import ./rules/vector { Vector, xy }
 
 with test_tabs
@@ -78,7 +78,7 @@ table Exit       | opener: Str?  | button: Str? {
 
 // The window is tall, so that every button of every dialog is over the cloth.
 fn facing(exit: Exit) -> Player {
-  you = if exit.opener is none { Player.about_to_finish(Pass.meadow) } else { Player() }
+  you = if exit.opener is none { Player.about_to_finish(:meadow) } else { Player() }
   you.tab.resize(1000, 1400)
   if exit.opener is some(opener) {
     you.load_up()

@@ -156,8 +156,7 @@ pub fn Crossing.step(edit self) -> List<Noise> {
     if places[id] is :spilled | :handled { @cargo.manifest.places[id] != :midair }
   }
 
-  // A potato that tumbles within its own basket is never in midair, so the herd can't walk under
-  // it.
+  // A potato that only tumbles within its own basket gives the herd nothing to walk under.
   claim every id in 0..potato_count {
     cargo.falls_only_from_outside(
       places[id],
