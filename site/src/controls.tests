@@ -106,3 +106,19 @@ test "page: Reload fills every basket before it gives anyone the extra potato" {
   wait(4s)
   expect you.roll_call().contains("11 of 10") and not you.roll_call().contains("9 of 10")
 }
+
+test "page: a touch that's canceled while it's aiming lobs nothing, and the next one lobs" {
+  set_time_limit(10m)
+  you = Player.at_full_rate()
+  you.tab.press("r")
+  wait(2s)
+  (from, to) = (you.pixel(689, 300), you.pixel(689, 181))
+  you.tab.finger_down(cloth(), you.on_screen(from).x, you.on_screen(from).y)
+  you.tab.finger_move(cloth(), you.on_screen(to).x, you.on_screen(to).y)
+  you.tab.cancel_touch()
+  wait(2s)
+  expect you.moves() == "0 moves" and you.roll_call().contains("Agnes sits with 11 of 10.")
+  expect you.tab.is_enabled("Undo")
+  you.swipe(from, to)
+  expect you.moves() == "1 move"
+}

@@ -137,3 +137,17 @@ test "page: the second click doesn't press a button that was behind the dialog, 
   you.tab.press_in("Undo", "enter")
   expect you.news() == "One potato is left over."
 }
+
+test "page: a click lobs at once if it's far from the one that closed Trails, or Escape closed it" {
+  set_time_limit(10m)
+  (is_escaping, x, moves) =
+    each((false, 729.0, "0 moves"), (false, 749.0, "1 move"), (true, 689.0, "1 move"))
+  you = Player.at_full_rate()
+  you.tab.press("r")
+  wait(2s)
+  you.tab.click("Trails")
+  if is_escaping { you.tab.press("escape") } else { click_at(you, xy(689.0, 181.0)) }
+  wait(100ms)
+  click_at(you, xy(x, 181.0))
+  expect you.moves() == moves
+}

@@ -154,3 +154,53 @@ test "page: a click sets down a potato that the keys lifted and turned, and the 
     you.tab.press("u")
   }
 }
+
+test "page: choosing Lob closes the close-up, and sends a held potato to the llama with most room" {
+  set_time_limit(10m)
+  you = with_agnes_carrying(1)
+  you.tab.press("f")
+  wait(1s)
+  you.tab.press("t")
+  expect you.tab.attribute("Close-up", "aria-pressed") == "false"
+  wait(3s)
+  expect loads(you.crossing(meadow_by_hand)) == [1, 1, 0, 0] and you.moves() == "0 moves"
+  you.tab.press("u")
+  expect loads(you.crossing(meadow_by_hand)) == [1, 0, 0, 0]
+}
+
+test "page: a held potato follows the pointer, and waits over the basket while that's on a button" {
+  set_time_limit(10m)
+  player = with_agnes_carrying(0)
+  player.tab.press("f")
+  you = player.looking_at(Crossing(meadow_by_hand.trail()), 0)
+  you.point(you.pixel(150, 200))
+  wait(1s)
+  away = you.crossing(meadow_by_hand)
+  potato = away.hand?.potato else panic("nothing was fetched")
+  expect away.cargo.potatoes[potato].position.distance_to(you.pixel(150, 200)) < 1.0
+
+  you.tab.hover("Turn it right")
+  wait(1s)
+  position = you.crossing(meadow_by_hand).cargo.potatoes[potato].position
+  rim = away.herd.llamas[0].rim()
+  expect position.x.is_near(rim.x, 1.0) and position.y < rim.y
+  expect you.errand(meadow_by_hand) is some(:hold_at(_))
+  you.tab.press("space")
+  expect loads_after_settling(you) == [1, 0, 0, 0]
+}
+
+test "page: a click sets down a potato that the keys lifted, if an earlier press has dragged it" {
+  set_time_limit(5m)
+  start = Crossing(meadow.trail())
+  you = Player()
+  spot = start.cargo.potatoes[top_potato(start, 0)].position
+  you.tab.press("t")
+
+  // This press starts in the empty sky, so letting go of it leaves the potato in the hand.
+  you.hold(xy(0.0, -500.0), spot)
+  you.tab.press("space")
+  you.tab.pointer_up()
+  expect you.errand(meadow) is some(:hold_at(_))
+  you.drag(spot, spot)
+  expect you.errand(meadow) is some(:drop_at(_))
+}

@@ -10,6 +10,7 @@ import ./rules/packer { ready_to_lob }
 import ./rules/passes { Pass, Route }
 import ./rules/samples { loads, wait_seconds }
 import ./rules/vector { xy }
+import ./setting_down { with_agnes_carrying }
 
 with test_tabs
 
@@ -375,4 +376,33 @@ test "page: a potato that rolls off a nose still moves the herd, and ends Undo a
   you.tab.press("r")
   wait(2s)
   expect you.moves() == "1 move"
+}
+
+test "page: choosing the trail that you're on keeps what there is to undo" {
+  set_time_limit(10m)
+  you = Player.at_full_rate()
+  you.tab.press("r")
+  wait(2s)
+  you.choose(:meadow)
+  expect you.tab.is_enabled("Undo")
+  you.tab.press("u")
+  expect you.news() == "One potato is left over." and you.moves() == "0 moves"
+}
+
+test "page: the remark on a refused lob stays until Undo, or a visit to another trail" {
+  set_time_limit(10m)
+  you = with_agnes_carrying(3)
+  for key in ["c", "t", "s", "space"] { you.tab.press(key) }
+
+  wait(2s)
+  expect you.news() == "No lob until all 41 are aboard."
+  if each(true, false) {
+    you.tab.press("u")
+    expect you.news() == "The herd is tied, with 39 potatoes to pack."
+  } else {
+    for pass in [Pass.gorge, :meadow] { you.choose(pass, way: :hand_packed) }
+
+    expect you.news() == "The herd is tied, with 38 potatoes to pack."
+    expect you.tab.is_disabled("Undo")
+  }
 }
