@@ -149,7 +149,7 @@ test "page: the keys alone can open the close-up, fetch, turn, go along the trai
   wait(2s)
   expect you.news() == "Consuelo has counted 11, and has sat down." and you.moves() == "0 moves"
 
-  // The mark has gone down with her, so it's still just over her pile.
+  // The pin has gone down with her, so it's still just over her pile.
   for key in ["down", "space"] { you.tab.press(key) }
 
   expect you.news() == "A potato in the hand fools nobody."

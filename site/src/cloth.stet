@@ -28,7 +28,7 @@ fn draw(edit drawing: Picture, pen: CanvasRenderingContext2D) {
     camera: controls.framing,
     next_to_fly: controls.next_to_fly,
     planned_lob: controls.planned_lob,
-    key_mark: controls.key_mark,
+    pin: controls.pin,
     hollows: close_up.marks,
   }
 
@@ -62,7 +62,7 @@ pub view Cloth() {
     on.pointerdown={controls.press(event)}
     on.pointermove={controls.move(event)}
     on.pointerup={controls.release(event)}
-    on.pointercancel={controls.cancel()}
+    on.pointercancel={controls.stop_and_put_away_soon()}
     on.pointerleave={controls.leave()}
     on.wheel={controls.turn(event.dy / 300.0)}
   ></canvas>

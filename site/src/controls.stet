@@ -11,6 +11,11 @@ import ./second_click
 // A press that never strays this many pixels from its start hasn't dragged anything.
 const tap_pixels = 8.0
 
+// A press reaches a potato's length across the cloth. Where the cloth is drawn so small that this
+// is less than half of a fingertip, it reaches that many pixels instead.
+const reach_on_cloth = 36.0
+const least_reach_pixels = 26.0
+
 const straight_up = xy(0.0, -340.0)
 
 // How far one press of a key or a button turns a potato.
@@ -38,16 +43,31 @@ var screen = xy(1280.0, 640.0)
 var pointer: Vector? = none
 var gesture: Gesture? = none
 
-// Whether the potato in the hand has been dragged or turned since it was lifted.
-var is_being_placed = false
+// The last thing that was done to the potato in the hand. This outlasts a press, since a click may
+// let go of a potato that the keys have lifted and turned.
+type Handling = lifted | dragged | turned
+var handling = Handling.lifted
+
+// What becomes of a potato when the press that's carrying it ends. If it has only been lifted, that
+// was a tap. In a close-up one tap lifts it and another sets it down, so it can be turned between.
+type Fate = set_down | put_away | keep_holding
+
+table fate_on_release(last: Handling, is_close_up: Bool, was_hand_empty: Bool) -> Fate {
+  :dragged or :turned | _     | _     => :set_down
+  :lifted             | false | _     => :put_away
+  :lifted             | true  | true  => :keep_holding
+  :lifted             | true  | false => :set_down
+}
 
 // A potato that was picked out to be lobbed, in place of the usual one.
 var chosen: PotatoId? = none
 
-// The keys aim a lob, or move a mark that stands in for the pointer while restacking. Either is
-// used until the pointer next moves.
+// Where the keys have aimed a lob, until the pointer next moves.
 var key_aim: Vector? = none
-pub var key_mark: Vector? = none
+
+// While restacking, a pin on the cloth stands in for the pointer until that next moves. The arrows
+// move it, and the close-up sets it over the basket to keep a held potato there.
+pub var pin: Vector? = none
 
 // The llama that's in close-up. The finish is always seen whole.
 var looked_at: Int? = none
@@ -59,10 +79,10 @@ pub live framing = if @close_llama is some(llama) {
   Camera(game.attempt, @screen)
 }
 
-live pointed_at = if @key_mark is none {
+live pointed_at = if @pin is none {
   @pointer.map(point => @framing.cloth_point(point))
 } else {
-  @key_mark
+  @pin
 }
 
 // Unless another was chosen, the next to fly is the top one on a seated llama.
@@ -104,7 +124,7 @@ fn plan_lob() -> Lob? {
 
 fn nearest_potato(is_wanted: fn(PotatoId) -> Bool) -> PotatoId? {
   point = try @pointed_at
-  var nearest: PotatoId? = none, reach = max(36.0, 26.0 / @framing.scale)
+  var nearest: PotatoId? = none, reach = max(reach_on_cloth, least_reach_pixels / @framing.scale)
   for id in 0..potato_count {
     distance = @framing.shown_at(game.attempt.cargo.potatoes[id].position).distance_to(point)
     if distance < reach and is_wanted(id) {
@@ -137,20 +157,20 @@ fn is_off_the_llamas(potato: PotatoId) -> Bool {
 fn point_to(point: Vector) {
   @pointer = point
   @key_aim = none
-  @key_mark = none
+  @pin = none
   if @gesture is some(gesture) and point.distance_to(gesture.start) >= tap_pixels {
-    @is_being_placed = true
+    @handling = :dragged
   }
 }
 
 fn lift(potato: PotatoId, to: Vector) {
-  if game.attempt.hand is none { @is_being_placed = false }
+  if game.attempt.hand is none { @handling = :lifted }
   game.pick_up(potato, :hold_at(to))
 }
 
 pub fn turn(angle: F64) {
   game.turn_hand(angle)
-  if angle != 0.0 { @is_being_placed = true }
+  if angle != 0.0 { @handling = :turned }
 }
 
 pub fn press(event: PointerEvent) {
@@ -198,14 +218,10 @@ pub fn release(event: PointerEvent) {
 }
 
 fn end_carry(ending: Gesture, point: Vector) {
-  is_tap = not @is_being_placed
-  if is_tap and @close_llama is none {
-    put_away()
-  } else if is_tap and ending.was_hand_empty {
-    // In a close-up, one tap lifts a potato and another sets it down, so it can be turned between.
-    hold_over_basket()
-  } else {
-    game.guide_hand(:drop_at(@framing.cloth_point(point)))
+  match fate_on_release(@handling, @close_llama is not none, ending.was_hand_empty) {
+    :set_down => game.guide_hand(:drop_at(@framing.cloth_point(point)))
+    :put_away => put_away()
+    :keep_holding => hold_over_basket()
   }
 }
 
@@ -214,52 +230,53 @@ pub fn leave() {
   @pointer = none
 
   // The pointer may be on its way to the close-up's buttons.
-  if @is_holding and @key_mark is none { hold_over_basket() }
+  if @is_holding and @pin is none { hold_over_basket() }
 }
 
-// A gesture that's cut short throws nothing and drops nothing.
-fn interrupt() {
+// A gesture that's cut short never lobs. Here its potato goes to the llama with the most room.
+fn stop_and_put_away() {
   put_away()
-  forget_gesture()
+  stop_pointing()
 }
 
-fn forget_gesture() {
+// This leaves the hand alone, so each caller first says what becomes of its potato.
+fn stop_pointing() {
   @gesture = none
   @pointer = none
   @chosen = none
   @key_aim = none
-  @key_mark = none
+  @pin = none
 }
 
 // A phone cancels a touch just before it switches apps, so a potato waits to see if that's why.
-pub fn cancel() {
+pub fn stop_and_put_away_soon() {
   if edit @gesture is some(gesture) and gesture.purpose == :carrying {
     gesture.is_canceled = true
   } else {
-    interrupt()
+    stop_and_put_away()
   }
 }
 
-task end_canceled_carry {
+task put_away_canceled_carry {
   run while @gesture is some(gesture) and gesture.is_canceled
 
   await sleep(500ms)
-  interrupt()
+  stop_and_put_away()
 }
 
-// A held potato is let go where it is, as it would be if the page were closed. A button that's let
-// go in another window may never be reported.
-fn switch_away() {
+// Switching away lets go of a potato as closing the page would. It can't wait for the button, since
+// one that's let go in another window may never be reported.
+fn stop_and_drop_in_place() {
   claim never uses Crossing.roomiest
 
   if game.attempt.hand is some(hand) { game.guide_hand(hand.letting_go().errand) }
-  forget_gesture()
+  stop_pointing()
 }
 
 task watch_for_blur {
   loop {
     await Window.wait_for(["blur"])
-    switch_away()
+    stop_and_drop_in_place()
   }
 }
 
@@ -267,7 +284,7 @@ task watch_for_blur {
 task watch_for_hiding {
   loop {
     await Window.wait_for(["visibilitychange"])
-    if not Window.is_visible() { switch_away() }
+    if not Window.is_visible() { stop_and_drop_in_place() }
   }
 }
 
@@ -286,15 +303,15 @@ pub fn nudge(by: Vector) {
   match @tool {
     :lob => @key_aim = lob.within_reach((aim() else straight_up) + by)
     :restack =>
-      game.guide_hand(:hold_at(move_mark(if @close_llama is none { by } else { by / 2.0 })))
+      game.guide_hand(:hold_at(move_pin(if @close_llama is none { by } else { by / 2.0 })))
   }
 }
 
-fn move_mark(by: Vector) -> Vector {
-  mark =
+fn move_pin(by: Vector) -> Vector {
+  point =
     @framing.pinned((@pointed_at else game.attempt.herd.llamas[@close_llama else 0].rim()) + by)
-  @key_mark = mark
-  mark
+  @pin = point
+  point
 }
 
 pub fn act_by_key() {
@@ -304,11 +321,11 @@ pub fn act_by_key() {
     return
   }
 
-  mark = move_mark(Vector {})
+  point = move_pin(Vector {})
   if game.attempt.hand is not none {
-    game.guide_hand(:drop_at(mark))
+    game.guide_hand(:drop_at(point))
   } else if potato_to_carry() is some(potato) {
-    lift(potato, mark)
+    lift(potato, point)
   }
 }
 
@@ -343,7 +360,7 @@ pub fn hand_along(places_back: Int) {
 }
 
 pub fn use_tool(next: Tool) {
-  interrupt()
+  stop_and_put_away()
   @tool = next
   if next == :lob { @looked_at = none }
 }
@@ -365,7 +382,7 @@ pub fn toggle_close_up() {
   look_at(manifest.first_with_room() else manifest.first_seated() else 0)
 }
 
-// The mark comes along, and so does a potato that's being held.
+// The pin comes along, and so does a potato that's being held.
 pub fn look_at(llama: Int) {
   claim never uses Crossing.pick_up
   claim never uses Crossing.throw
@@ -373,7 +390,7 @@ pub fn look_at(llama: Int) {
 
   if not (0 <= llama < game.attempt.herd.llamas.size) { return }
   @looked_at = llama
-  if @is_holding or @key_mark is not none { hold_over_basket() }
+  if @is_holding or @pin is not none { hold_over_basket() }
 }
 
 pub fn look_along(places_back: Int) { look_at((@close_llama else return) + places_back) }
@@ -387,7 +404,7 @@ fn over_basket() -> Vector? {
 
 fn hold_over_basket() {
   point = over_basket() else return
-  @key_mark = point
+  @pin = point
   game.guide_hand(:hold_at(point))
 }
 
@@ -396,20 +413,20 @@ pub fn fetch_spill() {
   point = over_basket() else return
   if game.attempt.hand is not none { return }
   lift(game.attempt.cargo.spill_nearest(point) else return, point)
-  @key_mark = point
+  @pin = point
 }
 
 pub fn advance(seconds: F64) { ride_along(() => game.advance(seconds)) }
 
 pub fn undo() { ride_along(() => game.undo()) }
 
-// A close-up rides with its basket as the llama sits or walks, and the hand and the mark keep up.
+// A close-up rides with its basket as the llama sits or walks, and the hand and the pin keep up.
 fn ride_along(play: fn()) {
   llama = @close_llama else return play()
   start = game.attempt.herd.llamas[llama].basket().origin
   play()
   shift = game.attempt.herd.llamas[llama].basket().origin - start
-  @key_mark = @key_mark.map(mark => mark + shift)
+  @pin = @pin.map(point => point + shift)
   if game.attempt.hand?.errand is some(:hold_at(point)) { game.guide_hand(:hold_at(point + shift)) }
 }
 

@@ -76,7 +76,7 @@ test "page: the keys can pull out a buried potato, and set it down anywhere" {
   you = Player()
   you.tab.press_in("Restack", "enter")
 
-  // The mark starts at the rim of Agnes's basket.
+  // The pin starts at the rim of Agnes's basket.
   press_times(you, "down", 4)
   you.tab.press("space")
   expect you.news() == "A potato in the hand fools nobody."

@@ -323,7 +323,7 @@ test "page: Pack as last time hides none of the cloth, and isn't a pickup to und
   expect not tab.is_visible("Pack as last time")
 }
 
-test "page: the close-up's mark goes back with its basket" {
+test "page: the close-up's pin goes back with its basket" {
   set_time_limit(5m)
   you = Player()
   you.load_up()

@@ -91,7 +91,7 @@ pub fn ring(edit work: Embroidery, dye: Dye, center: Vector, seconds: F64) {
   work.running(dye, 3.4, closed(circle), pitch: 18.2)
 }
 
-// Shows where the keys are pointing.
+// Shows the point that stands in for the pointer.
 pub fn pin(edit work: Embroidery, center: Vector) {
   for (dye, width) in [(cream, 9.0), (chalk_blue, 4.5)] {
     for arm in [xy(14.0, 0.0), xy(0.0, 14.0)] {

@@ -24,7 +24,7 @@ pub data Scene {
   camera: Camera,
   next_to_fly: Int? = none,
   planned_lob: Lob? = none,
-  key_mark: Vector? = none,
+  pin: Vector? = none,
   hollows: Hollows? = none,
 }
 
@@ -117,7 +117,7 @@ fn guides(pass: Pass, scene: Scene) -> Embroidery {
     )
   }
 
-  if scene.key_mark is some(mark) and scene.crossing.hand is none { marks.pin(edit work, mark) }
+  if scene.pin is some(point) and scene.crossing.hand is none { marks.pin(edit work, point) }
   if scene.hollows is some(found) { marks.tape(edit work, scene.crossing, found) }
   if scene.planned_lob is some(lob) {
     marks.chalk(edit work, forecast.of(scene.crossing, lob), pass.chalk_seconds)
