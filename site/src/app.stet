@@ -7,15 +7,18 @@ import ./arrival { Arrival, Onward }
 import ./captions
 import ./close_up { CloseUp }
 import ./cloth { Cloth }
-import ./controls { Tool }
+import ./controls/grip
+import ./controls/keyboard
+import ./controls/second_click
+import ./controls/tools { Tool }
+import ./controls/travel
+import ./controls/viewpoint
 import ./game
 import ./help { Help }
-import ./keyboard
 import ./rules/crossing { Crossing }
 import ./rules/forecast
 import ./rules/hollows { Survey }
 import ./rules/march { March }
-import ./second_click
 import ./shelf
 import ./sound
 import ./trail_list { TrailList }
@@ -40,7 +43,7 @@ claim never uses Crossing.pack_as except [game.pack_as]
 claim never uses Crossing.go_back_to except [game.undo]
 
 // No control turns a potato without the pointer's release knowing of it.
-claim never uses Crossing.turn_hand except [controls.turn]
+claim never uses Crossing.turn_hand except [grip.turn]
 
 var is_choosing_trail = false
 var shows_help = false
@@ -57,7 +60,7 @@ action ask_to_start_over() {
       is_destructive: true,
     )
 
-  if is_wanted { controls.start_over() }
+  if is_wanted { travel.start_over() }
 }
 
 // The herd may arrive while the question is open, and a yes could then wipe the next trail.
@@ -85,7 +88,7 @@ view Page() {
     </header>
     <div class="stage">
       <div class="picture"><Cloth/></div>
-      if controls.close_llama is some(llama) { <CloseUp llama={llama}/> }
+      if viewpoint.close_llama is some(llama) { <CloseUp llama={llama}/> }
       <Notices/>
     </div>
     if game.attempt.is_finished() { <Finished/> } else { <Workbench/> }
@@ -169,7 +172,7 @@ view Workbench() {
 
   // This one keeps the focus for as long as it can be pressed again.
   fn undo() {
-    controls.undo()
+    viewpoint.undo()
     if not game.can_undo { Window.focus("cloth") }
   }
 
@@ -178,9 +181,9 @@ view Workbench() {
       <b>{@remark.news}</b>
       " "
       <span class="advice">
-        if controls.close_llama is not none {
+        if viewpoint.close_llama is not none {
           "Drag a potato, or tap to lift it and tap again to set it down."
-        } else if controls.tool == :restack {
+        } else if tools.current == :restack {
           "Drag any potato, or use the arrows and Space. Choose Lob when you're done."
         } else {
           {@remark.advice}
@@ -193,12 +196,15 @@ view Workbench() {
       <button class.primary={@has_spill} disabled={not @has_spill} on.click={reload()}>
         <Icon name={icons.shopping_basket}/>"Reload"
       </button>
-      <button aria-pressed={controls.close_llama is not none} on.click={controls.toggle_close_up()}>
+      <button
+        aria-pressed={viewpoint.close_llama is not none}
+        on.click={viewpoint.toggle_close_up()}
+      >
         "Close-up"
       </button>
       <div class="segmented" role="group" aria-label="What dragging does">
         for tool in Tool.all {
-          <button aria-pressed={controls.tool == tool} on.click={controls.use_tool(tool)}>
+          <button aria-pressed={tools.current == tool} on.click={tools.choose(tool)}>
             {tool.label}
           </button>
         }

@@ -5,7 +5,7 @@ import widgets/dialog
 import ./art/picture { Picture, Scene }
 import ./camera { Camera }
 import ./captions
-import ./controls
+import ./controls/travel
 import ./game
 import ./rules/logbook
 import ./rules/passes { Route }
@@ -50,7 +50,7 @@ pub view Arrival(on.close) {
     <p><i>{captions.verdict(game.route.pass, logbook.rosettes(@moves, game.route.par()))}</i></p>
     <footer>
       <button on.click={save_sampler()}><Icon name={icons.download}/>"Keep the sampler"</button>
-      <button on.click={controls.set_out(game.route)}>"Cross again"</button>
+      <button on.click={travel.set_out(game.route)}>"Cross again"</button>
       <Onward/>
     </footer>
   </dialog.Dialog>
@@ -61,7 +61,7 @@ pub view Onward() {
 
   <button
     class="primary"
-    on.click={controls.set_out(Route { ..game.route, pass: @next else :meadow })}
+    on.click={travel.set_out(Route { ..game.route, pass: @next else :meadow })}
   >
     if @next is none { "Back to the farm" } else { "Next trail" }
   </button>

@@ -1,7 +1,9 @@
 // The panel that goes with a close-up of one llama's basket, and the search for its hollows.
 import icons { Icon }
 import ./captions
-import ./controls
+import ./controls/aiming
+import ./controls/grip
+import ./controls/viewpoint
 import ./game
 import ./rules/hollows { Hollows, Survey }
 
@@ -20,12 +22,12 @@ fn marks_now() -> Hollows? {
 }
 
 fn is_current(survey: Survey) -> Bool {
-  llama = controls.close_llama else return false
-  survey.describes(game.attempt, llama, controls.next_to_fly else return false)
+  llama = viewpoint.close_llama else return false
+  survey.describes(game.attempt, llama, aiming.next_to_fly else return false)
 }
 
 fn new_survey() -> Survey? {
-  Survey(game.attempt, try controls.close_llama, try controls.next_to_fly)
+  Survey(game.attempt, try viewpoint.close_llama, try aiming.next_to_fly)
 }
 
 fn work_on(edit survey: Survey) {
@@ -37,7 +39,7 @@ fn work_on(edit survey: Survey) {
 }
 
 task look_for_hollows {
-  run while controls.close_llama is not none
+  run while viewpoint.close_llama is not none
 
   @finished_survey = none
   var survey: Survey? = none
@@ -57,7 +59,7 @@ pub view CloseUp(llama: Int) {
 
   // The button is about to be disabled, and Space would then go nowhere.
   fn fetch() {
-    controls.fetch_spill()
+    viewpoint.fetch_spill()
     Window.focus("cloth")
   }
 
@@ -67,7 +69,7 @@ pub view CloseUp(llama: Int) {
         <button
           aria-label={@llamas[number].character.title}
           aria-pressed={number == llama}
-          on.click={controls.look_at(number)}
+          on.click={viewpoint.look_at(number)}
         >
           {@llamas[number].character.title}
           <small>"{@manifest.load(number)}/{@manifest.limits[number]}"</small>
@@ -81,8 +83,8 @@ pub view CloseUp(llama: Int) {
       >
         <Icon name={icons.hand_grab}/>"Fetch a spill"
       </button>
-      <Turn label="Turn it left" angle={-controls.turn_angle}><Icon name={icons.undo}/></Turn>
-      <Turn label="Turn it right" angle={controls.turn_angle}><Icon name={icons.redo}/></Turn>
+      <Turn label="Turn it left" angle={-grip.turn_angle}><Icon name={icons.undo}/></Turn>
+      <Turn label="Turn it right" angle={grip.turn_angle}><Icon name={icons.redo}/></Turn>
     </div>
     <p class="hollows" aria-live="polite">{captions.about_hollows(game.attempt, @marks)}</p>
   </section>
@@ -93,8 +95,8 @@ view Turn(label: Str, angle: F64, children: view()) {
     class="icon"
     aria-label={label}
     data-tip={label}
-    disabled={not controls.is_holding}
-    on.click={controls.turn(angle)}
+    disabled={not grip.is_holding}
+    on.click={grip.turn(angle)}
   >
     children()
   </button>

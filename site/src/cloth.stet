@@ -3,9 +3,13 @@ import browser
 import ./art/picture { Picture, Scene }
 import ./captions
 import ./close_up
-import ./controls
+import ./controls/aiming
+import ./controls/cursor
+import ./controls/gestures
+import ./controls/grip
+import ./controls/keyboard
+import ./controls/viewpoint
 import ./game
-import ./keyboard
 import ./rules/vector { xy }
 
 // A hidden tab gets no frames, so a long gap counts as a short one.
@@ -15,7 +19,7 @@ fn pixel_ratio() -> F64 { min(window.device_pixel_ratio, 2.0) }
 
 fn fit(canvas: HTMLCanvasElement) {
   screen = xy(F64(max(canvas.client_width, 100)), F64(max(canvas.client_height, 100)))
-  controls.resize(screen)
+  viewpoint.resize(screen)
   (width, height) = ((screen.x * pixel_ratio()).round(), (screen.y * pixel_ratio()).round())
   if F64(canvas.width) != width { canvas.width = width }
   if F64(canvas.height) != height { canvas.height = height }
@@ -25,10 +29,10 @@ fn draw(edit drawing: Picture, pen: CanvasRenderingContext2D) {
   attempt = game.attempt
   scene = Scene {
     crossing: attempt,
-    camera: controls.framing,
-    next_to_fly: controls.next_to_fly,
-    planned_lob: controls.planned_lob,
-    pin: controls.pin,
+    camera: viewpoint.framing,
+    next_to_fly: aiming.next_to_fly,
+    planned_lob: aiming.planned_lob,
+    pin: cursor.pin,
     hollows: close_up.marks,
   }
 
@@ -44,7 +48,7 @@ fn animate(canvas: HTMLCanvasElement) {
     fit(canvas)
     draw(edit drawing, pen)
     now = await Window.next_frame()
-    controls.advance(min(now - last_frame, longest_frame_ms) / 1000.0)
+    viewpoint.advance(min(now - last_frame, longest_frame_ms) / 1000.0)
     last_frame = now
   }
 }
@@ -54,16 +58,16 @@ pub view Cloth() {
     id="cloth"
     role="img"
     aria-label="Embroidered llamas. {captions.roll_call(game.attempt)}"
-    class.gripping={controls.is_gripping}
+    class.gripping={gestures.is_gripping}
     tabindex="0"
     autofocus
     on.keydown={keyboard.press(event, true)}
     on.mount={await animate(element)}
-    on.pointerdown={controls.press(event)}
-    on.pointermove={controls.move(event)}
-    on.pointerup={controls.release(event)}
-    on.pointercancel={controls.stop_and_put_away_soon()}
-    on.pointerleave={controls.leave()}
-    on.wheel={controls.turn(event.dy / 300.0)}
+    on.pointerdown={gestures.press(event)}
+    on.pointermove={gestures.move(event)}
+    on.pointerup={gestures.release(event)}
+    on.pointercancel={gestures.stop_and_put_away_soon()}
+    on.pointerleave={gestures.leave()}
+    on.wheel={grip.turn(event.dy / 300.0)}
   ></canvas>
 }

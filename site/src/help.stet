@@ -1,6 +1,6 @@
 import widgets/dialog
 import widgets/shortcuts
-import ./keyboard
+import ./controls/keyboard
 
 pub view Help(on.close) {
   <dialog.Dialog class="help" aria-label="How to play" on.close={on.close()}>

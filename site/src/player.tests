@@ -2,7 +2,7 @@
 import json
 import test_tabs { BrowserTab, TestColor, css, open_blank_tab, wait }
 import ./camera { Camera }
-import ./keyboard
+import ./controls/keyboard
 import ./rules/crossing { Crossing, SavedCrossing }
 import ./rules/hand { Errand }
 import ./rules/march { hairs_per_unit }

@@ -1,6 +1,6 @@
 // A press that starts on a spill, whatever the hand is doing.
 import test_tabs { wait }
-import ./controls { Tool }
+import ./controls/tools { Tool }
 import ./player { Player }
 import ./rules/crossing { Crossing }
 import ./rules/passes { Route }

@@ -3,7 +3,7 @@ import icons { Icon }
 import widgets/dialog
 import ./art/palette
 import ./captions
-import ./controls
+import ./controls/travel
 import ./game
 import ./rules/crossing { Crossing }
 import ./rules/logbook
@@ -37,7 +37,7 @@ view Choice(route: Route, on.choose) {
     aria-current={route == game.route}
     autofocus={route == game.route}
     on.click={
-      controls.choose_trail(route)
+      travel.choose_trail(route)
       on.choose()
     }
   >

@@ -1,8 +1,11 @@
 // The keys, which can do everything that a pointer can.
 import widgets/shortcuts { Command }
-import ./controls
-import ./game
-import ./rules/vector { xy }
+import ../game
+import ../rules/vector { Vector, xy }
+import ./aiming
+import ./grip
+import ./tools
+import ./viewpoint
 
 pub type Move =
   | aim_back
@@ -64,23 +67,37 @@ pub fn press(event: KeyEvent, is_on_cloth: Bool) {
   event.stop_propagation()
   Window.focus("cloth")
   match move {
-    :aim_back => controls.nudge(xy(-12.0, 0.0))
-    :aim_ahead => controls.nudge(xy(12.0, 0.0))
-    :aim_higher => controls.nudge(xy(0.0, -20.0))
-    :aim_lower => controls.nudge(xy(0.0, 20.0))
-    :lob => if not event.repeat { controls.act_by_key() }
+    :aim_back => nudge(xy(-12.0, 0.0))
+    :aim_ahead => nudge(xy(12.0, 0.0))
+    :aim_higher => nudge(xy(0.0, -20.0))
+    :aim_lower => nudge(xy(0.0, 20.0))
+    :lob => if not event.repeat { lob_lift_or_drop() }
     :reload => if event.repeat { game.hold_reload() } else { game.reload_all() }
-    :undo => if not event.repeat { controls.undo() }
-    :next_pile => controls.choose_next_pile()
-    :pass_back => controls.hand_along(1)
-    :pass_ahead => controls.hand_along(-1)
-    :next_potato => controls.choose_next_potato()
-    :other_tool => controls.use_tool(if controls.tool == :lob { :restack } else { :lob })
-    :turn_left => controls.turn(-controls.turn_angle)
-    :turn_right => controls.turn(controls.turn_angle)
-    :close_up => controls.toggle_close_up()
-    :look_back => controls.look_along(1)
-    :look_ahead => controls.look_along(-1)
-    :fetch => controls.fetch_spill()
+    :undo => if not event.repeat { viewpoint.undo() }
+    :next_pile => aiming.choose_next_pile()
+    :pass_back => aiming.hand_along(1)
+    :pass_ahead => aiming.hand_along(-1)
+    :next_potato => aiming.choose_next_potato()
+    :other_tool => tools.choose(if tools.current == :lob { :restack } else { :lob })
+    :turn_left => grip.turn(-grip.turn_angle)
+    :turn_right => grip.turn(grip.turn_angle)
+    :close_up => viewpoint.toggle_close_up()
+    :look_back => viewpoint.look_along(1)
+    :look_ahead => viewpoint.look_along(-1)
+    :fetch => viewpoint.fetch_spill()
+  }
+}
+
+fn nudge(by: Vector) {
+  match tools.current {
+    :lob => aiming.nudge(by)
+    :restack => grip.nudge(by)
+  }
+}
+
+fn lob_lift_or_drop() {
+  match tools.current {
+    :lob => aiming.throw_by_key()
+    :restack => grip.lift_or_drop_by_key()
   }
 }

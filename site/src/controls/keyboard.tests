@@ -1,9 +1,9 @@
 import test_tabs { role, wait }
-import ./player { Player, cloth }
-import ./rules/crossing { Crossing }
-import ./rules/passes { Pass }
-import ./rules/samples { top_potato }
-import ./rules/vector { Vector, polar, xy }
+import ../player { Player, cloth }
+import ../rules/crossing { Crossing }
+import ../rules/passes { Pass }
+import ../rules/samples { top_potato }
+import ../rules/vector { Vector, polar, xy }
 
 with test_tabs
 

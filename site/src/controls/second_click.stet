@@ -1,7 +1,7 @@
 // Keeps the second half of a double click that closes a dialog from whatever was behind it.
 import browser
 import page
-import ./rules/vector { xy }
+import ../rules/vector { xy }
 
 // A press that's this soon after a click in a dialog, and this near to it, is its second half.
 const longest_gap_ms = 500.0

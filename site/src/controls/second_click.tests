@@ -1,9 +1,9 @@
 import test_tabs { css, wait }
-import ./controls { Tool }
-import ./player { Player }
-import ./rules/packer { ready_to_lob }
-import ./rules/passes { Route }
-import ./rules/vector { Vector, xy }
+import ../player { Player }
+import ../rules/packer { ready_to_lob }
+import ../rules/passes { Route }
+import ../rules/vector { Vector, xy }
+import ./tools { Tool }
 
 with test_tabs
 

@@ -1,7 +1,7 @@
 import test_tabs { wait }
-import ./player { Player, cloth, spare_potato }
-import ./rules/crossing { Crossing }
-import ./rules/passes { Pass }
+import ../player { Player, cloth, spare_potato }
+import ../rules/crossing { Crossing }
+import ../rules/passes { Pass }
 
 with test_tabs
 
