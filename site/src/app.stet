@@ -166,7 +166,7 @@ view Workbench() {
 
   // The button is about to be disabled, and Space would then go nowhere.
   fn reload() {
-    game.reload_all()
+    game.press_reload()
     Window.focus("cloth")
   }
 

@@ -27,7 +27,7 @@ test "a close-up shows the whole pile, however much is heaped on one llama" {
   set_time_limit(2m)
   var attempt = Crossing(each(Pass.all).trail())
   for potato in reverse 30..41 {
-    attempt.pick_up(potato, :pack_on(0))
+    expect attempt.pick_up(potato, :pack_on(0))
     wait_seconds(edit attempt, 1.0)
     for screen in [xy(1000.0, 640.0), xy(320.0, 300.0), xy(448.0, 260.0), xy(3000.0, 700.0)] {
       area = Camera.close_up(attempt, 0, screen).area

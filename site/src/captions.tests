@@ -8,7 +8,7 @@ test "the remark names whoever has to duck, but an uneven load comes first" {
   expect throw_from(edit attempt, 0, xy(0.0, -340.0))
   wait_seconds(edit attempt, 4.0)
   expect remark_on(attempt).advice == "Land the potato on Agnes, who will sit, and so duck it."
-  attempt.pick_up(attempt.cargo.top_of_pile(2) else 0, :pack_on(3))
+  expect attempt.pick_up(attempt.cargo.top_of_pile(2) else 0, :pack_on(3))
   wait_seconds(edit attempt, 2.0)
   expect remark_on(attempt).advice == "Consuelo has room, so fill that basket first."
 }

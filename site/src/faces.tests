@@ -45,7 +45,7 @@ test "page: a tied llama sits and looks at you, and her potato can't be lobbed y
   set_time_limit(5m)
   var start = Crossing(by_hand(:meadow))
   for potato in 0..11 {
-    start.pick_up(potato, :pack_on(0))
+    expect start.pick_up(potato, :pack_on(0))
     wait_seconds(edit start, 1.5)
   }
 

@@ -7,6 +7,7 @@ import ./rules/history { History }
 import ./rules/logbook { Logbook }
 import ./rules/manifest { PotatoId }
 import ./rules/passes { Route }
+import ./rules/reload { Reload }
 import ./rules/tumble { step_seconds }
 import ./rules/vector { Vector }
 import ./shelf
@@ -24,29 +25,17 @@ var seconds_owed = 0.0
 var history = History()
 pub live can_undo = @history.can_undo(@attempt)
 
-var is_reloading = false
-
-// All that one press of Reload fetches is undone together, so only its first pickup is noted.
-type ReloadPress = fresh | noted | undone
-var reload_press = ReloadPress.fresh
-
-// What the latest press of Reload has fetched by hand-packed rules, until the player moves again.
-var fetched: List<PotatoId> = []
+var reload = Reload.unpressed()
 
 // This lasts until the next move, or until all 41 are aboard.
 var is_lob_refused = false
 
 pub live setback: Setback? = if @is_lob_refused {
   :lob_refused
-} else if not @is_reloading and not @fetched.is_empty() and has_only_spills_left() {
+} else if @reload.has_given_up(@attempt) {
   :reload_gave_up
 } else {
   none
-}
-
-fn has_only_spills_left() -> Bool {
-  places = @attempt.cargo.manifest.places
-  places.has(:spilled) and not places.has(:handled)
 }
 
 fn crossing_on(next: Route) -> Crossing { shelf.find(next) else Crossing(next.trail()) }
@@ -54,15 +43,13 @@ fn crossing_on(next: Route) -> Crossing { shelf.find(next) else Crossing(next.tr
 fn take_up(take next: Crossing) {
   @attempt = next
   @history = History()
-  @is_reloading = false
-  @reload_press = :fresh
-  @fetched = []
+  @reload = Reload.unpressed()
   @is_lob_refused = false
 }
 
 fn note_move() {
   @is_lob_refused = false
-  if not @is_reloading { @fetched = [] }
+  @reload.note_move()
   shelf.save_move(@route, @attempt)
 }
 
@@ -100,7 +87,7 @@ pub fn advance(seconds: F64) {
 
   sound.walk(start_x, @attempt.herd.leader_x())
   if @attempt.cargo.manifest.places != places { shelf.save_progress(@route, @attempt) }
-  if @is_reloading { reload_next() }
+  if @reload.is_fetching() { reload_next() }
   if @attempt.cargo.manifest.is_all_loaded() { @is_lob_refused = false }
   if @attempt.is_finished() { log_crossing(@route, @attempt.moves()) }
 }
@@ -110,28 +97,28 @@ fn log_crossing(crossed: Route, moves: Int) {
   @saved.change(it => it.enter(crossed, moves))
 }
 
-// Has the hand fetch the spilled potatoes, one after another.
-pub fn reload_all() {
-  @is_reloading = true
-  @reload_press = :fresh
-  @fetched = []
-}
+pub fn press_reload() { @reload = Reload.pressed() }
 
-// A key that's held down is one press. Ready-packed, it goes on fetching whatever else spills.
-pub fn hold_reload() {
-  if @route.way == :ready_packed and @reload_press != :undone { @is_reloading = true }
-}
+pub fn hold_reload() { @reload.hold(@route.way) }
 
+// All that one press fetches is undone together, unless a lob has put the earlier part out of
+// reach.
 fn reload_next() {
-  held = @attempt.hand?.potato
+  _ = make_pickup(() => @reload.step(edit @attempt), joins_last: @reload.is_partway() and @can_undo)
+}
 
-  // What it fetches after a lob can't be undone along with what it fetched before.
-  before = if @reload_press == :fresh or not @can_undo { @attempt } else { none }
-  @is_reloading = @attempt.reload_next(edit @fetched)
-  if @attempt.hand?.potato == held { return }
+// Returns false if it's refused.
+pub fn pick_up(potato: PotatoId, errand: Errand) -> Bool {
+  make_pickup(() => @attempt.pick_up(potato, errand))
+}
+
+// Every pickup is noted for Undo and saved here. `lift` returns false if it has lifted nothing.
+fn make_pickup(lift: fn() -> Bool, joins_last: Bool = false) -> Bool {
+  before = if joins_last { none } else { @attempt }
+  if not lift() { return false }
   if before is some(earlier) { @history.note_pickup(earlier) }
-  @reload_press = :noted
   note_move()
+  true
 }
 
 pub fn throw(potato: PotatoId, aim: Vector) -> Bool {
@@ -146,22 +133,13 @@ pub fn pack_as(packing: SavedCrossing) {
   if @attempt.pack_as(packing) { note_move() }
 }
 
-pub fn pick_up(potato: PotatoId, errand: Errand) {
-  before = copy @attempt
-  @attempt.pick_up(potato, errand)
-  if @attempt.hand?.potato == before.hand?.potato { return }
-  @history.note_pickup(before)
-  note_move()
-}
-
 pub fn undo() {
   claim never uses shelf.wipe
   claim never uses shelf.save_packing
   claim never uses Logbook.enter
 
   if not @history.undo(edit @attempt) { return }
-  @is_reloading = false
-  @reload_press = :undone
+  @reload = :undone
   note_move()
 }
 

@@ -53,7 +53,7 @@ pub fn Player.about_to_finish(pass: Pass) -> Player {
   for edit potato in saved.cargo.potatoes { potato.position.x += F64(trail.length) }
 
   var crossing = Crossing.resume(trail, saved) else panic("the save was refused")
-  crossing.reload(40)
+  expect crossing.reload(40)
   you = Player()
   you.choose(pass)
   you.tab.store(:local, "crossing/{pass.name}", json.encode(crossing.save()))

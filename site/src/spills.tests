@@ -60,10 +60,10 @@ test "page: dragging a spill just after tapping another does nothing, until the 
 // Agnes sits, so there's a potato to lob. Derek's 35 and 39 lie in view, and his 31 is out of it.
 fn with_three_spills() -> Crossing {
   var crossing = Crossing(meadow.trail())
-  crossing.reload(40)
+  expect crossing.reload(40)
   for (potato, x) in [(39, 340.0), (35, 240.0), (31, 1200.0)] {
     wait_seconds(edit crossing, 2.0)
-    crossing.pick_up(potato, :drop_at(xy(x, 0.0)))
+    expect crossing.pick_up(potato, :drop_at(xy(x, 0.0)))
   }
 
   wait_seconds(edit crossing, 2.0)

@@ -234,7 +234,7 @@ test "page: after a lob, only the pickups since can be undone, and they stay cou
 fn with_four_spills() -> Crossing {
   var crossing = Crossing(meadow.trail())
   for i in 0..3 {
-    crossing.pick_up(39 - 4 * i, :drop_at(xy(240.0 + 50.0 * F64(i), 0.0)))
+    expect crossing.pick_up(39 - 4 * i, :drop_at(xy(240.0 + 50.0 * F64(i), 0.0)))
     wait_seconds(edit crossing, 2.0)
   }
 

@@ -90,6 +90,5 @@ pub fn hand_along(places_back: Int) {
   potato = @next_to_fly else return
   llama = (bearer_of_next() else return) + places_back
   if not (0 <= llama < game.attempt.herd.llamas.size) { return }
-  game.pick_up(potato, :pack_on(llama))
-  if game.attempt.hand?.potato == potato { @chosen = none }
+  if game.pick_up(potato, :pack_on(llama)) { @chosen = none }
 }

@@ -42,7 +42,7 @@ pub fn potato_to_carry() -> PotatoId? {
 
 pub fn lift(potato: PotatoId, to: Vector) {
   if game.attempt.hand is none { @handling = :lifted }
-  game.pick_up(potato, :hold_at(to))
+  _ = game.pick_up(potato, :hold_at(to))
 }
 
 pub fn note_drag() { @handling = :dragged }

@@ -72,7 +72,7 @@ pub fn press(event: KeyEvent, is_on_cloth: Bool) {
     :aim_higher => nudge(xy(0.0, -20.0))
     :aim_lower => nudge(xy(0.0, 20.0))
     :lob => if not event.repeat { lob_lift_or_drop() }
-    :reload => if event.repeat { game.hold_reload() } else { game.reload_all() }
+    :reload => if event.repeat { game.hold_reload() } else { game.press_reload() }
     :undo => if not event.repeat { viewpoint.undo() }
     :next_pile => aiming.choose_next_pile()
     :pass_back => aiming.hand_along(1)

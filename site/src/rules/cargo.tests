@@ -12,14 +12,14 @@ fn heap_between_llamas(seed: Int) {
   herd_size = crossing.herd.llamas.size
   gap = rng.below(herd_size + 1)
   seated = (gap - rng.below(2)).clamp(0, herd_size - 1)
-  crossing.pick_up(40, :pack_on(seated))
+  expect crossing.pick_up(40, :pack_on(seated))
   watcher.watch(edit crossing, 2.0)
   for _ in 0..30 {
     giver = rng.below(herd_size)
     if giver == seated { continue }
     potato = crossing.cargo.top_of_pile(giver) else continue
     x = 135.0 - F64(gap) * 224.0 + 30.0 * rng.float() - 15.0
-    crossing.pick_up(potato, :drop_at(xy(x, 0.0)))
+    _ = crossing.pick_up(potato, :drop_at(xy(x, 0.0)))
     watcher.watch(edit crossing, 1.0)
   }
 }

@@ -221,7 +221,7 @@ pub fn Crossing.is_finished(self) -> Bool {
 pub fn Crossing.is_under_way(self) -> Bool { @has_touched_a_potato and not @is_finished() }
 
 // The count of moves as the claims have it, where a sum can't overflow.
-spec fn Crossing.score(self) -> Int { @arcs.size + @pickups }
+pub spec fn Crossing.score(self) -> Int { @arcs.size + @pickups }
 
 pub fn Crossing.moves(self) -> Int {
   claim result == @score()
@@ -279,16 +279,20 @@ spec fn cost_of_pickup(crossing: Crossing) -> Int {
   if crossing.arcs.is_empty() and crossing.herd.march.distance == 0 { 0 } else { 1 }
 }
 
-// Does nothing if the hand is full.
-pub fn Crossing.pick_up(edit self, potato: PotatoId, errand: Errand) {
+// Returns false if that potato can't be picked up now.
+pub fn Crossing.pick_up(edit self, potato: PotatoId, errand: Errand) -> Bool {
   claim differ_only_in(potato, self, old self)
-  claim identical(self, old self)
-    or (@hand?.potato == potato and @cargo.manifest.places[potato] == :handled)
-  claim identical(self, old self) or @score() == old @score() + cost_of_pickup(old self)
-  claim identical(self, old self) or @is_under_way()
+  claim if not result { identical(self, old self) }
+  claim if result {
+    @hand?.potato == potato and @cargo.manifest.places[potato] == :handled
+  }
+
+  claim if result {
+    @score() == old @score() + cost_of_pickup(old self) and @is_under_way()
+  }
 
   // A potato that's already in the hand is never left hanging in the sky.
-  claim if old @hand is not none { identical(self, old self) }
+  claim if old @hand is not none { not result }
 
   // A potato that rolls off a llama's nose gets the herd walking just as a
   // lob does, so once the herd has left the start, no potato is moved for nothing.
@@ -299,12 +303,13 @@ pub fn Crossing.pick_up(edit self, potato: PotatoId, errand: Errand) {
   claim if old @is_tied() { @score() == 0 }
   claim if not @arcs.is_empty() and @score() == old @score() { identical(self, old self) }
 
-  if @hand is not none or @flick?.potato == potato or @is_finished() { return }
+  if @hand is not none or @flick?.potato == potato or @is_finished() { return false }
   if not @arcs.is_empty() or @herd.march.distance > 0 { @pickups += 1 }
   @has_touched_a_potato = true
   @steps_settled = 0
   @cargo.pick_up(potato)
   @hand = Hand { potato, errand }
+  true
 }
 
 // Gives a hand that's following the pointer something else to do.
@@ -340,60 +345,25 @@ pub fn Crossing.roomiest(self, potato: PotatoId) -> Int {
   found else panic("every trail has llamas")
 }
 
-pub fn Crossing.reload(edit self, potato: PotatoId) {
+// Picks a potato up, to go to the roomiest llama. Returns false if it can't be picked up now.
+pub fn Crossing.reload(edit self, potato: PotatoId) -> Bool {
   claim differ_only_in(potato, self, old self)
-  claim identical(self, old self) or @cargo.manifest.places[potato] == :handled
-  claim identical(self, old self) or @score() == old @score() + cost_of_pickup(old self)
+  claim if not result { identical(self, old self) }
+  claim if result {
+    @hand?.potato == potato and @cargo.manifest.places[potato] == :handled
+  }
+
+  claim if result { @score() == old @score() + cost_of_pickup(old self) }
   claim @is_tied() == old @is_tied()
 
   // Reloading a spill is refused only while the player is busy with another potato.
   claim if old @cargo.manifest.places[potato] == :spilled
       and old @hand is none
       and old @flick is none {
-    @hand?.potato == potato
+    result
   }
 
   @pick_up(potato, :pack_on(@roomiest(potato)))
-}
-
-// Calling this in every frame reloads all of the spills. It returns false once there are none. A
-// hand-packed pile may shed whatever is put on it, so there `fetched` lists the potatoes that have
-// had their turn, and those are left lying.
-pub fn Crossing.reload_next(edit self, edit fetched: List<PotatoId>) -> Bool {
-  spec is_by_hand = old @trail.way == :hand_packed
-
-  // Whatever it picks up is a spill that isn't on the list, and goes on the list.
-  claim if is_by_hand {
-    (identical(self, old self) and fetched == old fetched)
-      or (@hand is some(hand)
-        and old @cargo.manifest.places[hand.potato] == :spilled
-        and not (old fetched).has(hand.potato)
-        and fetched == old fetched + [hand.potato])
-  }
-
-  // So it can't run up more moves than it has potatoes to show for them.
-  claim if is_by_hand { @score() - old @score() <= fetched.size - old fetched.size }
-
-  // It stops only when every spill has had its turn.
-  claim result == any id in 0..potato_count {
-    old @cargo.manifest.places[id] == :spilled and not (old fetched).has(id)
-  }
-
-  potato = @next_spill(fetched) else return false
-
-  // Until the last one has landed, there's no telling who has room.
-  if @cargo.manifest.places.any(place => place is :handled | :midair) { return true }
-  @reload(potato)
-  if @trail.way == :hand_packed and @hand?.potato == potato { fetched.push(potato) }
-  true
-}
-
-fn Crossing.next_spill(self, except: [PotatoId]) -> PotatoId? {
-  for id in 0..potato_count {
-    if @cargo.manifest.places[id] == :spilled and not except.has(id) { return id }
-  }
-
-  none
 }
 
 // Undo reaches back no further than the latest lob, or the herd's latest step. Nor does it go back

@@ -1,4 +1,5 @@
 import ./passes { Pass }
+import ./reload { Reload }
 import ./samples { level_trail, loads, wait_seconds, with_extra_on }
 import ./vector { xy }
 
@@ -21,7 +22,7 @@ test "whichever llama is given the extra potato sits" {
 
 test "holding the extra potato gets a llama up, but nobody walks, even while it's dropping" {
   var crossing = with_extra_on(0)
-  crossing.pick_up(40, :hold_at(xy(200.0, -550.0)))
+  expect crossing.pick_up(40, :hold_at(xy(200.0, -550.0)))
   wait_seconds(edit crossing, 2.0)
   expect crossing.herd.llamas[0].crouch < 0.01
   crossing.guide_hand(:drop_at(xy(200.0, -550.0)))
@@ -31,7 +32,7 @@ test "holding the extra potato gets a llama up, but nobody walks, even while it'
 
 test "a potato that's let go inside a pile is set on top of it" {
   var crossing = Crossing(level_trail())
-  crossing.pick_up(40, :drop_at(xy(-224.0, -150.0)))
+  expect crossing.pick_up(40, :drop_at(xy(-224.0, -150.0)))
   wait_seconds(edit crossing, 0.3)
   expect loads(crossing) == [10, 13, 8, 10] and crossing.cargo.potatoes[40].position.y < -240.0
 }
@@ -39,7 +40,7 @@ test "a potato that's let go inside a pile is set on top of it" {
 test "a pile slumps when its bottom potato is pulled out, and two llamas can sit at once" {
   var crossing = with_extra_on(1)
   height = crossing.cargo.pile(0)[1..].sum(id => crossing.cargo.potatoes[id].position.y)
-  crossing.pick_up(0, :pack_on(2))
+  expect crossing.pick_up(0, :pack_on(2))
   wait_seconds(edit crossing, 2.0)
   expect loads(crossing) == [9, 13, 9, 10]
   expect crossing.herd.llamas.map(llama => llama.crouch) == [0.0, 1.0, 1.0, 0.0]
@@ -48,16 +49,16 @@ test "a pile slumps when its bottom potato is pulled out, and two llamas can sit
 
 test "a hand holds one potato at a time" {
   var crossing = Crossing(level_trail())
-  crossing.pick_up(40, :hold_at(xy(0.0, -400.0)))
-  crossing.pick_up(0, :pack_on(1))
+  expect crossing.pick_up(40, :hold_at(xy(0.0, -400.0)))
+  expect not crossing.pick_up(0, :pack_on(1))
   expect crossing.hand?.potato == 40 and crossing.cargo.manifest.places[0] == :on(0)
 }
 
 test "a spilled potato is reloaded where there's room, however far off that is" {
   var crossing = Crossing(level_trail())
-  crossing.pick_up(crossing.cargo.top_of_pile(3) else 0, :drop_at(xy(-800.0, 0.0)))
+  expect crossing.pick_up(crossing.cargo.top_of_pile(3) else 0, :drop_at(xy(-800.0, 0.0)))
   wait_seconds(edit crossing, 1.0)
-  crossing.reload(40)
+  expect crossing.reload(40)
   wait_seconds(edit crossing, 2.0)
   expect crossing.cargo.manifest.places[40] == :on(3)
 }
@@ -73,12 +74,14 @@ test "reloading fills every basket, whatever has spilled, and at any frame rate"
   var crossing = Crossing(pass.trail())
   for i, giver in givers {
     potato = crossing.cargo.top_of_pile(Int(giver) % crossing.herd.llamas.size) else continue
-    crossing.pick_up(potato, :drop_at(xy(240.0 + 50.0 * F64(i), 1000.0)))
+    _ = crossing.pick_up(potato, :drop_at(xy(240.0 + 50.0 * F64(i), 1000.0)))
     wait_seconds(edit crossing, 0.7)
   }
 
-  var fetched = List<PotatoId>()
-  while crossing.reload_next(edit fetched) {
+  var press = Reload.pressed()
+  loop {
+    _ = press.step(edit crossing)
+    if not press.is_fetching() { break }
     for _ in 0..=slowness % 4 { _ = crossing.step() }
   }
 

@@ -21,14 +21,14 @@ pub fn play(edit crossing: Crossing, height: F64, turns: Int = 300) {
 
 fn take_turn(edit crossing: Crossing, height: F64) {
   if crossing.cargo.manifest.places.find(:spilled) is some(potato) {
-    crossing.reload(potato)
+    _ = crossing.reload(potato)
   } else if not crossing.herd.march.has_arrived() {
     seated = crossing.cargo.manifest.first_seated() else return
     potato = potato_to_spare(crossing, seated) else return
 
     // While one llama is short of a full load, one lob isn't enough to get everybody up.
     if crossing.cargo.manifest.first_with_room() is not none {
-      crossing.reload(potato)
+      _ = crossing.reload(potato)
     } else {
       _ = crossing.throw(potato, best_aim(crossing, potato, height))
     }

@@ -18,8 +18,7 @@ const straight_up = xy(0.0, -340.0)
 // Picks a potato up as the page does, and returns the crossing from just before.
 fn lift(edit crossing: Crossing, edit past: History, potato: PotatoId, errand: Errand) -> Crossing {
   before = copy crossing
-  crossing.pick_up(potato, errand)
-  expect crossing.hand?.potato == potato
+  expect crossing.pick_up(potato, errand) and crossing.hand?.potato == potato
   past.note_pickup(before)
   before
 }
@@ -85,7 +84,7 @@ test "putting any potato back moves no herd and ends no undoing, if none leaves 
     if has_any_strayed(crossing, start) { continue }
     kept += 1
     expect crossing.herd.march.distance == start.herd.march.distance and past.can_undo(crossing)
-    crossing.pick_up(potato, :pack_on(0))
+    expect crossing.pick_up(potato, :pack_on(0))
     expect crossing.moves() == if has_lobbed { 3 } else { 0 }
   }
 

@@ -45,7 +45,7 @@ pub fn Survey.new(crossing: Crossing, llama: Int, potato: PotatoId) -> Survey? {
   if not is_settled(crossing) { return none }
   peak = (try crossing.plan(potato, Vector {})).from.y - highest_peak
   var falling = crossing
-  falling.pick_up(potato, :drop_at(xy(crossing.herd.llamas[llama].top_of_load().x, peak)))
+  _ = falling.pick_up(potato, :drop_at(xy(crossing.herd.llamas[llama].top_of_load().x, peak)))
   Survey { start: crossing, llama, potato, falling }
 }
 

@@ -23,7 +23,7 @@ fn stays_if_dropped(start: Crossing, llama: Int, across: F64) -> Bool {
   potato = top_potato(crossing, 0)
   peak = crossing.cargo.potatoes[potato].top() - 26.0 - 400.0
   point = xy(crossing.herd.llamas[llama].feet.origin.x + across, peak)
-  crossing.pick_up(potato, :hold_at(point))
+  expect crossing.pick_up(potato, :hold_at(point))
   wait_seconds(edit crossing, 1.5)
   crossing.guide_hand(:drop_at(point))
   wait_seconds(edit crossing, 8.0)
@@ -65,7 +65,7 @@ test "there's no survey until all 41 are aboard and at rest" {
   var crossing = carefully_packed(:meadow)
   potato = top_potato(crossing, 0)
   expect Survey(crossing, 1, potato) is none
-  crossing.pick_up(40, :drop_at(xy(-448.0, -260.0)))
+  expect crossing.pick_up(40, :drop_at(xy(-448.0, -260.0)))
   while crossing.herd.llamas[2].crouch < 0.5 { _ = crossing.step() }
 
   expect crossing.cargo.manifest.is_all_loaded() and Survey(crossing, 1, potato) is none
@@ -81,7 +81,7 @@ test "a survey lasts while the load lies still, and is only for its own llama an
 
   // The pile has the same potatoes as before, but one of them lies another way.
   turned = top_potato(crossing, 1)
-  crossing.pick_up(turned, :drop_at(xy(-224.0, -150.0)))
+  expect crossing.pick_up(turned, :drop_at(xy(-224.0, -150.0)))
   expect not survey.describes(crossing, 1, potato)
   crossing.turn_hand(1.0)
   wait_seconds(edit crossing, 5.0)

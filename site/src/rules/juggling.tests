@@ -71,7 +71,7 @@ test "whatever is juggled comes down, and each lob costs a move and leaves an ar
 fn holding_one_overhead() -> (Crossing, Vector) {
   var crossing = with_extra_on(0)
   overhead = xy(crossing.cargo.potatoes[top_potato(crossing, 0)].position.x, -610.0)
-  crossing.pick_up(top_potato(crossing, 3), :hold_at(overhead))
+  expect crossing.pick_up(top_potato(crossing, 3), :hold_at(overhead))
   wait_seconds(edit crossing, 0.5)
   (crossing, overhead)
 }

@@ -27,7 +27,7 @@ test "after a spill, no lob moves the herd until the potato is reloaded" {
   expect crossing.cargo.manifest.places[spilled] == :spilled
   expect throw_from(edit crossing, 0, xy(0.0, -100.0))
   wait_seconds(edit crossing, 2.0)
-  crossing.reload(spilled)
+  expect crossing.reload(spilled)
   wait_seconds(edit crossing, 3.0)
   expect crossing.herd.leader_x() == stopped_at and crossing.moves() == 3
   expect throw_from(edit crossing, 0, straight_up)
@@ -65,7 +65,7 @@ test "a trail isn't finished until the last potato is aboard and at rest" {
   expect throw_from(edit crossing, 0, xy(200.0, -300.0))
   wait_seconds(edit crossing, 5.0)
   expect crossing.herd.march.has_arrived() and not crossing.is_finished()
-  crossing.reload(crossing.arcs[0].potato)
+  expect crossing.reload(crossing.arcs[0].potato)
   while not crossing.cargo.manifest.is_all_loaded() { _ = crossing.step() }
 
   // The llama is still going down, and the bump may yet spill something.
@@ -79,7 +79,7 @@ test "a potato that rolls off a pile is nobody's load while it falls" {
   var crossing = with_extra_on(0)
 
   // This leaves it teetering on the tip of Agnes's nose.
-  crossing.pick_up(40, :hold_at(xy(135.0, -400.0)))
+  expect crossing.pick_up(40, :hold_at(xy(135.0, -400.0)))
   wait_seconds(edit crossing, 1.5)
   crossing.guide_hand(:drop_at(xy(135.0, 0.0)))
   wait_seconds(edit crossing, 4.0)
@@ -90,7 +90,7 @@ test "rolling potatoes off a nose is no way to cross for free" {
   var crossing = Crossing(level_trail())
   for turn in 0..3 {
     start = crossing.herd.leader_x()
-    crossing.pick_up(40, :drop_at(xy(start + 130.0, 0.0)))
+    expect crossing.pick_up(40, :drop_at(xy(start + 130.0, 0.0)))
     wait_seconds(edit crossing, 4.0)
     expect crossing.herd.leader_x() > start and crossing.moves() == turn
   }

@@ -18,7 +18,10 @@ pub data Lie { across: F64, angle: F64 }
 
 // Turns a potato, lowers it as far as it will go, and lets the pile settle.
 pub fn set_down(edit crossing: Crossing, potato: PotatoId, llama: Int, lie: Lie) {
-  crossing.pick_up(potato, :drop_at(crossing.herd.llamas[llama].basket().point(lie.across, 0.0)))
+  expect crossing.pick_up(
+    potato,
+    :drop_at(crossing.herd.llamas[llama].basket().point(lie.across, 0.0)),
+  )
   crossing.turn_hand(lie.angle - crossing.cargo.potatoes[potato].angle)
   while crossing.cargo.manifest.places[potato] == :handled { _ = crossing.step() }
 

@@ -30,7 +30,7 @@ test "a potato that's pinched between a stake and a neck doesn't burst the pile"
     terrain: land([(-500, 130), (250, 0), (1000, 130)]),
   })
 
-  crossing.pick_up(40, :drop_at(xy(each(55.0, 60.0), 0.0)))
+  expect crossing.pick_up(40, :drop_at(xy(each(55.0, 60.0), 0.0)))
   drover.play(edit crossing, 340.0)
   expect crossing.is_finished()
 }
@@ -50,11 +50,11 @@ pub fn commit(edit crossing: Crossing, blunder: Blunder) {
       potato = crossing.cargo.top_of_pile(thrower) else return
       _ = crossing.throw(potato, xy(F64(across) * 5.0, F64(up) * -2.0))
     }
-    :drop(potato, across) => crossing.pick_up(
+    :drop(potato, across) => _ = crossing.pick_up(
       potato % 41,
       :drop_at(xy(crossing.herd.leader_x() + F64(across) * 8.0, -500.0)),
     )
-    :pile_on(potato, llama) => crossing.pick_up(potato % 41, :pack_on(Int(llama) % herd_size))
+    :pile_on(potato, llama) => _ = crossing.pick_up(potato % 41, :pack_on(Int(llama) % herd_size))
   }
 }
 
@@ -140,7 +140,7 @@ test "every trail can be finished after every potato has been tipped out" {
   var crossing = Crossing(each(Pass.all).trail())
   var watcher = Inspector()
   for potato in 0..41 {
-    crossing.pick_up(potato, :drop_at(xy(260.0, -200.0)))
+    _ = crossing.pick_up(potato, :drop_at(xy(260.0, -200.0)))
     watcher.watch(edit crossing, 0.5)
   }
 
@@ -154,7 +154,7 @@ test "a spilled potato rides on a bridge that's tilting, and doesn't sink throug
   var crossing =
     Crossing(Trail { ..Pass.summit.trail(), terrain: land([(0, 0)], bridges: [(-560, 300)]) })
   var watcher = Inspector()
-  crossing.pick_up(0, :pack_on(1))
+  expect crossing.pick_up(0, :pack_on(1))
   for _ in 0..30 {
     watcher.watch(edit crossing, 0.1)
     expect_every_load_above_its_llama(crossing)

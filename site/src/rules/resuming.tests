@@ -6,9 +6,10 @@ import ./crossing { Arc, Crossing, SavedCrossing }
 import ./drover
 import ./hand { Hand }
 import ./lob { Lob }
-import ./manifest { Place, PotatoId }
+import ./manifest { Place }
 import ./packer { ready_to_lob }
 import ./passes { Pass, any_blunder, commit }
+import ./reload { Reload }
 import ./samples { level_trail, throw_from, wait_seconds, with_extra_on }
 import ./trail { Trail }
 import ./vector { xy }
@@ -23,7 +24,7 @@ test "a crossing is under way from the first pickup or lob, until it's finished"
   wait_seconds(edit crossing, 1.0)
   expect not crossing.throw(0, xy(0.0, -300.0)) and not crossing.is_under_way()
   if each(true, false) {
-    crossing.reload(40)
+    expect crossing.reload(40)
   } else {
     _ = throw_from(edit crossing, 0, xy(0.0, -300.0))
   }
@@ -31,6 +32,11 @@ test "a crossing is under way from the first pickup or lob, until it's finished"
   expect crossing.is_under_way() and after_leaving(crossing).is_under_way()
   drover.play(edit crossing, 300.0)
   expect crossing.is_finished() and not crossing.is_under_way()
+}
+
+fn reload_one(edit crossing: Crossing) {
+  var press = Reload.pressed()
+  _ = press.step(edit crossing)
 }
 
 test "a player who keeps leaving has exactly the game of one who stays" {
@@ -41,9 +47,8 @@ test "a player who keeps leaving has exactly the game of one who stays" {
   for _ in 0..40 {
     blunder = any_blunder(edit rng)
     is_tidying = stayer.cargo.manifest.places.has(:spilled)
-    var fetched = List<PotatoId>()
-    if is_tidying { _ = stayer.reload_next(edit fetched) } else { commit(edit stayer, blunder) }
-    if is_tidying { _ = leaver.reload_next(edit fetched) } else { commit(edit leaver, blunder) }
+    if is_tidying { reload_one(edit stayer) } else { commit(edit stayer, blunder) }
+    if is_tidying { reload_one(edit leaver) } else { commit(edit leaver, blunder) }
     for _ in 0..4 {
       leaver = after_leaving(leaver)
       for _ in 0..=rng.below(80) { expect leaver.step() == stayer.step() }
@@ -92,7 +97,7 @@ test "a potato that was being held is let go, from however far off, and stays co
   var crossing = Crossing(Trail { ..Pass.summit.trail(), length: 200 })
   expect throw_from(edit crossing, 0, xy(0.0, -50.0))
   wait_seconds(edit crossing, 2.0)
-  crossing.pick_up(40, :hold_at(point))
+  expect crossing.pick_up(40, :hold_at(point))
   wait_seconds(edit crossing, each(0.0, 3.0))
   for _ in 0..100 {
     crossing = after_leaving(crossing)
@@ -114,7 +119,7 @@ fn with_first_potato(saved: SavedCrossing, potato: SavedPotato) -> SavedCrossing
 test "a save that breaks the rules isn't resumed" {
   var crossing = with_extra_on(0)
   expect throw_from(edit crossing, 0, xy(0.0, -300.0))
-  crossing.pick_up(1, :pack_on(2))
+  expect crossing.pick_up(1, :pack_on(2))
   saved = crossing.save()
   (potatoes, first) = (saved.cargo.potatoes, saved.cargo.potatoes[0])
   flick = saved.flick else panic("the lob has only just begun")
@@ -174,7 +179,7 @@ test "whatever is done to a save, it's either dropped or can be finished" (edits
   trail = Trail { ..Pass.summit.trail(), length: 150 }
   var left = with_extra_on(0, trail: trail)
   expect throw_from(edit left, 0, xy(0.0, -300.0))
-  left.pick_up(1, :hold_at(xy(-224.0, -400.0)))
+  expect left.pick_up(1, :hold_at(xy(-224.0, -400.0)))
   var text = json.encode(left.save())
   for change in edits { text = edited(text, change) }
 

@@ -31,7 +31,7 @@ pub fn loads(crossing: Crossing) -> List<Int> {
 
 pub fn with_extra_on(llama: Int, trail: Trail = level_trail()) -> Crossing {
   var crossing = Crossing(trail)
-  crossing.pick_up(40, :pack_on(llama))
+  expect crossing.pick_up(40, :pack_on(llama))
   wait_seconds(edit crossing, 3.0)
   crossing
 }
@@ -50,7 +50,7 @@ pub fn by_hand(pass: Pass) -> Trail { Route { pass, way: :hand_packed }.trail() 
 pub fn with_forty_packed(trail: Trail) -> Crossing {
   var crossing = Crossing(trail)
   while crossing.cargo.manifest.first_with_room() is some(llama) {
-    crossing.pick_up(first_spill(crossing), :pack_on(llama))
+    expect crossing.pick_up(first_spill(crossing), :pack_on(llama))
     while crossing.cargo.manifest.places.has(:handled) { _ = crossing.step() }
   }
 

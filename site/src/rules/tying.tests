@@ -5,6 +5,7 @@ import ./inspector { Inspector }
 import ./manifest { PotatoId }
 import ./packer { carefully_packed, ready_to_lob }
 import ./passes { Pass }
+import ./reload { Reload }
 import ./samples { by_hand, first_spill, loads, throw_from, wait_seconds, with_forty_packed }
 import ./vector { xy }
 
@@ -31,7 +32,7 @@ test "every full load stands well above hand-packed stakes" {
 test "a tied llama sits as usual, and no lob is taken until all 41 are aboard" {
   var crossing = Crossing(by_hand(:meadow))
   for potato in 0..11 {
-    crossing.pick_up(potato, :pack_on(0))
+    expect crossing.pick_up(potato, :pack_on(0))
     wait_seconds(edit crossing, 1.5)
   }
 
@@ -43,7 +44,7 @@ test "a tied llama sits as usual, and no lob is taken until all 41 are aboard" {
 test "a tied herd doesn't walk under a potato that rolls off, and the first lob unties it" {
   var crossing = carefully_packed(:meadow)
   last = first_spill(crossing)
-  crossing.pick_up(last, :drop_at(crossing.herd.llamas[0].head() + xy(26.0, 0.0)))
+  expect crossing.pick_up(last, :drop_at(crossing.herd.llamas[0].head() + xy(26.0, 0.0)))
   var steps_in_midair = 0
   for _ in 0..480 {
     _ = crossing.step()
@@ -51,14 +52,14 @@ test "a tied herd doesn't walk under a potato that rolls off, and the first lob 
   }
 
   expect steps_in_midair > 20 and crossing.cargo.manifest.places[last] == :spilled
-  crossing.pick_up(last, :pack_on(1))
+  expect crossing.pick_up(last, :pack_on(1))
   expect not throw_from(edit crossing, 0, straight_up)
   wait_seconds(edit crossing, 3.0)
   expect crossing.herd.march.distance == 0 and crossing.moves() == 0 and crossing.is_tied()
 
   expect throw_from(edit crossing, 1, straight_up) and not crossing.is_tied()
   wait_seconds(edit crossing, 1.0)
-  crossing.pick_up(0, :pack_on(0))
+  expect crossing.pick_up(0, :pack_on(0))
   expect crossing.herd.leader_x() > 30.0 and crossing.moves() == 2 and not crossing.is_tied()
 }
 
@@ -76,11 +77,12 @@ test "a save in which a tied herd has moved, or has paid for a pickup, isn't res
 
 test "hand-packed, one press of Reload fetches each potato just once, however many are shed" {
   set_time_limit(2m)
-  var crossing = Crossing(by_hand(each(Pass.all))), fetched = List<PotatoId>()
+  var crossing = Crossing(by_hand(each(Pass.all))), press = Reload.pressed()
   var picked_up = List<PotatoId>()
   loop {
     was_busy = crossing.hand is not none
-    if not crossing.reload_next(edit fetched) { break }
+    _ = press.step(edit crossing)
+    if not press.is_fetching() { break }
     if not was_busy and crossing.hand is some(hand) { picked_up.push(hand.potato) }
     _ = crossing.step()
   }
@@ -96,7 +98,7 @@ test "a packing is restored exactly, but only into a fresh hand-packed crossing"
   var begun = copy fresh, set_off = copy packed, ready = Crossing(Pass.meadow.trail())
   expect fresh.pack_as(packed.save()) and fresh.cargo == packed.cargo and fresh.herd == packed.herd
 
-  begun.pick_up(0, :pack_on(0))
+  expect begun.pick_up(0, :pack_on(0))
   expect throw_from(edit set_off, 0, straight_up)
   expect not begun.pack_as(packed.save())
   expect not set_off.pack_as(packed.save())
