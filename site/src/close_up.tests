@@ -2,25 +2,16 @@ import json
 import test_tabs { becomes_true, css, role, wait }
 import ./player { Player, cloth }
 import ./rules/crossing { Crossing }
-import ./rules/hollows { marks_of }
 import ./rules/packer { Lie, Shape, carefully_packed, ready_to_lob, set_down, showpiece }
 import ./rules/passes { Pass, Route }
 import ./rules/potato { Potato }
-import ./rules/samples { loads, top_potato, wait_seconds }
+import ./rules/samples {
+  length_of, loads, marks_of, meadow, meadow_by_hand, top_potato, wait_seconds,
+}
 import ./rules/trail { Way }
 import ./rules/vector { xy }
 
 with test_tabs
-
-const meadow = Route { pass: :meadow }
-
-// Whose basket is in close-up, if anyone's is.
-pub fn shown(you: Player) -> List<Text> { you.tab.texts(css(".herd [aria-pressed=true]")) }
-
-pub fn length_of(potato: Potato) -> F64 {
-  (first, last) = (potato.lumps[0], potato.lumps[2])
-  first.center.distance_to(last.center) + first.radius + last.radius
-}
 
 // Both llamas have twenty, and the other potato is on the ground, before any lob or after one.
 fn salt_flats_with_a_spill(way: Way, has_lobbed: Bool) -> Crossing {
@@ -76,7 +67,8 @@ test "page: on a phone, touch alone can fetch a spill, turn it, and stack it in 
     you.touch(start.herd.llamas[0].top_of_load() + xy(5.0, 30.0))
     wait(3s)
     tab.tap("Agnes")
-    expect shown(you) == ["Agnes 20/20"] and you.roll_call().contains("Fausto sits with 21 of 20.")
+    expect you.close_up() == ["Agnes 20/20"]
+      and you.roll_call().contains("Fausto sits with 21 of 20.")
     expect you.moves() == if has_lobbed { "2 moves" } else { "0 moves" }
   }
 }
@@ -104,7 +96,7 @@ test "page: in the close-up, one tap lifts a potato, and it comes along to anoth
   you.looking_at(start, 1).touch(xy(-224.0, -200.0))
   wait(2s)
   expect you.crossing(meadow).cargo.manifest.places[buried] == :on(1)
-  expect shown(you) == ["Basil 11/10"] and you.moves() == "0 moves"
+  expect you.close_up() == ["Basil 11/10"] and you.moves() == "0 moves"
 }
 
 test "page: the mouse drags and turns a potato in the close-up, and Lob closes it" {
@@ -131,9 +123,9 @@ test "page: the mouse drags and turns a potato in the close-up, and Lob closes i
   expect held.angle.is_near(start.cargo.potatoes[potato].angle + 1.0, 0.05)
   you.tab.pointer_up()
   wait(2s)
-  expect shown(you) == ["Agnes 10/10"]
+  expect you.close_up() == ["Agnes 10/10"]
   you.tab.click("Lob")
-  expect shown(you) == [] and not you.tab.is_visible(role(:region, "Close-up"))
+  expect you.close_up() == [] and not you.tab.is_visible(role(:region, "Close-up"))
 }
 
 test "page: the keys alone can open the close-up, fetch, turn, go along the train and drop" {
@@ -143,7 +135,7 @@ test "page: the keys alone can open the close-up, fetch, turn, go along the trai
 
   wait(1s)
   held = you.crossing(meadow).cargo.potatoes[40]
-  expect shown(you) == ["Consuelo 10/10"] and held.position.x.is_near(-454.0, 1.0)
+  expect you.close_up() == ["Consuelo 10/10"] and held.position.x.is_near(-454.0, 1.0)
   expect held.angle.is_near(Crossing(meadow.trail()).cargo.potatoes[40].angle + 1.0 / 3.0, 0.01)
   you.tab.press("space")
   wait(2s)
@@ -154,7 +146,7 @@ test "page: the keys alone can open the close-up, fetch, turn, go along the trai
 
   expect you.news() == "A potato in the hand fools nobody."
   you.tab.press("t")
-  expect shown(you) == []
+  expect you.close_up() == []
 }
 
 test "page: play goes on in the close-up, which ends with the crossing" {
@@ -164,22 +156,22 @@ test "page: play goes on in the close-up, which ends with the crossing" {
   for key in ["space", "c"] { you.tab.press(key) }
 
   wait(3s)
-  expect shown(you) == ["Agnes 10/10"] and you.percent() == 15 and you.moves() == "1 move"
+  expect you.close_up() == ["Agnes 10/10"] and you.percent() == 15 and you.moves() == "1 move"
   you.start_over()
-  expect shown(you) == []
+  expect you.close_up() == []
 
   // The flats have no fourth llama to go on looking at.
   for button in ["Close-up", "Derek"] { you.tab.click(button) }
 
   you.choose(:salt_flats, way: :hand_packed)
   wait(200ms)
-  expect shown(you) == [] and you.is_tied()
+  expect you.close_up() == [] and you.is_tied()
 
   finisher = Player.about_to_finish(:meadow)
   finisher.tab.press("c")
-  expect shown(finisher).size == 1
+  expect finisher.close_up().size == 1
   wait(3s)
-  expect shown(finisher) == [] and finisher.tab.is_visible("The Home Meadow, Crossed")
+  expect finisher.close_up() == [] and finisher.tab.is_visible("The Home Meadow, Crossed")
 }
 
 fn words(you: Player) -> Text { you.tab.texts(css(".hollows")).join("") }
@@ -247,7 +239,7 @@ test "page: the marks come back once all is at rest again, and are for the llama
 
 test "page: looking at every llama leaves the crossing just as waiting does" {
   set_time_limit(10m)
-  route = Route { pass: :meadow, way: :hand_packed }
+  route = meadow_by_hand
   var start = ready_to_lob(:meadow)
   expect start.throw(40, xy(112.0, -400.0))
   (looker, waiter) = (Player(browser: "looker"), Player(browser: "waiter"))

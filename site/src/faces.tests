@@ -4,7 +4,9 @@ import ./camera { Camera }
 import ./player { Player, cloth, spare_potato }
 import ./rules/crossing { Crossing }
 import ./rules/passes { Pass, Route }
-import ./rules/samples { by_hand, throw_from, top_potato, wait_seconds, with_extra_on }
+import ./rules/samples {
+  by_hand, meadow_by_hand, throw_from, top_potato, wait_seconds, with_extra_on,
+}
 import ./rules/vector { Vector, xy }
 
 with test_tabs
@@ -49,7 +51,7 @@ test "page: a tied llama sits and looks at you, and her potato can't be lobbed y
     wait_seconds(edit start, 1.5)
   }
 
-  you = Player().resuming(Route { pass: :meadow, way: :hand_packed }, start)
+  you = Player().resuming(meadow_by_hand, start)
   expect you.roll_call().contains("Agnes sits with 11 of 10.")
   expect gazes(you, [agnes + seated, basil]) == [:at_you, :ahead]
   expect you.news() == "The herd is tied, with 30 potatoes to pack."

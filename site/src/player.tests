@@ -39,6 +39,20 @@ pub fn Player.at_full_rate(width: Int = 1280, height: Int = 720) -> Player {
   you.watching(Crossing(Pass.meadow.trail()))
 }
 
+// A full-rate player in the hand-packed meadow, who is left in Agnes's close-up.
+pub fn Player.with_agnes_carrying(count: Int) -> Player {
+  you = Player.at_full_rate()
+  you.choose(:meadow, way: :hand_packed)
+  you.tab.press("c")
+  for _ in 0..count {
+    for key in ["f", "space"] { you.tab.press(key) }
+
+    wait(1500ms)
+  }
+
+  you
+}
+
 // The point of the cloth that's at these pixels of the window.
 pub fn Player.pixel(self, x: Int, y: Int) -> Vector {
   box = @tab.bounding_box(cloth())
@@ -223,6 +237,9 @@ pub fn Player.news(self) -> Text { @tab.texts(css("[role=status] b")).join("") }
 pub fn Player.warnings(self) -> List<Text> { @tab.texts(css("[role=alert]")) }
 pub fn Player.moves(self) -> Text { @tab.texts(css(".moves b")).join("") }
 pub fn Player.roll_call(self) -> Text { @tab.name_of(cloth()) }
+
+// Whose basket is in close-up, if anyone's is.
+pub fn Player.close_up(self) -> List<Text> { @tab.texts(css(".herd [aria-pressed=true]")) }
 
 pub fn Player.is_tied(self) -> Bool { @roll_call().ends_with("The herd is tied to a post.") }
 

@@ -4,27 +4,10 @@ import test_tabs { wait }
 import ./player { Player, cloth }
 import ./rules/crossing { Crossing }
 import ./rules/passes { Route }
-import ./rules/samples { loads, top_potato }
+import ./rules/samples { loads, meadow, meadow_by_hand, top_potato }
 import ./rules/vector { Vector, xy }
 
 with test_tabs
-
-const meadow = Route { pass: :meadow }
-const meadow_by_hand = Route { pass: :meadow, way: :hand_packed }
-
-// This leaves the page in Agnes's close-up.
-pub fn with_agnes_carrying(count: Int) -> Player {
-  you = Player.at_full_rate()
-  you.choose(:meadow, way: :hand_packed)
-  you.tab.press("c")
-  for _ in 0..count {
-    for key in ["f", "space"] { you.tab.press(key) }
-
-    wait(1500ms)
-  }
-
-  you
-}
 
 fn loads_after_settling(you: Player) -> List<Int> {
   wait(2s)
@@ -38,7 +21,7 @@ type Handling = up_and_back | wheel | key | tap
 test "page: a potato that's brought back or turned stays with Agnes, and a tapped one goes to Basil" {
   set_time_limit(10m)
   handling = each(Handling.all)
-  you = with_agnes_carrying(3)
+  you = Player.with_agnes_carrying(3)
   you.tab.press("c")
   wait(100ms)
   top = you.pixel(717, 446)
@@ -57,7 +40,7 @@ test "page: a potato that's brought back or turned stays with Agnes, and a tappe
 
 test "page: in the close-up, a potato that's dragged up and brought back leaves the hand" {
   set_time_limit(10m)
-  player = with_agnes_carrying(3)
+  player = Player.with_agnes_carrying(3)
   start = player.crossing(meadow_by_hand)
   you = player.looking_at(start, 0)
   top = start.cargo.potatoes[top_potato(start, 0)].position
@@ -157,7 +140,7 @@ test "page: a click sets down a potato that the keys lifted and turned, and the 
 
 test "page: choosing Lob closes the close-up, and sends a held potato to the llama with most room" {
   set_time_limit(10m)
-  you = with_agnes_carrying(1)
+  you = Player.with_agnes_carrying(1)
   you.tab.press("f")
   wait(1s)
   you.tab.press("t")
@@ -170,7 +153,7 @@ test "page: choosing Lob closes the close-up, and sends a held potato to the lla
 
 test "page: a held potato follows the pointer, and waits over the basket while that's on a button" {
   set_time_limit(10m)
-  player = with_agnes_carrying(0)
+  player = Player.with_agnes_carrying(0)
   player.tab.press("f")
   you = player.looking_at(Crossing(meadow_by_hand.trail()), 0)
   you.point(you.pixel(150, 200))

@@ -4,12 +4,10 @@ import ./controls/tools { Tool }
 import ./player { Player }
 import ./rules/crossing { Crossing }
 import ./rules/passes { Route }
-import ./rules/samples { loads, wait_seconds }
+import ./rules/samples { loads, meadow, wait_seconds, with_dereks_spills }
 import ./rules/vector { xy }
 
 with test_tabs
-
-const meadow = Route { pass: :meadow }
 
 fn with_four_dragged_down() -> Player {
   you = Player.at_full_rate()
@@ -57,20 +55,6 @@ test "page: dragging a spill just after tapping another does nothing, until the 
   expect you.crossing(meadow).cargo.manifest.places[spill] == :on(1) and you.moves() == "0 moves"
 }
 
-// Agnes sits, so there's a potato to lob. Derek's 35 and 39 lie in view, and his 31 is out of it.
-fn with_three_spills() -> Crossing {
-  var crossing = Crossing(meadow.trail())
-  expect crossing.reload(40)
-  for (potato, x) in [(39, 340.0), (35, 240.0), (31, 1200.0)] {
-    wait_seconds(edit crossing, 2.0)
-    expect crossing.pick_up(potato, :drop_at(xy(x, 0.0)))
-  }
-
-  wait_seconds(edit crossing, 2.0)
-  expect loads(crossing) == [11, 10, 10, 7]
-  crossing
-}
-
 type Chore = nothing | reloading | fetching_a_tap | handing_along | dropping
 
 fn begin(you: Player, start: Crossing, chore: Chore) {
@@ -90,7 +74,9 @@ fn begin(you: Player, start: Crossing, chore: Chore) {
 test "page: a press on any spill carries it if the hand is empty, and otherwise does nothing" {
   set_time_limit(10m)
   (chore, tool) = (each(Chore.all), each(Tool.all))
-  start = with_three_spills()
+
+  // Agnes sits, so there's a potato to lob. Derek's 39 and 35 lie in view, and his 31 is out of it.
+  start = with_dereks_spills([340.0, 240.0, 1200.0], is_spare_aboard: true)
   player = Player()
   for (potato, is_finger) in [(39, true), (35, false), (31, false)] {
     you = player.resuming(meadow, start)

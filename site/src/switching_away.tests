@@ -3,14 +3,10 @@ import test_tabs { wait }
 import ./player { Player, cloth }
 import ./rules/crossing { Crossing }
 import ./rules/passes { Route }
-import ./rules/samples { loads, top_potato, wait_seconds, with_extra_on }
+import ./rules/samples { loads, meadow, meadow_by_hand, top_potato, wait_seconds, with_extra_on }
 import ./rules/vector { xy }
-import ./setting_down { with_agnes_carrying }
 
 with test_tabs
-
-const meadow = Route { pass: :meadow }
-const meadow_by_hand = Route { pass: :meadow, way: :hand_packed }
 
 // A test can't give another window the focus, but hiding a tab takes the focus from it too.
 type Absence = other_tab | closed_while_hidden
@@ -30,7 +26,7 @@ fn after(you: Player, absence: Absence) -> Player {
 
 test "page: a potato that's held over Agnes is still hers after switching away" {
   set_time_limit(10m)
-  leaver = with_agnes_carrying(1)
+  leaver = Player.with_agnes_carrying(1)
   leaver.tab.press("f")
   wait(1s)
   you = after(leaver, each(Absence.all))

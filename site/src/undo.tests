@@ -1,21 +1,17 @@
 // Undo, by its button and its key.
 import json
 import test_tabs { becomes_true, css, wait }
-import ./close_up { length_of, shown }
 import ./player { Player, cloth }
 import ./rules/crossing { Crossing }
-import ./rules/history { has_shifted }
 import ./rules/manifest { PotatoId }
 import ./rules/packer { ready_to_lob }
 import ./rules/passes { Pass, Route }
-import ./rules/samples { loads, wait_seconds }
+import ./rules/samples {
+  has_shifted, length_of, loads, meadow, meadow_by_hand, wait_seconds, with_dereks_spills,
+}
 import ./rules/vector { xy }
-import ./setting_down { with_agnes_carrying }
 
 with test_tabs
-
-const meadow = Route { pass: :meadow }
-const meadow_by_hand = Route { pass: :meadow, way: :hand_packed }
 
 // The crossing as it starts, and a player who has just gone to it.
 fn set_out(route: Route) -> (Player, Crossing) {
@@ -88,7 +84,7 @@ test "page: a pile that lost its bottom potato comes back exactly, and a whole R
   undone = you.last_save(meadow_by_hand)
   expect undone.cargo == before.cargo and undone.herd == before.herd
   expect you.roll_call().contains("Basil stands with 10 of 10. Consuelo sits with 11 of 10.")
-  expect shown(you) == ["Basil 10/10"]
+  expect you.close_up() == ["Basil 10/10"]
   wait(10s)
   expect not has_shifted(you.crossing(meadow_by_hand), before)
   you.tab.click("Undo")
@@ -154,7 +150,7 @@ test "page: on a phone, touch alone can undo a potato that's still in the hand" 
     wait(500ms)
     undone = you.crossing(route)
     expect undone.hand is none and undone.cargo.manifest.count(:spilled) == 41
-    expect not has_shifted(undone, start) and shown(you) == ["Fausto 0/20"]
+    expect not has_shifted(undone, start) and you.close_up() == ["Fausto 0/20"]
     expect not you.tab.overflows_horizontally(css("html"))
     scale = you.looking_at(undone, 0).camera.scale
     expect undone.cargo.potatoes.all(potato => length_of(potato) * scale >= 30.0)
@@ -230,21 +226,9 @@ test "page: after a lob, only the pickups since can be undone, and they stay cou
   expect you.moves() == "2 moves" and you.tab.is_disabled("Undo")
 }
 
-// The ready-packed meadow, with the spare and three of Derek's potatoes on the ground.
-fn with_four_spills() -> Crossing {
-  var crossing = Crossing(meadow.trail())
-  for i in 0..3 {
-    expect crossing.pick_up(39 - 4 * i, :drop_at(xy(240.0 + 50.0 * F64(i), 0.0)))
-    wait_seconds(edit crossing, 2.0)
-  }
-
-  expect loads(crossing) == [10, 10, 10, 7]
-  crossing
-}
-
 test "page: R that's held down is one pickup, and fetches no more after Undo" {
   set_time_limit(5m)
-  you = Player().resuming(meadow, with_four_spills())
+  you = Player().resuming(meadow, with_dereks_spills([240.0, 290.0, 340.0]))
   you.tab.key_down("r")
   for _ in 0..10 {
     wait(600ms)
@@ -264,7 +248,7 @@ test "page: R that's held down is one pickup, and fetches no more after Undo" {
 
 test "page: each press of Reload is a pickup of its own, as is what one fetches after a lob" {
   set_time_limit(5m)
-  you = Player().resuming(meadow, with_four_spills())
+  you = Player().resuming(meadow, with_dereks_spills([240.0, 290.0, 340.0]))
   you.tab.press("r")
   wait(500ms)
   is_lobbing = each(true, false)
@@ -391,7 +375,7 @@ test "page: choosing the trail that you're on keeps what there is to undo" {
 
 test "page: the remark on a refused lob stays until Undo, or a visit to another trail" {
   set_time_limit(10m)
-  you = with_agnes_carrying(3)
+  you = Player.with_agnes_carrying(3)
   for key in ["c", "t", "s", "space"] { you.tab.press(key) }
 
   wait(2s)

@@ -4,15 +4,13 @@ import test_tabs { becomes_true, css, wait }
 import ./player { Player, cloth }
 import ./rules/crossing { Crossing, SavedCrossing }
 import ./rules/drover
-import ./rules/packer { Shape, carefully_packed, ready_to_lob, showpiece }
+import ./rules/packer { Shape, carefully_packed, ready_to_lob, showpiece, with_a_shedding_pile }
 import ./rules/passes { Pass, Route }
-import ./rules/samples { by_hand, throw_from, wait_seconds }
+import ./rules/samples { by_hand, meadow_by_hand, throw_from, wait_seconds }
 import ./rules/trail { Way }
 import ./rules/vector { xy }
 
 with test_tabs
-
-const meadow_by_hand = Route { pass: :meadow, way: :hand_packed }
 
 // The page stored this before there were two ways.
 const old_low_wood: [u8] = embed "old_low_wood.json"
@@ -99,14 +97,6 @@ test "page: the herd stays tied under a potato that rolls off, until the first l
   for key in ["t", "down", "space"] { you.tab.press(key) }
 
   expect you.moves() == "2 moves" and not you.is_tied()
-}
-
-// The first lob has bounced off Basil's mound, which is where Reload will put it again.
-fn with_a_shedding_pile() -> Crossing {
-  var crossing = ready_to_lob(:meadow, second: (:mound, 20))
-  expect throw_from(edit crossing, 0, xy(-40.0, -400.0))
-  wait_seconds(edit crossing, 10.0)
-  crossing
 }
 
 test "page: Reload gives up on a pile that sheds, and a move that can't be stored is warned of" {

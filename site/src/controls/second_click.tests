@@ -1,13 +1,11 @@
 import test_tabs { css, wait }
 import ../player { Player }
 import ../rules/packer { ready_to_lob }
-import ../rules/passes { Route }
+import ../rules/samples { meadow_by_hand }
 import ../rules/vector { Vector, xy }
 import ./tools { Tool }
 
 with test_tabs
-
-const meadow_by_hand = Route { pass: :meadow, way: :hand_packed }
 
 // This presses whatever is at that point of the window.
 fn click_at(you: Player, point: Vector, is_finger: Bool = false) {

@@ -1,19 +1,19 @@
 import random
+import ./blunders { any_blunder, commit }
 import ./crossing { Crossing }
 import ./drover
 import ./hand { Errand }
 import ./inspector { Inspector, widest_load }
 import ./manifest { PotatoId, potato_count }
 import ./packer { ready_to_lob }
-import ./passes { Pass, Route, any_blunder, commit }
+import ./passes { Pass, Route }
 import ./samples {
-  by_hand, level_trail, loads, throw_from, top_potato, wait_seconds, with_extra_on,
+  by_hand, has_shifted, level_trail, loads, straight_up, throw_from, top_potato, wait_seconds,
+  with_extra_on,
 }
 import ./terrain { Bridge, Terrain }
 import ./trail { Trail, Way }
 import ./vector { xy }
-
-const straight_up = xy(0.0, -340.0)
 
 // Picks a potato up as the page does, and returns the crossing from just before.
 fn lift(edit crossing: Crossing, edit past: History, potato: PotatoId, errand: Errand) -> Crossing {
@@ -26,15 +26,6 @@ fn lift(edit crossing: Crossing, edit past: History, potato: PotatoId, errand: E
 fn expect_back_at(crossing: Crossing, before: Crossing) {
   expect crossing.cargo == before.cargo and crossing.herd == before.herd
   expect crossing.hand is none and crossing.is_under_way()
-}
-
-// A twentieth of the shortest potato is 1.5.
-pub fn has_shifted(crossing: Crossing, before: Crossing) -> Bool {
-  any id, potato in crossing.cargo.potatoes {
-    any i, lump in potato.lumps {
-      lump.center.distance_to(before.cargo.potatoes[id].lumps[i].center) >= 1.5
-    }
-  }
 }
 
 test "whichever potato is lifted from the flats' towers, they come back exactly, and stay at rest" {

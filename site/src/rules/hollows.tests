@@ -1,20 +1,8 @@
 import ./packer { Shape, carefully_packed, ready_to_lob, showpiece }
 import ./passes { Pass }
-import ./samples { top_potato, wait_seconds, with_extra_on }
+import ./samples { marks_of, survey_of, top_potato, wait_seconds, with_extra_on }
 
 const places_across = [-42.0, -28.0, -14.0, 0.0, 14.0, 28.0, 42.0]
-
-fn survey_of(crossing: Crossing, llama: Int) -> Survey {
-  Survey(crossing, llama, top_potato(crossing, 0)) else panic("the load should be at rest")
-}
-
-pub fn marks_of(crossing: Crossing, llama: Int) -> List<Bool> {
-  var survey = survey_of(crossing, llama)
-  loop {
-    if survey.hollows() is some(found) { return found.stays }
-    survey.step()
-  }
-}
 
 // A player dawdles, lifts the potato, holds it up until its llama has risen, and lets go.
 fn stays_if_dropped(start: Crossing, llama: Int, across: F64) -> Bool {

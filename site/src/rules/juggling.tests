@@ -3,11 +3,8 @@ import ./contacts
 import ./crossing { Crossing }
 import ./inspector { Inspector }
 import ./manifest { Place }
-import ./samples { loads, throw_from, top_potato, wait_seconds, with_extra_on }
+import ./samples { loads, straight_up, throw_from, top_potato, wait_seconds, with_extra_on }
 import ./vector { Vector, xy }
-
-// The herd walks out from under this, so that the next llama catches it.
-const straight_up = xy(0.0, -340.0)
 
 fn in_the_air(crossing: Crossing) -> Int { crossing.cargo.manifest.count(:midair) }
 

@@ -1,9 +1,7 @@
 import ./crossing { Crossing }
-import ./samples { level_trail, loads, throw_from, wait_seconds, with_extra_on }
+import ./samples { level_trail, loads, straight_up, throw_from, wait_seconds, with_extra_on }
 import ./trail { Trail, Wind }
 import ./vector { xy }
-
-const straight_up = xy(0.0, -340.0)
 
 test "the herd walks out from under a lob, and the next llama catches it and sits" {
   var crossing = with_extra_on(0)

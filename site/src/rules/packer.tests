@@ -5,7 +5,8 @@ import ./cargo { Surroundings }
 import ./crossing { Crossing, hems_of }
 import ./manifest { PotatoId }
 import ./passes { Pass }
-import ./samples { by_hand, first_spill, wait_seconds }
+import ./samples { by_hand, first_spill, throw_from, wait_seconds }
+import ./vector { xy }
 
 // A cup is built up at the stakes, and a mound in the middle.
 pub table Shape | liking_for_edges: F64 {
@@ -115,4 +116,12 @@ pub table showpiece(pass: Pass, shape: Shape) -> (Shape, Int) {
   :meadow | :mound => (:mound, 0)
   _       | :cup   => (:cup, 1)
   _       | :mound => (:mound, 22)
+}
+
+// The first lob has bounced off Basil's mound, which is where Reload will put it again.
+pub fn with_a_shedding_pile() -> Crossing {
+  var crossing = ready_to_lob(:meadow, second: (:mound, 20))
+  expect throw_from(edit crossing, 0, xy(-40.0, -400.0))
+  wait_seconds(edit crossing, 10.0)
+  crossing
 }

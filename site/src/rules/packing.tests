@@ -1,8 +1,9 @@
 // Hand-packed, the shape of a pile decides the catch.
+import ./blunders { expect_to_muddle_across }
 import ./crossing { Crossing }
 import ./drover
 import ./packer { Shape, ready_to_lob, showpiece }
-import ./passes { Pass, Route, expect_to_muddle_across }
+import ./passes { Pass, Route }
 import ./samples { top_potato, wait_seconds }
 import ./vector { Vector, xy }
 

@@ -1,4 +1,4 @@
-import random { Rng }
+import ./blunders { Blunder, commit, expect_to_muddle_across }
 import ./crossing { Crossing }
 import ./drover
 import ./inspector { Inspector }
@@ -35,28 +35,7 @@ test "a potato that's pinched between a stake and a neck doesn't burst the pile"
   expect crossing.is_finished()
 }
 
-pub type Blunder =
-  | wild_lob(llama: u8, across: i8, up: u8)
-  | drop(potato: u8, across: i8)
-  | pile_on(potato: u8, llama: u8)
-
 type Blunders = List<Blunder> where it.size <= 12
-
-pub fn commit(edit crossing: Crossing, blunder: Blunder) {
-  herd_size = crossing.herd.llamas.size
-  match blunder {
-    :wild_lob(llama, across, up) => {
-      thrower = crossing.cargo.manifest.first_seated() else (Int(llama) % herd_size)
-      potato = crossing.cargo.top_of_pile(thrower) else return
-      _ = crossing.throw(potato, xy(F64(across) * 5.0, F64(up) * -2.0))
-    }
-    :drop(potato, across) => _ = crossing.pick_up(
-      potato % 41,
-      :drop_at(xy(crossing.herd.leader_x() + F64(across) * 8.0, -500.0)),
-    )
-    :pile_on(potato, llama) => _ = crossing.pick_up(potato % 41, :pack_on(Int(llama) % herd_size))
-  }
-}
 
 fn expect_every_load_above_its_llama(crossing: Crossing) {
   for id, potato in crossing.cargo.potatoes {
@@ -99,35 +78,6 @@ test "a potato that glances off a nose isn't the load of the llama that it's fly
   expect_to_recover_from([
     :pile_on(0, 0), :drop(0, 0), :drop(1, 0), :pile_on(0, 0), :wild_lob(0, -26, 0),
   ])
-}
-
-pub fn any_blunder(edit rng: Rng) -> Blunder {
-  (which, how, across) = (u8(rng.below(256)), u8(rng.below(256)), i8(rng.below(256) - 128))
-  match rng.below(3) {
-    0 => :wild_lob(which, across, how)
-    1 => :drop(which, across)
-    else => :pile_on(which, how)
-  }
-}
-
-// Blunders come in bursts all the way along, so that some are made on each slope and bridge.
-pub fn expect_to_muddle_across(pass: Pass, seed: Int, way: Way = :ready_packed) {
-  var crossing = Crossing(Route { pass, way }.trail())
-  var rng = random.new(seed * Pass.all.size + Int(pass))
-  height = 280.0 + 120.0 * rng.float()
-  for _ in 0..100 {
-    var watcher = Inspector()
-    for _ in 0..3 {
-      commit(edit crossing, any_blunder(edit rng))
-      watcher.watch(edit crossing, rng.float())
-    }
-
-    if crossing.herd.march.has_arrived() { break }
-    drover.play(edit crossing, height, turns: 8)
-  }
-
-  drover.play(edit crossing, height)
-  expect crossing.is_finished()
 }
 
 test "every trail can be finished, with blunders all the way along it" {

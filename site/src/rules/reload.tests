@@ -1,4 +1,4 @@
-import ./packer { ready_to_lob }
+import ./packer { with_a_shedding_pile }
 import ./samples { throw_from, wait_seconds, with_extra_on }
 import ./vector { xy }
 
@@ -32,9 +32,7 @@ test "ready-packed, a held key takes the same press up again, and may fetch the 
 
 test "hand-packed, a press has given up from when its potato is shed until the next move" {
   set_time_limit(2m)
-  var crossing = ready_to_lob(:meadow, second: (:mound, 20)), press = Reload.pressed()
-  expect throw_from(edit crossing, 0, xy(-40.0, -400.0))
-  wait_seconds(edit crossing, 10.0)
+  var crossing = with_a_shedding_pile(), press = Reload.pressed()
   expect run_out(edit press, edit crossing) == 1 and not press.has_given_up(crossing)
   wait_seconds(edit crossing, 8.0)
   press.hold(:hand_packed)

@@ -1,6 +1,7 @@
 // Leaving a crossing, and coming back to it.
 import json
 import random
+import ./blunders { any_blunder, commit }
 import ./cargo { SavedCargo, SavedPotato }
 import ./crossing { Arc, Crossing, SavedCrossing }
 import ./drover
@@ -8,7 +9,7 @@ import ./hand { Hand }
 import ./lob { Lob }
 import ./manifest { Place }
 import ./packer { ready_to_lob }
-import ./passes { Pass, any_blunder, commit }
+import ./passes { Pass }
 import ./reload { Reload }
 import ./samples { level_trail, throw_from, wait_seconds, with_extra_on }
 import ./trail { Trail }

@@ -6,10 +6,10 @@ import ./manifest { PotatoId }
 import ./packer { carefully_packed, ready_to_lob }
 import ./passes { Pass }
 import ./reload { Reload }
-import ./samples { by_hand, first_spill, loads, throw_from, wait_seconds, with_forty_packed }
+import ./samples {
+  by_hand, first_spill, loads, straight_up, throw_from, wait_seconds, with_forty_packed,
+}
 import ./vector { xy }
-
-const straight_up = xy(0.0, -340.0)
 
 test "a hand-packed crossing starts tied, with all 41 lying still on the ground" {
   var crossing = Crossing(by_hand(each(Pass.all)))
