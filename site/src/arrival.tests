@@ -88,9 +88,8 @@ test "page: on every trail and in any window, the arrival is one centered column
 
 test "page: the last trail leads back to the ready-packed meadow" {
   set_time_limit(10m)
-  you = Player.about_to_finish(:market_road)
+  you = Player.about_to_finish(:market_road).at_frame_rate(60)
   you.tab.resize(1280, 720)
-  you.tab.set_frame_rate(60)
   wait(3s)
   expect you.tab.is_visible("The market took forty. You may carry the other one home.")
   you.tab.click("Back to the farm")
@@ -103,7 +102,7 @@ test "page: once every trail has been crossed, the page opens at the meadow" {
   records = Pass.all.map(pass => "\"{pass.name}\":30").join(",")
   you.tab.store(:local, "logbook", `{"fewest_moves":{` + records + "}}")
   you.choose(:gorge)
-  you.tab.reload()
+  you.reload_page()
   expect (you.trail(), you.way(), you.moves()) == ("The Home Meadow", "Ready-packed", "0 moves")
   expect you.bests(:ready_packed).size == 7
 }

@@ -1,4 +1,3 @@
-import json
 import test_tabs { becomes_true, css, role, wait }
 import ./player { Player, cloth }
 import ./rules/crossing { Crossing }
@@ -245,7 +244,7 @@ test "page: looking at every llama leaves the crossing just as waiting does" {
   (looker, waiter) = (Player(browser: "looker"), Player(browser: "waiter"))
   for you in [looker, waiter] {
     you.choose(route.pass, way: route.way)
-    you.tab.store(:local, "crossing/{route.name()}", json.encode(start.save()))
+    you.store_crossing(route, start)
   }
 
   for you in [looker, waiter] { you.reload_page() }

@@ -11,8 +11,10 @@ import ./rules/terrain { Bridge, Terrain }
 import ./rules/trail { Trail, Way }
 import ./rules/vector { Vector, xy }
 
-// `camera` is where the page's camera is until the herd moves.
-pub data Player { tab: BrowserTab, camera: Camera }
+// `camera` is where the page's camera is until the herd moves. Few frames make a test quick.
+pub data Player { tab: BrowserTab, camera: Camera, frame_rate: Int }
+
+const slow_frame_rate = 10
 
 pub const spare_potato = xy(190.0, -13.0)
 
@@ -24,17 +26,23 @@ pub fn Player.new(browser: Str = "tab") -> Player {
   tab.resize(1100, 640)
   tab.add_touch_screen()
   tab.visit("/")
-  tab.set_frame_rate(10)
+  tab.set_frame_rate(slow_frame_rate)
   wait(200ms)
   box = tab.bounding_box(cloth())
-  Player { tab, camera: Camera(Crossing(Pass.meadow.trail()), xy(box.width, box.height)) }
+  camera = Camera(Crossing(Pass.meadow.trail()), xy(box.width, box.height))
+  Player { tab, camera, frame_rate: slow_frame_rate }
+}
+
+// The same player, at a rate that lasts even if the page is reloaded.
+pub fn Player.at_frame_rate(self, frame_rate: Int) -> Player {
+  @tab.set_frame_rate(frame_rate)
+  Player { ..self, frame_rate }
 }
 
 // A player with a window of this size, and a real screen's 60 frames a second.
 pub fn Player.at_full_rate(width: Int = 1280, height: Int = 720) -> Player {
-  you = Player()
+  you = Player().at_frame_rate(60)
   you.tab.resize(width, height)
-  you.tab.set_frame_rate(60)
   wait(200ms)
   you.watching(Crossing(Pass.meadow.trail()))
 }
@@ -70,7 +78,7 @@ pub fn Player.about_to_finish(pass: Pass) -> Player {
   expect crossing.reload(40)
   you = Player()
   you.choose(pass)
-  you.tab.store(:local, "crossing/{pass.name}", json.encode(crossing.save()))
+  you.store_crossing(Route { pass }, crossing)
   you.reload_page()
   you
 }
@@ -89,13 +97,13 @@ fn seen_from_its_end(trail: Trail) -> Terrain {
 // The same player, once the page's camera has followed the herd to there.
 pub fn Player.watching(self, crossing: Crossing) -> Player {
   box = @tab.bounding_box(cloth())
-  Player { tab: @tab, camera: Camera(crossing, xy(box.width, box.height)) }
+  Player { ..self, camera: Camera(crossing, xy(box.width, box.height)) }
 }
 
 // The same, in a close-up.
 pub fn Player.looking_at(self, crossing: Crossing, llama: Int) -> Player {
   box = @tab.bounding_box(cloth())
-  Player { tab: @tab, camera: Camera.close_up(crossing, llama, xy(box.width, box.height)) }
+  Player { ..self, camera: Camera.close_up(crossing, llama, xy(box.width, box.height)) }
 }
 
 pub fn Player.touch(self, at: Vector) {
@@ -140,7 +148,7 @@ pub fn Player.choose(self, pass: Pass, way: Way = :ready_packed) {
 // Stores a crossing as the one that was being played, and opens the page on it.
 pub fn Player.resuming(self, route: Route, crossing: Crossing) -> Player {
   @choose(route.pass, way: route.way)
-  @tab.store(:local, "crossing/{route.name()}", json.encode(crossing.save()))
+  @store_crossing(route, crossing)
   @reload_page()
   wait(200ms)
   @watching(crossing)
@@ -215,9 +223,10 @@ pub fn Player.lob_across(self) -> (Int, Int) {
   (lobs, reloaded)
 }
 
+// A tab forgets its frame rate when it's reloaded.
 pub fn Player.reload_page(self) {
   @tab.reload()
-  @tab.set_frame_rate(10)
+  @tab.set_frame_rate(@frame_rate)
 }
 
 // These are the keys that someone might still be pressing when a dialog opens.
@@ -243,23 +252,36 @@ pub fn Player.close_up(self) -> List<Text> { @tab.texts(css(".herd [aria-pressed
 
 pub fn Player.is_tied(self) -> Bool { @roll_call().ends_with("The herd is tied to a post.") }
 
-// The crossing as it stands. The event has the page save, and unlike hiding the tab, it doesn't
-// interrupt the hand.
+// This is spelled out apart from the game's own key, so that a change to that is noticed.
+fn storage_key(route: Route) -> Text { "crossing/{route.name()}" }
+
+pub fn Player.store_crossing(self, route: Route, crossing: Crossing) {
+  @tab.store(:local, storage_key(route), json.encode(crossing.save()))
+}
+
+// What the browser holds for a route, as the page last saved it.
+pub fn Player.stored_save(self, route: Route) -> SavedCrossing {
+  text = @tab.stored(:local, storage_key(route)) else panic("nothing is saved")
+  json.decode<SavedCrossing>(text)
+}
+
+pub fn Player.last_save(self, route: Route) -> Crossing {
+  Crossing.resume(route.trail(), @stored_save(route)) else panic("the save was refused")
+}
+
+// Unlike hiding the tab, this event doesn't interrupt the hand.
+fn Player.prompt_a_save(self) { @tab.fire_event(cloth(), "visibilitychange") }
+
+// The crossing as it stands.
 pub fn Player.crossing(self, route: Route) -> Crossing {
-  @tab.fire_event(cloth(), "visibilitychange")
+  @prompt_a_save()
   @last_save(route)
 }
 
 // What the hand is doing. A crossing that's read back from a save has always let go.
 pub fn Player.errand(self, route: Route) -> Errand? {
-  @tab.fire_event(cloth(), "visibilitychange")
-  json.decode<SavedCrossing>(try @tab.stored(:local, "crossing/{route.name()}")).hand?.errand
-}
-
-pub fn Player.last_save(self, route: Route) -> Crossing {
-  text = @tab.stored(:local, "crossing/{route.name()}") else panic("nothing is saved")
-  Crossing.resume(route.trail(), json.decode<SavedCrossing>(text))
-    else panic("the save was refused")
+  @prompt_a_save()
+  @stored_save(route).hand?.errand
 }
 
 pub fn Player.percent(self) -> Int {

@@ -19,9 +19,9 @@ fn standing(you: Player) -> (Text, Text, Int) { (you.trail(), you.moves(), you.p
 // Hiding the tab has it save, and stops its clock.
 fn state_of(you: Player, pass: Pass) -> SavedCrossing {
   you.tab.hide()
-  text = you.tab.stored(:local, key_of(Route { pass })) else panic("nothing is saved")
+  saved = you.stored_save(Route { pass })
   you.tab.show()
-  json.decode<SavedCrossing>(text)
+  saved
 }
 
 test "page: reloading the page keeps the trail, the loads, the arcs and a branch that was ducked" {

@@ -50,8 +50,9 @@ test "page: a double click or tap on a trail lobs nothing, and a later click lob
 
 test "page: a double click on Hand-packed leaves the herd tied, and remembers no packing" {
   set_time_limit(10m)
-  you = Player.at_full_rate().resuming(meadow_by_hand, ready_to_lob(:meadow))
-  you.tab.set_frame_rate(60)
+  player = Player()
+  player.tab.resize(1280, 720)
+  you = player.resuming(meadow_by_hand, ready_to_lob(:meadow)).at_frame_rate(60)
   for button in ["Lob", "Trails"] { you.tab.click(button) }
 
   double_click_at(you, middle_of(you, "The Home Meadow, Hand-packed"))
