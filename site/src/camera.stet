@@ -1,7 +1,8 @@
 // Which part of the cloth is on the screen.
 import ./art/curves { Bounds }
-import ./rules/crossing { Crossing, hems_of }
+import ./rules/crossing { Crossing }
 import ./rules/herd { spacing }
+import ./rules/surroundings { hems_of }
 import ./rules/vector { Vector, xy }
 
 // The room below the path, and above the tallest load, which fits the highest lob.

@@ -1,5 +1,5 @@
 // The land that the path runs over, with a woven band's patterns below it.
-import ../rules/cargo { Hems }
+import ../rules/surroundings { Hems }
 import ../rules/terrain { Bridge, Terrain }
 import ../rules/vector { Vector, polar, xy }
 import ./curves { bow, graph, placed, spaced }

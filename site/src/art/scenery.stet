@@ -1,7 +1,7 @@
 // The part of a trail's embroidery that never moves.
 import ../captions
-import ../rules/crossing { hems_of }
 import ../rules/passes { Pass }
+import ../rules/surroundings { hems_of }
 import ../rules/trail { Trail }
 import ../rules/vector { Vector, xy }
 import ./curves { divided }

@@ -1,5 +1,5 @@
 // Everything behind the path: the sun, the clouds and the mountains.
-import ../rules/cargo { Hems }
+import ../rules/surroundings { Hems }
 import ../rules/terrain { Terrain }
 import ../rules/vector { Vector, polar, xy }
 import ./curves { closed, graph, oval, placed, points, rounded }

@@ -4,43 +4,13 @@ import ./llama { Llama }
 import ./manifest { Limits, Manifest, Place, PotatoId, potato_count }
 import ./potato { Layer, Potato }
 import ./support { Support }
-import ./terrain { Terrain }
+import ./surroundings { Surroundings }
 import ./tumble { Solver, fastest_fall, highest_drop, most_steps, step_seconds }
 import ./vector { Vector, xy }
 
 // A potato that's jolted loose is still part of the load for a fifth of a second, and after that
 // for as long as it stays within its own basket.
 const longest_jolt = 24
-
-// The cloth has a hem at each end, which no potato gets past.
-pub data Hems { left: F64, right: F64 }
-
-pub fn Hems.turn_back(self, position: Vector, velocity: Vector) -> Vector {
-  if position.x < @left { return xy(max(velocity.x, 20.0), velocity.y) }
-  if position.x > @right { return xy(min(velocity.x, -20.0), velocity.y) }
-  velocity
-}
-
-pub data Surroundings {
-  llamas: [Llama],
-  rails: [Rail],
-  terrain: read Terrain,
-  wind: F64,
-  hems: Hems,
-}
-
-// Whether a potato could be at this point. One that's hurled at a hem gets a little way past it,
-// and one that's in the fingers can cut through a hill.
-pub fn Surroundings.has_room_at(self, point: Vector, is_in_fingers: Bool = false) -> Bool {
-  deepest = if is_in_fingers { 400.0 } else { 20.0 }
-  @hems.left - 200.0 <= point.x <= @hems.right + 200.0
-    and -highest_drop <= point.y - @terrain.ground_y(point.x) <= deepest
-}
-
-fn Surroundings.layer_at(self, point: Vector) -> Layer {
-  basket = @llamas.find_where(llama => llama.has_in_basket(point))
-  if basket is some(llama) { :in_basket(llama) } else { :among_llamas }
-}
 
 pub type Cargo {
   pub readonly manifest: Manifest,

@@ -1,11 +1,13 @@
 // One attempt at one trail.
 import json { Json }
-import ./cargo { Cargo, Hems, SavedCargo, Surroundings }
+import ./cargo { Cargo, SavedCargo }
 import ./contacts { Rail }
+import ./first_load
 import ./hand { Errand, Hand }
 import ./herd { Herd, SavedHerd }
 import ./lob { Lob }
-import ./manifest { Place, PotatoId, herd_limit, potato_count }
+import ./manifest { Place, PotatoId, potato_count }
+import ./surroundings { Surroundings }
 import ./trail { Trail }
 import ./tumble { fastest_fall, most_steps, step_seconds }
 import ./vector { Vector, xy }
@@ -52,61 +54,8 @@ pub fn Crossing.new(take trail: Trail) -> Crossing {
 
   train = Herd(trail)
   rails = train.rails()
-  around = Surroundings {
-    llamas: train.llamas,
-    rails,
-    terrain: trail.terrain,
-    wind: 0.0,
-    hems: hems_of(trail),
-  }
-
-  var packed = Cargo(trail.bearers.map(bearer => bearer.limit))
-  match trail.way {
-    :ready_packed => pack(edit packed, train, around)
-    :hand_packed => tip_out(edit packed, around)
-  }
-
-  for _ in 0..90 { _ = packed.step(around) }
-
-  Crossing { trail, herd: train, cargo: packed, rails }
-}
-
-// Gives each llama with room one potato at a time, and lets them settle in between. The one that's
-// left over lies on the path ahead.
-fn pack(edit packed: Cargo, train: Herd, around: Surroundings) {
-  var next = 0
-  for round in 0..(packed.manifest.limits.max() else 0) {
-    for number, llama in train.llamas {
-      if round >= packed.manifest.limits[number] { continue }
-      packed.put(next, packed.hollow(next, llama, around))
-      next += 1
-    }
-
-    for _ in 0..20 { _ = packed.step(around) }
-  }
-
-  packed.put(herd_limit, packed.lower(herd_limit, xy(190.0, 1000.0), around))
-}
-
-// Lays the potatoes beside the herd, in as many rows as it takes to keep them all in view.
-fn tip_out(edit packed: Cargo, around: Surroundings) {
-  (pitch, width) = (44, max(around.llamas.size * herd.spacing + 100, 620))
-  var id = 0, row = 0
-  while id < potato_count {
-    inset = row * pitch / 2
-    for behind in inset..width - inset by pitch {
-      if id == potato_count { break }
-      x = F64(250 - behind)
-      packed.spill(id, xy(x, around.terrain.ground_y(x) - 17.0 - 31.0 * F64(row)))
-      id += 1
-    }
-
-    row += 1
-  }
-}
-
-pub fn hems_of(trail: Trail) -> Hems {
-  Hems { left: F64(-trail.bearers.size * herd.spacing - 60), right: F64(trail.length + 420) }
+  load = first_load.of(trail, Surroundings(trail, train, rails))
+  Crossing { trail, herd: train, cargo: load, rails }
 }
 
 pub fn Crossing.seconds(self) -> F64 { F64(@steps) * step_seconds }
@@ -182,14 +131,7 @@ pub fn Crossing.step(edit self) -> List<Noise> {
   @steps += 1
   if @herd.step(@cargo.manifest, is_tied: @is_tied()) { noises.push(:bump) }
   @rails = @herd.rails_since(@rails)
-  around = Surroundings {
-    llamas: @herd.llamas,
-    rails: @rails,
-    terrain: @herd.terrain,
-    wind: @wind(),
-    hems: hems_of(@trail),
-  }
-
+  around = Surroundings(@trail, @herd, @rails, wind: @wind())
   if @hand is some(hand) and hand.step(edit @cargo, around) { @hand = none }
   if edit @flick is some(flick) and flick.step(edit @cargo, @rails) { @flick = none }
   if @cargo.step(around) { noises.push(:landing) }
@@ -459,14 +401,7 @@ pub fn Crossing.resume(take trail: Trail, saved: SavedCrossing) -> Crossing? {
   if is_tied and (saved.herd.distance > 0 or saved.pickups > 0) { return none }
   train = try Herd.resume(trail, saved.herd)
   rails = train.rails()
-  around = Surroundings {
-    llamas: train.llamas,
-    rails,
-    terrain: train.terrain,
-    wind: 0.0,
-    hems: hems_of(trail),
-  }
-
+  around = Surroundings(trail, train, rails)
   in_fingers = [saved.hand?.potato, saved.flick?.potato].filter_map(potato => potato)
   limits = trail.bearers.map(bearer => bearer.limit)
   load = try Cargo.resume(limits, saved.cargo, in_fingers, around)

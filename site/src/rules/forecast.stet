@@ -1,8 +1,9 @@
 // Looks ahead to where a lob will come down, and where the herd will have got to by then.
-import ./crossing { Crossing, hems_of }
+import ./crossing { Crossing }
 import ./herd { Herd }
 import ./lob { Lob, flick_speed }
 import ./manifest { Happening, PotatoId, potato_count }
+import ./surroundings { hems_of }
 import ./tumble { gravity, step_seconds }
 import ./vector { Vector, xy }
 

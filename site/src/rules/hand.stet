@@ -1,6 +1,7 @@
 // The player's hand, while it's carrying a potato.
-import ./cargo { Cargo, Surroundings }
+import ./cargo { Cargo }
 import ./manifest { PotatoId }
+import ./surroundings { Surroundings }
 import ./tumble { highest_drop }
 import ./vector { Vector, xy }
 

@@ -2,10 +2,11 @@
 // llamas and the potatoes behave. It goes by where
 // things are and how they move, and shares no code with the way that the game finds its contacts.
 import ./contacts { Rail }
-import ./crossing { Crossing, hems_of }
+import ./crossing { Crossing }
 import ./llama { Llama, floor_half_width, rim_half_width }
 import ./manifest { Place, PotatoId, potato_count }
 import ./potato { Potato }
+import ./surroundings { hems_of }
 import ./terrain { Terrain }
 import ./tumble { gravity, step_seconds }
 import ./vector { Vector, xy }

@@ -1,11 +1,11 @@
 // Packs baskets for the tests, well or badly. It makes only the moves that a person can.
 import math { pi }
 import random { Rng }
-import ./cargo { Surroundings }
-import ./crossing { Crossing, hems_of }
+import ./crossing { Crossing }
 import ./manifest { PotatoId }
 import ./passes { Pass }
 import ./samples { by_hand, first_spill, throw_from, wait_seconds }
+import ./surroundings { Surroundings }
 import ./vector { xy }
 
 // A cup is built up at the stakes, and a mound in the middle.
@@ -40,14 +40,7 @@ pub fn best_lie(
 ) -> Lie {
   herd = crossing.herd
   rails = herd.llamas[llama].rails(llama)
-  around = Surroundings {
-    llamas: herd.llamas,
-    rails,
-    terrain: herd.terrain,
-    wind: 0.0,
-    hems: hems_of(crossing.trail),
-  }
-
+  around = Surroundings(crossing.trail, herd, rails)
   var trial = copy crossing.cargo
   var best = Lie { across: 0.0, angle: 0.0 }
   var best_score = -F64.infinity()
