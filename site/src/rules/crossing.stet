@@ -1,4 +1,4 @@
-// One attempt at one trail.
+// One attempt at one trail: how time passes in it, and the moves that a player can make.
 import json { Json }
 import ./cargo { Cargo, SavedCargo }
 import ./contacts { Rail }
@@ -11,6 +11,9 @@ import ./surroundings { Surroundings }
 import ./trail { Trail }
 import ./tumble { fastest_fall, most_steps, step_seconds }
 import ./vector { Vector, xy }
+
+// These need the private fields, so they're parts of this module.
+part crossing/packings, crossing/rehearsal, crossing/saving
 
 // A double click would otherwise send two potatoes along the same arc.
 const steps_between_lobs = 60
@@ -63,7 +66,11 @@ pub fn Crossing.seconds(self) -> F64 { F64(@steps) * step_seconds }
 pub fn Crossing.wind(self) -> F64 { @trail.wind.at(@seconds()) }
 
 // A hand-packed herd is tied to its post until the first lob.
-pub fn Crossing.is_tied(self) -> Bool { @trail.way == :hand_packed and @arcs.is_empty() }
+fn is_tied_after(arcs: [Arc], trail: Trail) -> Bool {
+  trail.way == :hand_packed and arcs.is_empty()
+}
+
+pub fn Crossing.is_tied(self) -> Bool { is_tied_after(@arcs, @trail) }
 
 // The first lob is refused until all 41 are aboard.
 pub fn Crossing.needs_packing(self) -> Bool { @is_tied() and not @cargo.manifest.is_all_loaded() }
@@ -216,7 +223,8 @@ pub fn Crossing.throw(edit self, potato: PotatoId, aim: Vector) -> Bool {
   true
 }
 
-// Packing is free until the first lob, or the herd's first step.
+// Packing is free until the first lob, or the herd's first step. A potato that rolls off a nose
+// gets the herd walking just as a lob does, and that mustn't be a way to cross for nothing.
 spec fn cost_of_pickup(crossing: Crossing) -> Int {
   if crossing.arcs.is_empty() and crossing.herd.march.distance == 0 { 0 } else { 1 }
 }
@@ -236,14 +244,9 @@ pub fn Crossing.pick_up(edit self, potato: PotatoId, errand: Errand) -> Bool {
   // A potato that's already in the hand is never left hanging in the sky.
   claim if old @hand is not none { not result }
 
-  // A potato that rolls off a llama's nose gets the herd walking just as a
-  // lob does, so once the herd has left the start, no potato is moved for nothing.
-  claim if @herd.march.distance > 0 and @score() == old @score() { identical(self, old self) }
-
-  // It's free while the herd is tied, and never once there has been a lob.
-  claim @is_tied() == old @is_tied()
+  // It's no lob, so a tied herd stays tied, and has nothing to pay.
+  claim identical(@arcs, old @arcs) and @is_tied() == old @is_tied()
   claim if old @is_tied() { @score() == 0 }
-  claim if not @arcs.is_empty() and @score() == old @score() { identical(self, old self) }
 
   if @hand is not none or @flick?.potato == potato or @is_finished() { return false }
   if not @arcs.is_empty() or @herd.march.distance > 0 { @pickups += 1 }
@@ -343,158 +346,4 @@ pub fn Crossing.go_back_to(edit self, earlier: Crossing) {
   @rails = earlier.rails
   @cargo = earlier.cargo
   @hand = none
-}
-
-// A copy to try a drop on, in which a falling potato has been moved across to `x`. The piles that
-// are out of that llama's reach are lifted out, since they're most of the work of a step.
-pub fn Crossing.rehearsal(self, llama: Int, potato: PotatoId, x: F64) -> Crossing {
-  var load = @cargo
-  middle = @herd.llamas[llama].feet.origin.x
-  for id in 0..potato_count {
-    is_far = (@cargo.potatoes[id].position.x - middle).abs() > 150.0
-    if is_far and @cargo.manifest.places[id] != :on(llama) { load.pick_up(id) }
-  }
-
-  load.put(potato, xy(x, @cargo.potatoes[potato].position.y))
-  Crossing { ..self, cargo: load, steps_settled: 0 }
-}
-
-// A crossing that's under way. Whatever follows from its trail is left out.
-pub data SavedCrossing {
-  herd: SavedHerd,
-  cargo: SavedCargo,
-  hand: Hand?,
-  flick: Lob?,
-  arcs: List<Arc>,
-  pickups: Size,
-  steps: Size,
-  next_lob_step: Size,
-}
-
-pub SavedCrossing is Json { is_saved = true }
-
-pub fn Crossing.save(self) -> SavedCrossing {
-  SavedCrossing {
-    herd: @herd.save(),
-    cargo: @cargo.save(),
-    hand: @hand,
-    flick: @flick,
-    arcs: @arcs,
-    pickups: @pickups,
-    steps: @steps,
-    next_lob_step: @next_lob_step,
-  }
-}
-
-// Goes on from the moment of the save, except that a potato that was being held is let go. Returns
-// none if the save breaks the rules.
-pub fn Crossing.resume(take trail: Trail, saved: SavedCrossing) -> Crossing? {
-  // No save can change the trail's rules, or leave a potato hanging in the sky.
-  claim if result is some(resumed) {
-    resumed.is_under_way()
-      and resumed.herd.is_on_the_way_along(old trail)
-      and resumed.cargo.manifest.limits == (old trail).bearers.map(bearer => bearer.limit)
-      and resumed.hand?.errand is not some(:hold_at(_))
-  }
-
-  is_tied = trail.way == :hand_packed and saved.arcs.is_empty()
-  if is_tied and (saved.herd.distance > 0 or saved.pickups > 0) { return none }
-  train = try Herd.resume(trail, saved.herd)
-  rails = train.rails()
-  around = Surroundings(trail, train, rails)
-  in_fingers = [saved.hand?.potato, saved.flick?.potato].filter_map(potato => potato)
-  limits = trail.bearers.map(bearer => bearer.limit)
-  load = try Cargo.resume(limits, saved.cargo, in_fingers, around)
-  if not saved.has_possible_moves(load.manifest.places, around) { return none }
-  Crossing {
-    trail,
-    herd: train,
-    cargo: load,
-    hand: saved.hand.map(hand => hand.letting_go()),
-    arcs: saved.arcs,
-    pickups: saved.pickups,
-    has_touched_a_potato: true,
-    flick: saved.flick,
-    rails,
-    steps: saved.steps,
-    next_lob_step: saved.next_lob_step,
-  }
-}
-
-// A hand-packed crossing in which no potato has been picked up yet.
-pub fn Crossing.is_unpacked(self) -> Bool { @is_tied() and not @has_touched_a_potato }
-
-// A packing is a save from just before the herd was untied. Returns none if it can't be one.
-pub fn Crossing.packed_as(take trail: Trail, packing: SavedCrossing) -> Crossing? {
-  claim if result is some(packed) {
-    packed.is_tied()
-      and packed.is_under_way()
-      and packed.score() == 0
-      and packed.herd.march.distance == 0
-      and packing.cargo.potatoes.size == potato_count
-      and every id, each in packing.cargo.potatoes {
-        each.place is :on(_)
-          and packed.cargo.manifest.places[id] == each.place
-          and identical(packed.cargo.potatoes[id].position, each.position)
-      }
-  }
-
-  packed = try Crossing.resume(trail, packing)
-  if packed.is_tied() and not packed.needs_packing() { packed } else { none }
-}
-
-// Returns false if it's too late for that, or the packing is damaged.
-pub fn Crossing.pack_as(edit self, packing: SavedCrossing) -> Bool {
-  claim if not result { identical(self, old self) }
-
-  // It never ties a herd again, or undoes a pickup, or packs a ready-packed crossing.
-  claim if result { old @is_tied() and not old @has_touched_a_potato }
-  claim if result { @is_tied() and @is_under_way() and @score() == 0 }
-  claim if result {
-    every id, each in packing.cargo.potatoes {
-      each.place is :on(_)
-        and @cargo.manifest.places[id] == each.place
-        and identical(@cargo.potatoes[id].position, each.position)
-    }
-  }
-
-  if not @is_unpacked() { return false }
-  self = Crossing.packed_as(copy @trail, packing) else return false
-  true
-}
-
-// Leaving and coming back takes back no move, gains no ground, ducks no branch, reloads no spill
-// and moves no potato. Nor does the wind blow on meanwhile.
-pub proof fn comes_back_as_it_was(left: Crossing) {
-  claim if Crossing.resume(left.trail, left.save()) is some(back) {
-    back.score() == left.score()
-      and back.herd.march.distance == left.herd.march.distance
-      and back.herd.march.snags == left.herd.march.snags
-      and back.is_tied() == left.is_tied()
-      and back.steps == left.steps
-      and identical(back.arcs, left.arcs)
-      and back.hand?.potato == left.hand?.potato
-      and every id in 0..potato_count {
-        back.cargo.manifest.places[id] == left.cargo.manifest.places[id]
-          and identical(back.cargo.potatoes[id].position, left.cargo.potatoes[id].position)
-      }
-  }
-}
-
-fn SavedCrossing.has_possible_moves(self, places: [Place], around: Surroundings) -> Bool {
-  if @hand is some(hand) {
-    if places[hand.potato] != :handled or not hand.errand.is_possible(around) { return false }
-  }
-
-  if @flick is some(flick) {
-    is_possible = places[flick.potato] == :midair
-      and @arcs.last()?.potato == flick.potato
-      and around.has_room_at(flick.from)
-      and flick.velocity.length() <= fastest_fall
-    if not is_possible { return false }
-  }
-
-  max(@steps, @pickups) <= most_steps
-    and @next_lob_step <= @steps + steps_between_lobs
-    and @arcs.all(arc => arc.points.all(point => around.has_room_at(point, is_in_fingers: true)))
 }
