@@ -70,7 +70,7 @@ fn bowl(edit work: Embroidery, llama: Llama, will_catch: Bool) {
 // A tape over the pile has a green knot wherever a potato would stay, and a red cross elsewhere.
 pub fn tape(edit work: Embroidery, crossing: Crossing, found: Hollows) {
   llama = crossing.herd.llamas[found.llama]
-  height = max(crossing.cargo.height_of_pile(found.llama, llama), llama.stake_height)
+  height = crossing.cargo.height_to_clear(found.llama, llama)
   middle = xy(llama.top_of_load().x, llama.basket().origin.y - height - 32.0)
   work.felt(cream.lighter(0.5), placed(points("-53,-11 53,-11 53,11 -53,11"), middle))
   for mark, stays in found.stays {

@@ -51,7 +51,7 @@ pub fn look_along(places_back: Int) { look_at((@close_llama else return) + place
 fn over_basket() -> Vector? {
   number = try @close_llama
   llama = game.attempt.herd.llamas[number]
-  height = max(game.attempt.cargo.height_of_pile(number, llama), llama.stake_height)
+  height = game.attempt.cargo.height_to_clear(number, llama)
   llama.basket().origin - xy(0.0, height + 30.0)
 }
 

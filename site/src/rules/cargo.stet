@@ -8,8 +8,7 @@ import ./surroundings { Surroundings }
 import ./tumble { Solver, fastest_fall, highest_drop, most_steps, step_seconds }
 import ./vector { Vector, xy }
 
-// A potato that's jolted loose is still part of the load for a fifth of a second, and after that
-// for as long as it stays within its own basket.
+// This many steps are a fifth of a second.
 const longest_jolt = 24
 
 pub type Cargo {
@@ -164,7 +163,7 @@ pub spec fn falls_only_from_outside(
   llamas: [Llama],
 ) -> Bool {
   if before is :on(llama) and after == :midair {
-    llamas.get(llama) is some(bearer) and not bearer.still_has(at)
+    llamas.get(llama) is some(bearer) and not bearer.keeps_loose_load_at(at)
   } else {
     true
   }
@@ -222,13 +221,19 @@ pub fn Cargo.step(edit self, around: Surroundings) -> Bool {
       @rest_on(id, holder)
     } else {
       @steps_adrift[id] += 1
-      is_tumbling = @manifest.places[id] is :on(llama)
-        and around.llamas[llama].still_has(@potatoes[id].position)
-      if @steps_adrift[id] > longest_jolt and not is_tumbling { @manifest.record(id, :fell) }
+      if @has_fallen(id, around.llamas) { @manifest.record(id, :fell) }
     }
   }
 
   has_landed
+}
+
+// A load that nothing is holding up still counts through a short jolt, and after that for as long
+// as it only tumbles within its own basket.
+fn Cargo.has_fallen(self, id: PotatoId, llamas: [Llama]) -> Bool {
+  :on(bearer) = @manifest.places[id] else return false
+  @steps_adrift[id] > longest_jolt
+    and not llamas[bearer].keeps_loose_load_at(@potatoes[id].position)
 }
 
 fn Cargo.rest_on(edit self, id: PotatoId, holder: Support) {
@@ -271,6 +276,11 @@ pub fn Cargo.spill_nearest(self, point: Vector) -> PotatoId? {
 pub fn Cargo.height_of_pile(self, number: Int, llama: Llama) -> F64 {
   floor = llama.basket().origin.y
   floor - (@pile(number).map(id => @potatoes[id].top()).min() else floor)
+}
+
+// How far above the basket's floor something has to be to clear both the pile and the stakes.
+pub fn Cargo.height_to_clear(self, number: Int, llama: Llama) -> F64 {
+  max(@height_of_pile(number, llama), llama.stake_height)
 }
 
 // Where a potato that's being held ends up if it's lowered from the sky to `wanted`. It stops short

@@ -148,8 +148,9 @@ pub fn Llama.rim(self) -> Vector { @basket().point(0.0, -@stake_height) }
 // Where a lob meets a full load.
 pub fn Llama.top_of_load(self) -> Vector { @basket().point(0.0, -@load_height) }
 
-// Whether a point is in its basket, or straight above it.
-pub fn Llama.has_in_basket(self, point: Vector) -> Bool {
+// The basket's inner edge, which says what a potato here can touch. One that's between the stakes,
+// or straight above them, is this llama's whatever leans on it, and no spill can reach it.
+pub fn Llama.counts_in_pile(self, point: Vector) -> Bool {
   // This runs for every potato at every step, and most of them are nowhere near.
   if (point.x - @feet.origin.x).abs() > 2.0 * rim_half_width { return false }
   basket = @basket()
@@ -158,12 +159,13 @@ pub fn Llama.has_in_basket(self, point: Vector) -> Bool {
   inside.y < 0.0 and inside.x.abs() < floor_half_width + flare
 }
 
-// Whether a loose potato with its middle at this point is still within the basket. Above the rim it
-// may overhang a stake, and it may hop, but not so high that a glancing lob would count.
-pub fn Llama.still_has(self, point: Vector) -> Bool {
+// The basket's outer edge, which says when a loose potato with its middle here has fallen off.
+// Above the rim it may overhang a stake, and it may hop, but not so high that a glancing lob would
+// count.
+pub fn Llama.keeps_loose_load_at(self, point: Vector) -> Bool {
   basket = @basket()
   inside = (point - basket.origin).rotated(-basket.angle)
-  if -inside.y < @stake_height { return @has_in_basket(point) }
+  if -inside.y < @stake_height { return @counts_in_pile(point) }
   inside.x.abs() < rim_half_width + potato_length / 2.0
     and -inside.y < @load_height + 3.0 * potato_length
 }

@@ -42,6 +42,6 @@ pub fn Surroundings.has_room_at(self, point: Vector, is_in_fingers: Bool = false
 }
 
 pub fn Surroundings.layer_at(self, point: Vector) -> Layer {
-  basket = @llamas.find_where(llama => llama.has_in_basket(point))
+  basket = @llamas.find_where(llama => llama.counts_in_pile(point))
   if basket is some(llama) { :in_basket(llama) } else { :among_llamas }
 }
