@@ -110,7 +110,7 @@ test "page: the mouse drags and turns a potato in the close-up, and Lob closes i
   // Derek's potatoes are out of view, and mustn't be taken from the edge of it.
   edge = xy(you.camera.area.left + 30.0, you.camera.area.top + 30.0)
   you.drag(edge, edge)
-  expect you.marks() == []
+  expect you.under_way() == []
 
   potato = top_potato(start, 0)
   you.hold(start.cargo.potatoes[potato].position, xy(-20.0, -280.0))

@@ -160,17 +160,17 @@ pub fn Player.start_over(self) {
 }
 
 // What Trails says of each crossing that's under way.
-pub fn Player.marks(self, way: Way = :ready_packed) -> List<(Pass, Text)> {
+pub fn Player.under_way(self, way: Way = :ready_packed) -> List<(Pass, Text)> {
   @tab.click("Trails")
-  var marks = List<(Pass, Text)>()
+  var lines = List<(Pass, Text)>()
   for pass in Pass.all {
-    for mark in @tab.texts(css("[aria-label='{pass.title}, {way.title}'] .under-way")) {
-      marks.push((pass, mark))
+    for line in @tab.texts(css("[aria-label='{pass.title}, {way.title}'] .under-way")) {
+      lines.push((pass, line))
     }
   }
 
   @tab.click("Close")
-  marks
+  lines
 }
 
 // What Trails says of each best crossing.

@@ -39,16 +39,16 @@ test "page: reloading the page keeps the trail, the loads, the arcs and a branch
   expect you.moves() == "3 moves" and you.percent() > 19
 }
 
-test "page: Trails marks the crossings that are under way, and no others" {
+test "page: Trails shows the crossings that are under way, and no others" {
   set_time_limit(5m)
   you = two_lobs_into_the_wood()
   loads = you.roll_call()
   wood: (Pass, Text) = (:low_wood, "Under way: 2 moves, 19% across")
-  expect you.marks() == [wood]
+  expect you.under_way() == [wood]
   you.choose(:gorge)
-  expect you.marks() == [wood]
+  expect you.under_way() == [wood]
   you.load_up()
-  expect you.marks() == [wood, (:gorge, "Under way: 0 moves, 0% across")]
+  expect you.under_way() == [wood, (:gorge, "Under way: 0 moves, 0% across")]
   you.choose(:low_wood)
   expect standing(you) == ("The Low Wood", "2 moves", 19) and you.roll_call() == loads
 }
@@ -64,7 +64,7 @@ test "page: Next trail resumes a crossing, and a finished one is no longer under
   (lobs, reloaded) = you.muddle_across()
   you.tab.click("Next trail")
   expect standing(you) == left and you.moves() == "1 move"
-  expect you.marks().map(mark => mark.0) == [:windy_gap]
+  expect you.under_way().map(line => line.0) == [:windy_gap]
   you.tab.click("Trails")
   expect you.tab.texts(css(".best small")) == ["Best {lobs + reloaded}, par 8"]
   you.tab.click("The Home Meadow, Ready-packed")
@@ -183,7 +183,7 @@ test "page: Start over asks first, once a crossing is under way" {
   you.start_over()
   expect you.news() == "One potato is left over." and you.tab.is_focused(cloth())
   you.reload_page()
-  expect you.news() == "One potato is left over." and you.marks() == []
+  expect you.news() == "One potato is left over." and you.under_way() == []
 }
 
 test "page: starting over wipes that trail's crossing alone, and no record" {
@@ -196,7 +196,7 @@ test "page: starting over wipes that trail's crossing alone, and no record" {
   you.load_up()
   you.start_over()
   you.reload_page()
-  expect you.marks().map(mark => mark.0) == [:meadow]
+  expect you.under_way().map(line => line.0) == [:meadow]
     and you.tab.stored(:local, "logbook") == records
 }
 
@@ -250,7 +250,7 @@ test "page: a damaged crossing starts afresh, and nothing else is harmed" {
   for how in Damage.all {
     you.tab.store(:local, "crossing/low_wood", damaged(wood, how))
     you.reload_page()
-    expect you.trail() == "The Windy Gap" and you.marks().map(mark => mark.0) == [:gorge]
+    expect you.trail() == "The Windy Gap" and you.under_way().map(line => line.0) == [:gorge]
     you.tab.click("Trails")
     expect you.tab.texts(css(".best small")) == ["Best 9, par 8"]
     you.tab.click("The Low Wood, Ready-packed")
@@ -276,7 +276,7 @@ test "page: with no storage, it plays, and keeps its crossings until it's closed
   expect standing(you) == left and you.moves() == "1 move"
   you.start_over()
   you.choose(:gorge)
-  expect you.marks() == []
+  expect you.under_way() == []
 }
 
 test "page: a move that the browser can't store isn't taken back by an earlier save" {
@@ -288,7 +288,7 @@ test "page: a move that the browser can't store isn't taken back by an earlier s
   you.lob_and_wait()
   expect you.moves() == "2 moves"
   you.reload_page()
-  expect you.news() == "One potato is left over." and you.marks() == []
+  expect you.news() == "One potato is left over." and you.under_way() == []
 }
 
 test "page: it warns while a crossing can't be stored, and play goes on under the warning" {

@@ -45,7 +45,7 @@ test "page: each press of Undo takes back one pickup, and the crossing stays und
   saved = you.last_save(meadow_by_hand)
   expect saved.cargo.manifest.count(:spilled) == 41 and not has_shifted(saved, start)
   expect you.tab.is_disabled("Undo") and you.tab.is_focused(cloth()) and you.moves() == "0 moves"
-  expect you.marks(way: :hand_packed) == [(:meadow, "Under way: 0 moves, 0% across")]
+  expect you.under_way(way: :hand_packed) == [(:meadow, "Under way: 0 moves, 0% across")]
   expect you.tab.attribute("Restack", "aria-pressed") == "true"
 }
 

@@ -30,8 +30,8 @@ test "page: old saves are ready-packed, and a hand-packed crossing leaves them a
   you.reload_page()
   ready: (Pass, Text) = (:low_wood, "Under way: 2 moves, 19% across")
   expect (you.trail(), you.way(), you.moves()) == ("The Low Wood", "Ready-packed", "2 moves")
-  expect you.marks() == [ready] and you.bests(:ready_packed) == ["Best 8, par 8"]
-  expect you.marks(way: :hand_packed) == [] and you.bests(:hand_packed) == []
+  expect you.under_way() == [ready] and you.bests(:ready_packed) == ["Best 8, par 8"]
+  expect you.under_way(way: :hand_packed) == [] and you.bests(:hand_packed) == []
 
   you.choose(:low_wood, way: :hand_packed)
   left = you.tab.stored(:local, "crossing/low_wood")
@@ -50,12 +50,12 @@ test "page: old saves are ready-packed, and a hand-packed crossing leaves them a
   expect (you.trail(), you.way(), you.moves()) == ("The Low Wood", "Hand-packed", "0 moves")
   expect you.roll_call().contains("Derek stands with 3 of 10.") and you.is_tied()
   expect you.tab.attribute("Restack", "aria-pressed") == "true"
-  expect you.marks() == [ready]
-  expect you.marks(way: :hand_packed) == [(:low_wood, "Under way: 0 moves, 0% across")]
+  expect you.under_way() == [ready]
+  expect you.under_way(way: :hand_packed) == [(:low_wood, "Under way: 0 moves, 0% across")]
 
   you.start_over()
   expect you.way() == "Hand-packed" and you.roll_call().contains(empty)
-  expect you.marks() == [ready] and you.marks(way: :hand_packed) == []
+  expect you.under_way() == [ready] and you.under_way(way: :hand_packed) == []
   expect you.tab.stored(:local, "crossing/low_wood") == left
 
   // With that one no longer under way, the page opens as it always has.
@@ -159,7 +159,7 @@ test "page: a hand-packed crossing has its own best, and can be packed as last t
   after = you.crossing(meadow_by_hand)
   expect after.cargo == before.cargo and after.herd == before.herd
   expect you.news() == "Agnes has counted 11, and has sat down." and you.is_tied()
-  expect you.marks(way: :hand_packed) == [(:meadow, "Under way: 0 moves, 0% across")]
+  expect you.under_way(way: :hand_packed) == [(:meadow, "Under way: 0 moves, 0% across")]
   expect not offers_packing(you)
 
   you.start_over()
@@ -233,5 +233,5 @@ test "page: two tabs can play one trail both ways at once, and each keeps its ow
   for you in [packer, ready] { you.tab.close() }
 
   later = Player()
-  expect later.marks() == left[0] and later.marks(way: :hand_packed) == left[1]
+  expect later.under_way() == left[0] and later.under_way(way: :hand_packed) == left[1]
 }

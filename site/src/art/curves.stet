@@ -80,19 +80,19 @@ fn cut_corners(outline: [Vector]) -> List<Vector> {
 
 // Points at every `spacing` along a line, from its start.
 pub fn spaced(line: [Vector], spacing: F64) -> List<Vector> {
-  var marks = List<Vector>(), ahead = 0.0
+  var found = List<Vector>(), ahead = 0.0
   for i in 1..line.size {
     length = line[i - 1].distance_to(line[i])
     if length == 0.0 { continue }
     while ahead <= length + 0.001 {
-      marks.push(line[i - 1].toward(line[i], ahead / length))
+      found.push(line[i - 1].toward(line[i], ahead / length))
       ahead += spacing
     }
 
     ahead -= length
   }
 
-  marks
+  found
 }
 
 // Like `spaced`, but the spacing is stretched so that the last point is at the line's end.

@@ -67,8 +67,8 @@ pub fn Embroidery.knots(edit self, dye: Dye, size: F64, places: [Vector]) {
 
 // The stitches stay where they are as the line grows, since they're measured from its start.
 pub fn running_stitches(line: [Vector], pitch: F64) -> List<Stitch> {
-  marks = spaced(line, pitch / 2.0)
-  List.filled_by(marks.size / 2, i => Stitch { from: marks[2 * i], to: marks[2 * i + 1] })
+  holes = spaced(line, pitch / 2.0)
+  List.filled_by(holes.size / 2, i => Stitch { from: holes[2 * i], to: holes[2 * i + 1] })
 }
 
 pub fn Embroidery.running(edit self, dye: Dye, width: F64, line: [Vector], pitch: F64 = 18.0) {
@@ -99,11 +99,11 @@ pub fn Embroidery.line(
   pitch: F64 = 10.0,
 ) {
   pattern = curves.points(repeat.pattern)
-  marks = divided(line, pitch)
+  holes = divided(line, pitch)
   var stitches = List<Stitch>()
-  for i in 1..marks.size {
-    along = marks[i] - marks[i - 1]
-    ends = pattern.map(end => marks[i - 1] + along * end.x + along.perpendicular() * end.y)
+  for i in 1..holes.size {
+    along = holes[i] - holes[i - 1]
+    ends = pattern.map(end => holes[i - 1] + along * end.x + along.perpendicular() * end.y)
     for pair in ends.chunks(2) {
       stitches.push(Stitch { from: @near(pair[0], 0.4), to: @near(pair[1], 0.4) })
     }

@@ -53,9 +53,9 @@ fn crosses(text: Str) -> (List<(Int, Int)>, Int) {
   var found = List<(Int, Int)>(), left = 0
   for letter in text.upper_ascii().bytes {
     rows = chart(letter).words().list()
-    for row, marks in rows {
-      for column, mark in marks.bytes {
-        if mark == '#' { found.push((left + column, row)) }
+    for row, squares in rows {
+      for column, square in squares.bytes {
+        if square == '#' { found.push((left + column, row)) }
       }
     }
 

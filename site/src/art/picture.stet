@@ -14,7 +14,7 @@ import ./curves { Bounds }
 import ./dye { cochineal, cream }
 import ./embroidery { Embroidery }
 import ./figures { Figures }
-import ./marks
+import ./annotations
 import ./needle { Pen }
 import ./obstacles
 import ./palette
@@ -74,7 +74,7 @@ fn Picture.swing_branches(edit self, crossing: Crossing) {
 fn Picture.behind_the_herd(self, crossing: Crossing) -> Embroidery {
   terrain = crossing.herd.terrain
   var work = Embroidery()
-  marks.arcs(edit work, crossing.arcs)
+  annotations.arcs(edit work, crossing.arcs)
   if crossing.trail.way == :hand_packed {
     obstacles.post(
       edit work,
@@ -109,7 +109,7 @@ fn guides(pass: Pass, scene: Scene) -> Embroidery {
   for id, place in cargo.manifest.places {
     if (place != :spilled or is_heaped) and scene.next_to_fly != id { continue }
     center = scene.camera.shown_at(cargo.potatoes[id].position)
-    marks.ring(
+    annotations.ring(
       edit work,
       if place == :spilled { cochineal } else { cream },
       center,
@@ -117,10 +117,10 @@ fn guides(pass: Pass, scene: Scene) -> Embroidery {
     )
   }
 
-  if scene.pin is some(point) and scene.crossing.hand is none { marks.pin(edit work, point) }
-  if scene.hollows is some(found) { marks.tape(edit work, scene.crossing, found) }
+  if scene.pin is some(point) and scene.crossing.hand is none { annotations.pin(edit work, point) }
+  if scene.hollows is some(found) { annotations.tape(edit work, scene.crossing, found) }
   if scene.planned_lob is some(lob) {
-    marks.chalk(edit work, forecast.of(scene.crossing, lob), pass.chalk_seconds)
+    annotations.chalk(edit work, forecast.of(scene.crossing, lob), pass.chalk_seconds)
   }
 
   work

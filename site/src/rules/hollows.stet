@@ -1,4 +1,5 @@
-// Finds a pile's hollows, by really dropping a potato on a copy of the crossing.
+// Finds a pile's hollows, by really dropping a potato on a copy of the crossing. Each place that's
+// tried is a mark.
 import ./crossing { Crossing }
 import ./lob { highest_peak }
 import ./manifest { PotatoId, potato_count }

@@ -4,7 +4,7 @@ import ./terrain { Bridge, Terrain }
 import ./trail { Bearer, Trail, Way, Wind }
 import ./vector { xy }
 
-// A lob's path is marked out beforehand for its first `chalk_seconds`, so on the later trails a
+// A lob's path is chalked out beforehand for its first `chalk_seconds`, so on the later trails a
 // high one comes down blind. A par is a good number of moves.
 pub table Pass | title: Str            | chalk_seconds: F64 | par: Int | hand_packed_par: Int {
   meadow       | "The Home Meadow"     | 4.0                | 8        | 9

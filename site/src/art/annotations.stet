@@ -1,4 +1,5 @@
-// What play adds to the cloth: the arcs of past lobs, and the tailor's chalk for the next one.
+// What play adds to the cloth: the arcs of past lobs, the tailor's chalk for the next one, the
+// close-up's tape, and the rings and the pin that pick things out.
 import ../rules/crossing { Arc, Crossing }
 import ../rules/forecast { Forecast }
 import ../rules/hollows { Hollows, mark_x }
@@ -39,7 +40,7 @@ fn retraces(stitch: Stitch, way_up: [Stitch]) -> Bool {
   offset.x.abs() < 2.0 * arc_width and offset.y.abs() < arc_pitch
 }
 
-// Dots mark the first `seconds` of the flight, and a bowl marks where each basket will have got to.
+// Dots show the first `seconds` of the flight, and a bowl shows where each basket will have got to.
 pub fn chalk(edit work: Embroidery, ahead: Forecast, seconds: F64) {
   shown = (seconds / step_seconds).to_int_clamped(1, ahead.path.size)
   is_whole = shown == ahead.path.size
