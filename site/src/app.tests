@@ -15,6 +15,18 @@ test "page: the first trail is worked on oatmeal wool, over green felt" {
   expect earth.g < 120 and earth.g > earth.r
 }
 
+test "page: the README's first lob goes as it says" {
+  set_time_limit(10m)
+  you = Player.at_full_rate()
+  expect you.trail() == "The Home Meadow"
+  you.tab.press("r")
+  wait(each(2s, 6s))
+  expect you.news() == "Agnes has counted 11, and has sat down."
+  you.tab.press("space")
+  wait(5s)
+  expect you.news() == "Basil has counted 11, and has sat down." and you.moves() == "1 move"
+}
+
 test "page: a lob leaves an arc of red running stitch where it flew" {
   set_time_limit(120s)
   you = Player()
